@@ -1,0 +1,200 @@
+// Parses the text of a model. README.md describes the notation.
+import scan { Scanner }
+import ./arithmetic { Operation }
+import ./numbers
+
+// An operand is the position of an earlier node in the same formula.
+pub type Term =
+  | number(F64)
+  | name(Text)
+  | apply(Operation, operands: List<Size>)
+  | choose(condition: Size, if_true: Size, if_false: Size)
+
+// Byte offsets in a Notation's text.
+pub data Span { start: Size, end: Size }
+
+pub data Node { term: Term, span: Span }
+pub data Name { text: Text, span: Span }
+
+// The last node gives the formula's value.
+pub data Formula { name: Name, nodes: List<Node> }
+
+// `text` is the model without its comments, on the same lines.
+pub data Notation { text: Text, inputs: List<Name>, formulas: List<Formula> }
+
+const digits = ascii_set("0123456789")
+const name_bytes = ascii_set_where(c => c is 'a'..='z' | 'A'..='Z' | '0'..='9' | '_')
+const number_bytes = ascii_set_where(c => c is 'a'..='z' | 'A'..='Z' | '0'..='9' | '_' | '.')
+
+pub fn parse(source: Str) -> Notation {
+  text = source.trim_prefix("\u{feff}").lines().map(line => line.cut('#').0).join("\n")
+  var parser = Parser { input: scan.new(text) }, inputs = List<Name>(), formulas = List<Formula>()
+  while parser.input.skip_to_token() is not none {
+    if parser.input.eat_keyword("input", name_bytes) {
+      inputs.push(parser.name())
+      while parser.input.eat_token(",") { inputs.push(parser.name()) }
+    } else {
+      formulas.push(parser.formula())
+    }
+
+    parser.expect_line_end()
+  }
+
+  Notation { text, inputs, formulas }
+}
+
+// Each method that parses part of an expression adds its nodes, and returns the position of the
+// last.
+type Parser { input: Scanner, nodes: List<Node> = [] }
+
+fn Parser.formula(edit self) -> Formula {
+  name = @name()
+  @input.expect_token("=")
+  _ = @sum() catch TooDeep(_) { fail @input.error("the formula is nested too deeply") }
+  Formula { name, nodes: replace(edit @nodes, []) }
+}
+
+fn Parser.name(edit self) -> Name {
+  start = @next_token_start()
+  text = @input.eat_while(name_bytes)
+  if text.is_empty() or digits.has(text[0]) { fail @input.error_at(start, "expected a name") }
+  Name { text, span: Span { start, end: @input.offset() } }
+}
+
+fn Parser.sum(edit self) -> Size {
+  start = @next_token_start()
+  var left = @product()
+  while @eat_operator([:add, :subtract]) is some(operation) {
+    right = @product()
+    left = @add_node(:apply(operation, [left, right]), start)
+  }
+
+  left
+}
+
+fn Parser.product(edit self) -> Size {
+  start = @next_token_start()
+  var left = @factor()
+  while @eat_operator([:multiply, :divide]) is some(operation) {
+    right = @factor()
+    left = @add_node(:apply(operation, [left, right]), start)
+  }
+
+  left
+}
+
+// As in mathematics, -a ^ b is -(a ^ b), and a ^ b ^ c is a ^ (b ^ c).
+fn Parser.factor(edit self) -> Size {
+  max_depth 1000  // Every nested expression comes through here, and the stack has room for these.
+
+  start = @next_token_start()
+  if @input.eat_token("-") {
+    operand = @factor()
+    return @add_node(:apply(:negate, [operand]), start)
+  }
+
+  base = @atom()
+  if not @input.eat_token("^") { return base }
+  exponent = @factor()
+  @add_node(:apply(:power, [base, exponent]), start)
+}
+
+fn Parser.atom(edit self) -> Size {
+  start = @next_token_start()
+  if @input.eat("(") {
+    inner = @sum()
+    @input.expect_token(")")
+    return inner
+  }
+
+  term: Term = match @input.peek() {
+    some('0'..='9' | '.') => :number(@number())
+    some('a'..='z' | 'A'..='Z' | '_') => {
+      name = @name()
+      if not @input.eat_token("(") {
+        :name(name.text)
+      } else if name.text == "if" {
+        @choice()
+      } else {
+        @call(name)
+      }
+    }
+    else => fail @input.error("expected a number, a name or (")
+  }
+
+  @add_node(term, start)
+}
+
+fn Parser.number(edit self) -> F64 {
+  start = @input.offset()
+  first_part = @input.eat_while(number_bytes)
+  has_exponent = first_part.ends_with("e") or first_part.ends_with("E")
+  if has_exponent and (@input.eat("-") or @input.eat("+")) { @input.skip_while(number_bytes) }
+
+  text = @input.text_since(start)
+  numbers.read(text) catch e { fail @input.error_at(start, "{text} {e.complaint}") }
+}
+
+// Parses what follows "if(".
+fn Parser.choice(edit self) -> Term {
+  start = @next_token_start()
+  left = @sum()
+  comparison = @eat_operator(Operation.all.filter(operation => operation.form == :comparison))
+    else fail @input.error("expected a comparison, such as > or ==")
+  right = @sum()
+  condition = @add_node(:apply(comparison, [left, right]), start)
+
+  @input.expect_token(",")
+  if_true = @sum()
+  @input.expect_token(",")
+  if_false = @sum()
+  @input.expect_token(")")
+  :choose(condition, if_true, if_false)
+}
+
+// Parses what follows a function's name and "(".
+fn Parser.call(edit self, name: Name) -> Term {
+  functions = Operation.all.filter(operation => operation.form == :function)
+  function = functions.first_where(operation => operation.symbol == name.text) else {
+    known = functions.map(operation => operation.symbol).join(", ")
+    fail @input.error_at(name.span.start, "{name.text} isn't one of the functions: {known}, if")
+  }
+
+  var operands: List<Size> = [@sum()]
+  while @input.eat_token(",") { operands.push(@sum()) }
+  @input.expect_token(")")
+  if operands.size != function.operand_count {
+    wanted = function.operand_count.with_noun("argument")
+    fail @input.error_at(name.span.start, "{name.text} takes {wanted}")
+  }
+
+  :apply(function, operands)
+}
+
+// The first choice that matches wins, so <= has to come before <.
+fn Parser.eat_operator(edit self, choices: [Operation]) -> Operation? {
+  for operation in choices {
+    if @input.eat_token(operation.symbol) { return operation }
+  }
+
+  none
+}
+
+fn Parser.add_node(edit self, take term: Term, start: Size) -> Size {
+  @nodes.push(Node { term, span: Span { start, end: @last_token_end() } })
+  @nodes.size - 1
+}
+
+fn Parser.expect_line_end(edit self) {
+  if @input.skip_to_token() is not none and not @input.text_since(@last_token_end()).has('\n') {
+    fail @input.error("expected an operator or the end of the line")
+  }
+}
+
+fn Parser.next_token_start(edit self) -> Size {
+  _ = @input.skip_to_token()
+  @input.offset()
+}
+
+// Looking for an operator skips whitespace even if none follows, so this steps back over it.
+fn Parser.last_token_end(self) -> Size { @input.text_since(0).trim_end().size }

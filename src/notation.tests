@@ -1,0 +1,64 @@
+fn bracketed(nodes: [Node], at: Size) -> Text {
+  (head, operands): (Text, List<Size>) = match nodes[at].term {
+    :number(value) => return "{value}"
+    :name(name) => return name
+    :apply(operation, operands) => (operation.symbol, operands)
+    :choose(condition, if_true, if_false) => ("if", [condition, if_true, if_false])
+  }
+
+  inner = operands.map(operand => bracketed(nodes, operand)).join(" ")
+  "({head} {inner})"
+}
+
+// The first formula with all of its brackets, or else the complaint.
+fn parsed(text: Str) -> Text {
+  notation = parse(text) catch e { return "{e.line}:{e.column}: {e.message}" }
+  nodes = notation.formulas[0].nodes
+  bracketed(nodes, nodes.size - 1)
+}
+
+test parsed {
+  "x = a - b - c * d / e"       => "(- (- a b) (/ (* c d) e))"
+  "x = (a + b) * c"             => "(* (+ a b) c)"
+  "x = -a ^ b ^ -c"             => "(- (^ a (^ b (- c))))"
+  "x = 1e-3-.5+2E+2"            => "(+ (- 0.001 0.5) 200)"
+  "x = max(exp(a), 0)"          => "(max (exp a) 0)"
+  "x = if(a + 1 <= b, c, d)"    => "(if (<= (+ a 1) b) c d)"
+  "x = if(a<b, c, d)"           => "(if (< a b) c d)"
+  "x = a # one\r\n  + b\ny = c" => "(+ a b)"
+  "\u{feff}inputs = exp"        => "exp"
+  "x ="                         => "1:4: expected a number, a name or ("
+  "x = 2 y\nz = 1"              => "1:7: expected an operator or the end of the line"
+  "x = a < b"                   => "1:7: expected an operator or the end of the line"
+  "# top\n2x = 1"               => "2:1: expected a name"
+  "input a,"                    => "1:9: expected a name"
+  "x = 2y"                      => "1:5: 2y isn't a number"
+  "x = 1e999"                   => "1:5: 1e999 is too large for a 64-bit float"
+  "x = min(a)"                  => "1:5: min takes 2 arguments"
+  "x = if(a, b, c)"             => "1:9: expected a comparison, such as > or =="
+  "x = log(a)"                  => "1:5: log isn't one of the functions: exp, ln, sqrt, abs, min, max, if"
+}
+
+test "inputs may be declared on several lines" {
+  expect parse("input a, b\nx = a\ninput c").inputs.map(name => name.text) == ["a", "b", "c"]
+}
+
+test "each node knows its own text" {
+  notation = parse("x = (a + 1) * exp(b)  # why\ny = 2")
+  texts = notation.formulas[0].nodes.map(node => notation.text[node.span.start..node.span.end])
+  expect texts == ["a", "1", "a + 1", "b", "exp(b)", "(a + 1) * exp(b)"]
+}
+
+test "a long formula is read, and one that would overflow the stack is refused" {
+  expect parse("x = 1" + " + 1".repeat(50_000)).formulas[0].nodes.size == 100_001
+  expect parsed("x = " + each("(", "-", "exp(", "if(", "2^").repeat(50_000))
+    .ends_with("the formula is nested too deeply")
+}
+
+test "damaged text is read or refused, and never panics" (position: u8, replacement: Char?) {
+  var chars = "input a, b # in\nx = if(a <= 1e-3, -b ^ 2, min(a, .5)) / (a + y)\ny = 2".char_list()
+  at = Int(position) % chars.size
+  if replacement is some(char) { chars[at] = char } else { chars.truncate(at) }
+  text = chars.map(char => "{char}").join("")
+  _ = parse(text) catch e { expect e.line >= 1 }
+}
