@@ -1,0 +1,128 @@
+// Puts a model's formulas in dependency order, as one list of steps that every policy goes through.
+import graph
+import scan
+import ./arithmetic { Operation }
+import ./notation { Name, Notation, Span }
+
+// An operand is the position of an earlier step.
+pub type Action =
+  | input(column: Size)
+  | number(F64)
+  | refer(operand: Size)  // uses an input or another formula by its name
+  | apply(Operation, operands: List<Size>)
+  | choose(condition: Size, if_true: Size, if_false: Size)
+
+// `name` is the input or the formula that the step belongs to. Its last step gives its value.
+pub data Step { action: Action, name: Text, is_last: Bool, span: Span }
+
+pub type Model {
+  // The first steps read these, in this order.
+  pub readonly inputs: List<Text>,
+  pub readonly steps: List<Step>,
+  // The last step of each formula that no other formula uses.
+  pub readonly results: List<Size>,
+  text: Text,
+}
+
+pub fn read(source: Str) -> Model {
+  written = notation.parse(source)
+  if written.formulas.is_empty() { fail error_at(written, 0, "the model has no formulas") }
+  check_names(written)
+
+  var steps = List<Step>(), last_steps = Map<Text, Size>()
+  for column, input in written.inputs {
+    last_steps[input.text] = steps.size
+    steps.push(Step { action: :input(column), name: input.text, is_last: true, span: input.span })
+  }
+
+  needs = dependencies(written)
+  for position in in_order(written, needs) {
+    formula = written.formulas[position]
+    first = steps.size
+    for at, node in formula.nodes {
+      action = action_for(node.term, first, last_steps)
+      is_last = at == formula.nodes.size - 1
+      steps.push(Step { action, name: formula.name.text, is_last, span: node.span })
+    }
+
+    last_steps[formula.name.text] = steps.size - 1
+  }
+
+  var is_needed = List.filled(written.formulas.size, false), results = List<Size>()
+  for position in needs.targets { is_needed[position] = true }
+  for position, formula in written.formulas {
+    if not is_needed[position] { results.push(last_step(last_steps, formula.name.text)) }
+  }
+
+  Model { inputs: written.inputs.map(input => input.text), steps, results, text: written.text }
+}
+
+// What the model says for a step, on one line.
+pub fn Model.source(self, step: Size) -> Text {
+  span = @steps[step].span
+  @text[span.start..span.end].words().list().join(" ")
+}
+
+pub fn Model.line(self, step: Size) -> Int { scan.position(@text, @steps[step].span.start).line }
+
+// Every name has to be defined exactly once.
+fn check_names(written: Notation) {
+  var names: List<Name> = written.inputs + written.formulas.map(formula => formula.name)
+  names.sort_by(name => name.span.start)
+
+  var defined = Set<Text>()
+  for name in names {
+    if defined.has(name.text) {
+      fail error_at(written, name.span.start, "{name.text} is defined twice")
+    }
+
+    defined.add(name.text)
+  }
+
+  for formula in written.formulas {
+    for node in formula.nodes {
+      if node.term is :name(name) and not defined.has(name) {
+        fail error_at(written, node.span.start, "{name} is neither an input nor a formula")
+      }
+    }
+  }
+}
+
+// An edge leads from each formula to each formula that it uses.
+fn dependencies(written: Notation) -> graph.Graph {
+  var positions = Map<Text, Size>()
+  for position, formula in written.formulas { positions[formula.name.text] = position }
+
+  graph.Graph.of(written.formulas, (edges, formula) => {
+    for node in formula.nodes {
+      if node.term is :name(name) and positions.get(name) is some(position) { edges.add(position) }
+    }
+  })
+}
+
+fn in_order(written: Notation, needs: graph.Graph) -> List<u32> {
+  needs.reverse_toposort() catch cycle {
+    names = cycle.nodes.map(position => written.formulas[position].name)
+    circle = (names + [names[0]]).map(name => name.text).join(" -> ")
+    fail error_at(written, names[0].span.start, "{names[0].text} depends on itself: {circle}")
+  }
+}
+
+// `first` is the position of the formula's first step.
+fn action_for(term: notation.Term, first: Size, last_steps: Map<Text, Size>) -> Action {
+  match term {
+    :number(value) => :number(value)
+    :name(name) => :refer(last_step(last_steps, name))
+    :apply(operation, operands) => :apply(operation, operands.map(operand => first + operand))
+    :choose(condition, if_true, if_false) =>
+      :choose(first + condition, first + if_true, first + if_false)
+  }
+}
+
+fn last_step(last_steps: Map<Text, Size>, name: Str) -> Size {
+  last_steps.get(name) else panic("a name gets its steps before anything uses it")
+}
+
+fn error_at(written: Notation, offset: Size, message: Str) -> scan.ParseError {
+  scan.new(written.text).error_at(offset, message)
+}
