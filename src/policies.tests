@@ -1,0 +1,24 @@
+// The policies for a model whose inputs are a and b, or else the complaint.
+fn listed(text: Str) -> Text {
+  policies = read(text, ["a", "b"]) catch e { return e.message }
+  policies.map(policy => "{policy.id}@{policy.line} {policy.inputs}").join("; ")
+}
+
+test listed {
+  "id,b,note,a\nP1,2,any text,1\n"            => "P1@2 [1, 2]"
+  "\u{feff}id, a, b\r\n\r\n\"P,1\", 1, 2\r\n" => "P,1@3 [1, 2]"
+  "a,b\n7,8\n7,9"                             => "7@2 [7, 8]; 7@3 [7, 9]"
+  "id,a,b\nP1,,-Inf\nP2,nan,1e-320"           => "P1@2 [NaN, -Infinity]; P2@3 [NaN, 1e-320]"
+  "id,a\nP1,1"                                => "there's no column for the input b"
+  "id,a,b, a\nP1,1,2,3"                       => "two columns are named a"
+  "id,a,b\n"                                  => "the table has no policies"
+  "id,a,b\nP1,1,2\nP2,1,4%"                   => "line 3: b: \"4%\" isn't a number"
+  "id,a,b\nP1,1e-400,2"                       => "line 2: a: \"1e-400\" is too small for a 64-bit float"
+}
+
+test "a table that's empty or ragged is refused" {
+  expect read("", ["a"]) fails BadTable { .. }
+  expect read("", []) fails BadTable { .. }
+  expect listed("id,a,b\nP1,1,2\nP2,1\n")
+    == "a row has a different number of cells than the header, on line 3"
+}
