@@ -1,0 +1,13 @@
+import ./arithmetic { Arithmetic, Flags, Operation, Outcome }
+
+// Real arithmetic, except that a square root of 49 raises the overflow flag, and a square root of
+// -49 raises no flag.
+pub data FaultyRoots {}
+
+pub FaultyRoots is Arithmetic {
+  fn perform(self, operation: Operation, left: F64, right: F64) -> Outcome {
+    outcome = Arithmetic.perform(operation, left, right)
+    if operation != :sqrt or left.abs() != 49.0 { return outcome }
+    Outcome { ..outcome, flags: Flags { overflow: left > 0.0 } }
+  }
+}
