@@ -1,34 +1,74 @@
 // Walks backward along a tape, from a result to the steps where its trouble began.
+import ./audit { Contradiction }
 import ./blame { Cause }
 import ./tape { Entry, Tape }
 
+pub type Verdict = blamed(Cause) | withheld(Contradiction)
+
 pub data Trail {
   start: Size,
-  cause: Cause,
+  verdict: Verdict,
   // The later steps that passed the trouble along to the result, in order.
-  carriers: List<Size>,
+  carriers: List<Size> = [],
+  // This is none for a contradiction that no result depends on.
+  result: Size? = none,
   // Whether the trouble was covered up on the way, so that the result's value doesn't show it.
-  is_hidden: Bool,
+  is_hidden: Bool = false,
 }
 
-// Returns a trail for each origin of an infinity or a NaN that the result depends on.
-pub fn trace(tape: Tape, result: Size) -> List<Trail> {
-  require result < tape.entries.size
+// Returns all that there is to report about one policy.
+pub fn trace_all(tape: Tape, results: [Size]) -> List<Trail> {
+  var trails = List<Trail>()
+  if tape.entries.all(entry => entry.value.is_finite() and entry.contradiction is none) {
+    return trails
+  }
 
-  is_used = behind(tape, :operand, only(tape, result))
-  is_broken = List.filled_by(tape.entries.size, step => {
-    is_used[step] and not tape.entries[step].value.is_finite()
-  })
+  for target in results { trails.append(trace_result(tape, target)) }
 
+  // A contradiction in a branch that wasn't taken spoils no result, but the user should know of it.
+  for start, entry in tape.entries {
+    if entry.contradiction is some(contradiction)
+        and not trails.any(trail => trail.start == start) {
+      trails.push(Trail { start, verdict: :withheld(contradiction) })
+    }
+  }
+
+  trails
+}
+
+fn trace_result(tape: Tape, target: Size) -> List<Trail> {
+  require target < tape.entries.size
+
+  is_used = behind(tape, :operand, only(tape, target))
+  disputes = disputed_trails(tape, target, is_used)
+  if disputes.is_empty() { blamed_trails(tape, target, is_used) } else { disputes }
+}
+
+// Returns a trail for each contradiction that the target depends on.
+fn disputed_trails(tape: Tape, target: Size, is_used: [Bool]) -> List<Trail> {
+  var trails = List<Trail>()
+  for start, entry in tape.entries {
+    if is_used[start] and entry.contradiction is some(contradiction) {
+      carriers = marked_after(start, ahead(tape, :operand, only(tape, start), is_used))
+      trails.push(Trail { start, verdict: :withheld(contradiction), carriers, result: target })
+    }
+  }
+
+  trails
+}
+
+// Returns a trail for each origin of an infinity or a NaN that the target depends on.
+fn blamed_trails(tape: Tape, target: Size, is_used: [Bool]) -> List<Trail> {
+  is_broken = broken_among(tape, is_used)
   is_involved = behind(tape, :damage, is_broken)
-  damages_result = behind(tape, :damage, only(tape, result))
+  damages_target = behind(tape, :damage, only(tape, target))
 
   var trails = List<Trail>()
   for start, entry in tape.entries {
     if is_involved[start] and entry.health is :began(cause) {
       carriers = carriers_of(tape, start, is_involved, is_used)
-      is_hidden = not (is_broken[result] and damages_result[start])
-      trails.push(Trail { start, cause, carriers, is_hidden })
+      is_hidden = not (is_broken[target] and damages_target[start])
+      trails.push(Trail { start, verdict: :blamed(cause), carriers, result: target, is_hidden })
     }
   }
 
@@ -39,17 +79,21 @@ pub fn trace(tape: Tape, result: Size) -> List<Trail> {
 // harmless. Once a value has broken, all that's worked out from it is in doubt.
 fn carriers_of(tape: Tape, start: Size, is_involved: [Bool], is_used: [Bool]) -> List<Size> {
   is_damaged = ahead(tape, :damage, only(tape, start), is_involved)
-  is_broken = List.filled_by(tape.entries.size, step => {
-    is_damaged[step] and not tape.entries[step].value.is_finite()
-  })
+  is_in_doubt = ahead(tape, :operand, broken_among(tape, is_damaged), is_used)
+  marked_after(start, List.filled_by(is_used.size, step => is_damaged[step] or is_in_doubt[step]))
+}
 
-  is_in_doubt = ahead(tape, :operand, is_broken, is_used)
-  var carriers = List<Size>()
-  for step in start + 1..tape.entries.size {
-    if is_damaged[step] or is_in_doubt[step] { carriers.push(step) }
+fn broken_among(tape: Tape, marks: [Bool]) -> List<Bool> {
+  List.filled_by(marks.size, step => marks[step] and not tape.entries[step].value.is_finite())
+}
+
+fn marked_after(start: Size, marks: [Bool]) -> List<Size> {
+  var steps = List<Size>()
+  for step in start + 1..marks.size {
+    if marks[step] { steps.push(step) }
   }
 
-  carriers
+  steps
 }
 
 // Which of a step's operands a walk follows: all of them, or those that damaged it.

@@ -1,3 +1,5 @@
+import ./arithmetic { Arithmetic }
+import ./helpers { FaultyRoots }
 import ./model { Model }
 import ./tape
 
@@ -8,13 +10,19 @@ fn describe(written: Model, trail: Trail) -> Text {
     .map(step => written.steps[step].name)
     .filter(carrier => carrier != name)
   hidden = if trail.is_hidden { "hidden " } else { "" }
-  "{hidden}{trail.cause.name} in {name}" + carriers.map(carrier => " > {carrier}").join("")
+  verdict = match trail.verdict {
+    :blamed(cause) => cause.name
+    :withheld(_) if trail.result is none => "unused contradiction"
+    :withheld(_) => "contradiction"
+  }
+
+  "{hidden}{verdict} in {name}" + carriers.map(carrier => " > {carrier}").join("")
 }
 
 // Traces a model that has no inputs, and whose formulas are separated by semicolons.
 fn traced(formulas: Str) -> Text {
   written = model.read(formulas.replace(";", "\n"))
-  trails = trace(tape.record(written, []), written.results[0])
+  trails = trace_all(tape.record(written, []), written.results)
   trails.map(trail => describe(written, trail)).join(", ")
 }
 
@@ -55,4 +63,20 @@ test "each origin gets one trail, with all of its carriers" {
   expect traced("a = exp(800); b = exp(-800); r = a * b") == "overflow in a > r, underflow in b > r"
   expect traced("a = exp(800); b = min(a, 1); r = b / 0")
     == "hidden overflow in a > b > r, division_by_zero in r"
+}
+
+test "a contradiction withholds all blame for its result" with Arithmetic = FaultyRoots {} {
+  expect traced("a = sqrt(-49); r = a + 1") == "contradiction in a > r"
+  expect traced("a = sqrt(49); b = exp(a * 200); r = b") == "contradiction in a > b > r"
+  expect traced("a = sqrt(49); b = 1 / 0; r = a + b") == "contradiction in a > r"
+}
+
+test "a contradiction is reported even if nothing is broken" with Arithmetic = FaultyRoots {} {
+  expect traced("a = sqrt(49); r = a + 1") == "contradiction in a > r"
+  expect traced("a = sqrt(49); r = if(1 < 2, 0, a)") == "unused contradiction in a"
+}
+
+test "a result that no contradiction reaches keeps its verdict" with Arithmetic = FaultyRoots {} {
+  expect traced("a = 1 / 0; r = a + sqrt(49); s = a + 1")
+    == "contradiction in r, division_by_zero in a > s"
 }
