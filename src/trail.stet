@@ -36,10 +36,13 @@ pub fn trace_all(tape: Tape, results: [Size]) -> List<Trail> {
   trails
 }
 
+// Marks the step and all that it was worked out from.
+pub fn used_by(tape: Tape, step: Size) -> List<Bool> { behind(tape, :operand, only(tape, step)) }
+
 fn trace_result(tape: Tape, target: Size) -> List<Trail> {
   require target < tape.entries.size
 
-  is_used = behind(tape, :operand, only(tape, target))
+  is_used = used_by(tape, target)
   disputes = disputed_trails(tape, target, is_used)
   if disputes.is_empty() { blamed_trails(tape, target, is_used) } else { disputes }
 }

@@ -1,0 +1,126 @@
+// Puts one trail into words.
+import printf
+import unicode
+import ./arithmetic { Operation }
+import ./audit { Flag }
+import ./model { Model }
+import ./policies { Policy }
+import ./tape { Entry, Tape }
+import ./trail { Trail }
+
+const max_source_width = 44
+
+// A heading with the result, a line with the inputs, and a row for each step that's worth showing.
+pub fn describe(model: Model, policy: Policy, tape: Tape, found: Trail) -> Text {
+  var rows: List<List<Text>> = [row(model, tape, found, found.start)]
+  for step in found.carriers {
+    if model.steps[step].is_last or is_turning_point(tape, tape.entries[step]) {
+      rows.push(row(model, tape, found, step))
+    }
+  }
+
+  var text = "  {policy_label(policy)}: {ending(model, tape, found)}\n"
+  text.add("    inputs: {inputs_behind(model, tape, found.start)}\n")
+  for line in unicode.format_table(rows, []).lines() { text.add("    {line.trim_end()}\n") }
+  text
+}
+
+pub fn policy_label(policy: Policy) -> Text {
+  "{printf.replace_control_chars(policy.id)} (line {policy.line})"
+}
+
+fn ending(model: Model, tape: Tape, found: Trail) -> Text {
+  step = found.result else return "no result depends on this step"
+  value = tape.entries[step].value
+  note = if not found.is_hidden {
+    ""
+  } else if value.is_finite() {
+    ", which looks innocent"
+  } else {
+    ", for another reason"
+  }
+
+  "{model.steps[step].name} = {rounded(value)}{note}"
+}
+
+fn inputs_behind(model: Model, tape: Tape, start: Size) -> Text {
+  is_used = trail.used_by(tape, start)
+  var parts = List<Text>()
+  for step, name in model.inputs {
+    if is_used[step] { parts.push("{name} = {exact(tape.entries[step].value)}") }
+  }
+
+  if parts.is_empty() { "none" } else { parts.join(", ") }
+}
+
+// Whether a value breaks at this step, or stops looking broken.
+fn is_turning_point(tape: Tape, entry: Entry) -> Bool {
+  entry.value.is_finite() == has_broken_operand(tape, entry)
+}
+
+fn has_broken_operand(tape: Tape, entry: Entry) -> Bool {
+  entry.operands.any(operand => not tape.entries[operand].value.is_finite())
+}
+
+fn row(model: Model, tape: Tape, found: Trail, step: Size) -> List<Text> {
+  entry = tape.entries[step]
+  working: Text = match model.steps[step].action {
+    :apply(operation, operands) =>
+      spelled(operation, operands.map(operand => tape.entries[operand].value)) + " = "
+    :input(_) | :number(_) | :refer(_) | :choose(_, _, _) => ""
+  }
+
+  var notes = Flag.all.filter(flag => flag.is_in(entry.flags)).map(flag => "{flag.label} flag")
+  if entry.value.is_finite() and has_broken_operand(tape, entry) { notes.push("hides it") }
+
+  [
+    role(model, found, step),
+    model.steps[step].name,
+    shortened(model.source(step)),
+    working + rounded(entry.value),
+    notes.join(", "),
+  ]
+}
+
+fn role(model: Model, found: Trail, step: Size) -> Str {
+  is_blamed = found.verdict is :blamed(_)
+  if step == found.start {
+    return if is_blamed { "BLAMED" } else { "DISPUTED" }
+  }
+
+  if model.steps[step].name == model.steps[found.start].name { return "then" }
+  if is_blamed { "carrier" } else { "used by" }
+}
+
+fn spelled(operation: Operation, operands: [F64]) -> Text {
+  plain = operands.map(value => rounded(value))
+  bracketed = plain.map(text => if text.starts_with("-") { "({text})" } else { text })
+  match operation.form {
+    :function => operation.symbol + "(" + plain.join(", ") + ")"
+    :prefix => operation.symbol + bracketed[0]
+    :infix => bracketed.join(" {operation.symbol} ")
+    :comparison => "(" + plain.join(" {operation.symbol} ") + ")"
+  }
+}
+
+// The source of a step is always ASCII.
+fn shortened(source: Str) -> Text {
+  if source.size <= max_source_width { return source }
+  kept = (max_source_width - 3) / 2
+  "{source.first_bytes(kept)}...{source.last_bytes(kept)}"
+}
+
+// The sign of a zero decides the sign of the infinity that it leads to.
+fn exact(value: F64) -> Text {
+  if value.bits() == 1 << 63 { "-0" } else { "{value}" }
+}
+
+// Six digits, unless that would pass a value off as 1, where the last digits matter most.
+fn rounded(value: F64) -> Text {
+  if value == 0.0 or not value.is_finite() { return exact(value) }
+  (digits, exponent) = value.abs().decimal_digits() else panic("a finite number has digits")
+  extra = max("{digits}".size - 6, 0)
+  unit = Int(10).pow(extra)
+  short = F64.from_decimal((digits + unit / 2) / unit, exponent + extra)
+  exact(if short == 1.0 { value } else { short.copysign(value) })
+}

@@ -1,0 +1,73 @@
+import ./arithmetic { Arithmetic }
+import ./helpers { FaultyRoots }
+import ./model
+import ./tape
+
+// Describes the first trail of a model whose inputs are a and b.
+fn described(formulas: Str, a: F64, b: F64 = 2.0) -> Text {
+  written = model.read("input a, b\n{formulas}")
+  policy = Policy { id: "P1", line: 2, inputs: [a, b] }
+  run = tape.record(written, policy.inputs)
+  describe(written, policy, run, trail.trace_all(run, written.results)[0]).trim_end()
+}
+
+test "a trail shows the inputs behind the blamed step, and then each carrier" {
+  expect described("p = exp(-a)\nq = p * b\nr = 1 / q + b", 800.0) == """
+      P1 (line 2): r = Infinity
+        inputs: a = 800
+        BLAMED   p  exp(-a)    exp(-800) = 0            underflow flag
+        carrier  q  p * b      0 * 2 = 0
+        carrier  r  1 / q      1 / 0 = Infinity         divide-by-zero flag
+        carrier  r  1 / q + b  Infinity + 2 = Infinity
+    """
+}
+
+test "a trail shows where trouble is hidden, even inside the blamed formula" {
+  expect described("r = 5 + 1 / b ^ a", 2000.0) == """
+      P1 (line 2): r = 5, which looks innocent
+        inputs: a = 2000, b = 2
+        BLAMED  r  b ^ a          2 ^ 2000 = Infinity  overflow flag
+        then    r  1 / b ^ a      1 / Infinity = 0     hides it
+        then    r  5 + 1 / b ^ a  5 + 0 = 5
+    """
+}
+
+test "a trail can begin in the table" {
+  expect described("r = if(a > -1, 1, b)", F64.nan()) == """
+      P1 (line 2): r = 2, which looks innocent
+        inputs: a = NaN
+        BLAMED   a  a                 NaN
+        carrier  r  a > -1            (NaN > -1) = 0  hides it
+        carrier  r  if(a > -1, 1, b)  2
+    """
+}
+
+test "a withheld trail has no blame and no carriers" with Arithmetic = FaultyRoots {} {
+  expect described("p = sqrt(a)\nr = p + 1", 49.0) == """
+      P1 (line 2): r = 8
+        inputs: a = 49
+        DISPUTED  p  sqrt(a)  sqrt(49) = 7  overflow flag
+        used by   r  p + 1    7 + 1 = 8
+    """
+}
+
+test "hidden trouble isn't called innocent if the result is broken anyway" {
+  expect described("r = min(exp(a), 1) / 0", 800.0).contains("r = Infinity, for another reason")
+}
+
+test "a policy's id can't send the terminal commands" {
+  expect policy_label(Policy { id: "\u{1b}[2J", line: 2, inputs: [] }) == "\u{fffd}[2J (line 2)"
+}
+
+test rounded {
+  123456.789      => "123457"
+  -0.000123456449 => "-0.000123456"
+  999999.7        => "1000000"
+  0.9999999999    => "0.9999999999"
+  -0.0            => "-0"
+  5e-324          => "5e-324"
+  F64.max_value() => "1.79769e+308"
+}
+
+expect spelled(:power, [-2.0, 0.5]) == "(-2) ^ 0.5"
+expect shortened("a".repeat(30) + "b".repeat(30)) == "a".repeat(20) + "..." + "b".repeat(20)
