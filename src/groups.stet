@@ -1,0 +1,24 @@
+// Groups the trails that share a cause.
+import ./trail { Verdict }
+
+// Two trails share a cause if the same thing went wrong at the same step.
+pub data Origin { step: Size, verdict: Verdict }
+
+// One trail in words. A policy is known by its line in the table, since ids may repeat.
+pub data Case { origin: Origin, policy_line: Size, text: Text }
+
+pub data Group { origin: Origin, cases: List<Case> }
+
+// A policy has a case for each result that the cause reaches, but it only counts once.
+pub fn Group.policy_count(self) -> Int { Set.of(@cases.map(case => case.policy_line)).size }
+
+// Contradictions come first, and then the causes that reach the most policies.
+pub fn by_origin(cases: [Case]) -> List<Group> {
+  var groups =
+    cases.group_by(case => case.origin).map((origin, members) => Group { origin, cases: members })
+  groups.sort_by(group => {
+    (group.origin.verdict is :blamed(_), -group.policy_count(), group.origin.step)
+  })
+
+  groups
+}
