@@ -1,14 +1,16 @@
 // Decides, for one operation, whether trouble began there or came in with an operand.
 //
 // A value is damaged if it's infinite or a NaN, or if it's tiny only because of an underflow or
-// other damage. Such a false zero does no harm until something divides by it.
-import ./arithmetic { Flags, Operation }
+// other damage. Such a false zero does no harm until something divides by it. A probability or a
+// discount factor that was rounded to exactly 1 is damaged too, since 1 minus it is a false zero.
+import ./arithmetic { Operation, Outcome }
 import ./audit { is_tiny }
 
 pub table Cause    | label: Str          | explanation: Str {
   bad_input        | "bad input"         | "is blank, infinite or not a number in the table"
   overflow         | "overflow"          | "is too large for a 64-bit float"
   underflow        | "underflow"         | "is too small for a 64-bit float"
+  rounded_to_one   | "rounding to 1"     | "is too close to 1 for a 64-bit float to tell them apart"
   division_by_zero | "division by zero"  | "is infinite, because an operand is exactly zero"
   invalid          | "invalid operation" | "has no answer for these operands"
 }
@@ -16,12 +18,27 @@ pub table Cause    | label: Str          | explanation: Str {
 pub data Operand { value: F64, is_damaged: Bool }
 
 // The cause that's to blame if no operand passed its damage on.
-pub fn own_cause(flags: Flags) -> Cause? {
+pub fn own_cause(operation: Operation, left: F64, right: F64, outcome: Outcome) -> Cause? {
+  flags = outcome.flags
   if flags.invalid { return :invalid }
   if flags.divide_by_zero { return :division_by_zero }
   if flags.overflow { return :overflow }
   if flags.underflow { return :underflow }
+  if is_one(outcome.value) and is_near_miss(operation, left, right) { return :rounded_to_one }
   none
+}
+
+fn is_one(value: F64) -> Bool { value.abs() == 1.0 }
+
+// Whether an operation that gave 1 or -1 did so by losing a small quantity altogether.
+fn is_near_miss(operation: Operation, left: F64, right: F64) -> Bool {
+  match operation {
+    :add | :subtract =>
+      (is_one(left) and 0.0 < right.abs() < 1.0) or (is_one(right) and 0.0 < left.abs() < 1.0)
+    :exp => left != 0.0
+    :power => not is_one(left) and right != 0.0
+    else => false
+  }
 }
 
 // Whether the damage in `operands[side]` explains the operation's value.
@@ -37,6 +54,7 @@ pub fn passes_damage(operation: Operation, operands: [Operand], side: Size, valu
   }
 
   if not value.is_finite() { return suspect.explains_break() }
+  if is_one(value) { return suspect.explains_one(value) }
   is_tiny(value) and suspect.explains_tiny(value)
 }
 
@@ -65,13 +83,28 @@ fn Suspect.explains_break(self) -> Bool {
 // A true zero that's multiplied, divided or raised to a power gives a true zero.
 fn Suspect.explains_tiny(self, result: F64) -> Bool {
   match @operation {
-    :add | :subtract | :negate | :abs | :sqrt => is_tiny(@value)
+    :add | :subtract => is_tiny(@value) or is_one(@value)
+    :ln => is_one(@value)
+    :negate | :abs | :sqrt => is_tiny(@value)
     :multiply => is_tiny(@value) and not @other.is_true_zero()
     :divide | :power if @is_left => is_tiny(@value) or not @value.is_finite()
     :divide | :power => not @value.is_finite() and not @other.is_true_zero()
     :exp => not @value.is_finite()
     // These ignore a NaN, so nobody knows whether the zero would have been chosen.
     :min | :max => @value == result or @value.is_nan()
+    :at_most | :at_least | :less | :greater | :equal | :unequal => false
+  }
+}
+
+fn Suspect.explains_one(self, result: F64) -> Bool {
+  match @operation {
+    :add | :subtract => is_tiny(@value) or (is_one(@value) and @other.value.abs() < 1.0)
+    :multiply | :divide | :negate | :abs | :sqrt => is_one(@value)
+    :exp => is_tiny(@value)
+    // A power is truly 1 if its base is a true 1, or its exponent a true zero.
+    :power if @is_left => is_one(@value) and not @other.is_true_zero()
+    :power => is_tiny(@value) and (@other.is_damaged or not is_one(@other.value))
+    :min | :max => @value == result
     :ln | :at_most | :at_least | :less | :greater | :equal | :unequal => false
   }
 }

@@ -10,7 +10,8 @@ fn operand(word: Str) -> Operand {
 // The operands that pass damage on, or else the operation's own cause.
 fn culprit(operation: Operation, words: Str) -> Text {
   operands = words.words().map(word => operand(word))
-  outcome = Arithmetic.perform(operation, operands[0].value, operands[operands.size - 1].value)
+  (left, right) = (operands[0].value, operands[operands.size - 1].value)
+  outcome = Arithmetic.perform(operation, left, right)
   var sides = List<Str>()
   for side in 0..operands.size {
     if passes_damage(operation, operands, side, outcome.value) {
@@ -19,7 +20,7 @@ fn culprit(operation: Operation, words: Str) -> Text {
   }
 
   if not sides.is_empty() { return sides.join(" and ") }
-  own_cause(outcome.flags)?.name else "sound"
+  own_cause(operation, left, right, outcome)?.name else "sound"
 }
 
 test culprit {
@@ -66,4 +67,27 @@ test culprit {
   :max, "-inf 0"            => "sound"
   :max, "nan 0"             => "left"
   :less, "nan 0"            => "sound"
+  :add, "1 1e-20"           => "rounded_to_one"
+  :subtract, "1e-20 1"      => "rounded_to_one"
+  :exp, "-1e-20"            => "rounded_to_one"
+  :power, "0.9 1e-20"       => "rounded_to_one"
+  :subtract, "2 1"          => "sound"
+  :add, "0.25 0.75"         => "sound"
+  :add, "1 0"               => "sound"
+  :exp, "0"                 => "sound"
+  :power, "1 7"             => "sound"
+  :power, "7 0"             => "sound"
+  :subtract, "1 0!"         => "right"
+  :exp, "0!"                => "left"
+  :divide, "1 1!"           => "right"
+  :power, "1! -20"          => "left"
+  :power, "1! 0"            => "sound"
+  :power, "0.9 0!"          => "right"
+  :power, "1 0!"            => "sound"
+  :min, "1! 1"              => "left"
+  :subtract, "1 1!"         => "right"
+  :subtract, "1 1"          => "sound"
+  :ln, "1!"                 => "left"
+  :multiply, "1! 0"         => "sound"
+  :divide, "1! 0"           => "division_by_zero"
 }

@@ -70,7 +70,7 @@ fn Tape.perform(self, operation: Operation, operands: [Size]) -> Entry {
 
   health: Health = if not culprits.is_empty() {
     :carried(culprits)
-  } else if blame.own_cause(outcome.flags) is some(cause) {
+  } else if blame.own_cause(operation, left, right, outcome) is some(cause) {
     :began(cause)
   } else {
     :sound

@@ -35,6 +35,14 @@ test "blame goes to the step where the trouble began" {
   expect traced("a = exp(800); b = 1 / a; r = 1 / b") == "overflow in a > b > r"
 }
 
+test "a zero is followed back through a value that was rounded to 1" {
+  expect traced("p = exp(-50); q = 1 - p; r = 1 / (1 - q)") == "rounded_to_one in q > r"
+  expect traced("p = exp(-800); q = 1 - p; r = 1 / (1 - q)") == "underflow in p > q > r"
+  expect traced("a = 1 + 1e-20; v = a ^ -9; r = (1 - v) / ln(a)") == "rounded_to_one in a > v > r"
+  expect traced("a = 1 + 0; v = a ^ -9; r = (1 - v) / ln(a)") == "invalid in r"
+  expect traced("a = 1 + 1e-20; r = 5 / a") == ""
+}
+
 test "a division is to blame if its zero is a true one" {
   expect traced("a = 3 - 3; b = 1 / a; r = b") == "division_by_zero in b > r"
   expect traced("a = exp(-800); b = 0 * a; r = 1 / b") == "division_by_zero in r"
