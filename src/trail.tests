@@ -1,4 +1,4 @@
-import ./arithmetic { Arithmetic }
+import ./arithmetic { Arithmetic, Operation }
 import ./helpers { FaultyRoots }
 import ./model { Model }
 import ./tape
@@ -46,6 +46,8 @@ test "a zero is followed back through a value that was rounded to 1" {
 test "a division is to blame if its zero is a true one" {
   expect traced("a = 3 - 3; b = 1 / a; r = b") == "division_by_zero in b > r"
   expect traced("a = exp(-800); b = 0 * a; r = 1 / b") == "division_by_zero in r"
+  expect traced("a = 1 / 0; b = 0 * (1 / a); r = 1 / b")
+    == "hidden division_by_zero in a > b > r, division_by_zero in r"
 }
 
 test "an underflow that breaks nothing isn't reported, and nor are its harmless uses" {
@@ -87,4 +89,95 @@ test "a contradiction is reported even if nothing is broken" with Arithmetic = F
 test "a result that no contradiction reaches keeps its verdict" with Arithmetic = FaultyRoots {} {
   expect traced("a = 1 / 0; r = a + sqrt(49); s = a + 1")
     == "contradiction in r, division_by_zero in a > s"
+}
+
+// Products and quotients of powers of two have exact answers that are easy to work out with no
+// floats at all, so they give an independent view of where trouble really begins.
+type Exact = zero | two_to(Int) | undefined
+data Move { is_division: Bool, left: u8, right: u8 }
+type Moves = List<Move> where 1 <= it.size <= 12
+
+fn exact_answer(move: Move, left: Exact, right: Exact) -> Exact {
+  match (left, right) {
+    (_, :zero) => if move.is_division { :undefined } else { :zero }
+    // This stays zero however an undefined operand is mended.
+    (:zero, _) => :zero
+    (:undefined, _) | (_, :undefined) => :undefined
+    (:two_to(a), :two_to(b)) => :two_to(if move.is_division { a - b } else { a + b })
+  }
+}
+
+test "blame agrees with exact arithmetic" (moves: Moves) {
+  var text = "f0 = 2 ^ 600\nf1 = 2 ^ -600\nf2 = 0\nf3 = 8\n"
+  var exact: List<Exact> = [:two_to(600), :two_to(-600), :zero, :two_to(3)]
+  var operands: List<List<Int>> = [[], [], [], []]
+  for move in moves {
+    (left, right) = (Int(move.left) % exact.size, Int(move.right) % exact.size)
+    symbol = if move.is_division { "/" } else { "*" }
+    text.add("f{exact.size} = f{left} {symbol} f{right}\n")
+    exact.push(exact_answer(move, exact[left], exact[right]))
+    operands.push([left, right])
+  }
+
+  written = model.read(text)
+  for found in trace_all(tape.record(written, []), written.results) {
+    formula = written.steps[found.start].name[1..].to_int() else panic("a name is f and a number")
+    (answer, divisor) = (exact[formula], exact[operands[formula][1]])
+    match found.verdict {
+      :blamed(:overflow) => expect answer is :two_to(n) and n > 1023
+      :blamed(:underflow) => expect answer is :two_to(n) and n < -1074
+      :blamed(:division_by_zero | :invalid) => expect divisor == :zero
+      else => panic("nothing else can go wrong here")
+    }
+  }
+}
+
+// A formula that has any operation, on earlier formulas or on awkward numbers.
+data Line { operation: Operation, left: u8, right: u8 }
+type Lines = List<Line> where 1 <= it.size <= 16
+
+fn formula_text(line: Line, names: [Text]) -> Text {
+  (left, right) = (names[Int(line.left) % names.size], names[Int(line.right) % names.size])
+  symbol = line.operation.symbol
+  match line.operation.form {
+    :infix => "{left} {symbol} {right}"
+    :comparison => "if({left} {symbol} 1, {left}, {right})"
+    :function if line.operation.operand_count == 2 => "{symbol}({left}, {right})"
+    :function | :prefix => "{symbol}({left})"
+  }
+}
+
+fn slowly_used(entries: [Entry], step: Size) -> Set<Size> {
+  var used = Set.of([step])
+  for operand in entries[step].operands { used.add_all(slowly_used(entries, operand)) }
+  used
+}
+
+test "in any model, every broken step behind a result is on one of its trails" (lines: Lines) {
+  var names: List<Text> = ["0", "1", "1e300", "1e-300", "(-800)", "bad"], text = "input bad\n"
+  for at, line in lines {
+    text.add("f{at} = {formula_text(line, names)}\n")
+    names.insert(0, "f{at}")  // Small numbers are drawn most often, and this makes long chains.
+  }
+
+  written = model.read(text)
+  run = tape.record(written, [F64.nan()])
+  for target in written.results {
+    trails = trace_all(run, [target])
+    expect trails.any(found => not found.is_hidden) == not run.entries[target].value.is_finite()
+
+    used = slowly_used(run.entries, target)
+    for step in used {
+      expect run.entries[step].value.is_finite()
+        or trails.any(found => found.start == step or found.carriers.has(step))
+    }
+
+    for found in trails {
+      path = [found.start] + found.carriers
+      expect found.verdict is :blamed(_) and path.last() == target
+      expect path.all(step => used.has(step))
+      expect run.entries[found.start].operands.all(step => run.entries[step].value.is_finite())
+      expect found.carriers.all(step => run.entries[step].operands.any(from => path.has(from)))
+    }
+  }
 }
