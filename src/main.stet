@@ -34,7 +34,7 @@ fn run(options: Options) -> Report {
   }
 
   findings = report.investigate(formulas, rows)
-  io.write_stdout(findings.written(formulas)) catch e {
+  io.with_stdout(print => print(findings.written(formulas))) catch e {
     fail CannotRun { message: "the report is incomplete: {e.unquoted()}" }
   }
 
