@@ -28,6 +28,22 @@ pub fn contradiction(
   right: F64,
   outcome: Outcome,
 ) -> Contradiction? {
+  // No flag is accepted beside a value that rules it out.
+  claim if result is none {
+    (not outcome.flags.invalid or outcome.value.is_nan())
+      and (not outcome.flags.divide_by_zero or outcome.value.abs() == F64.infinity())
+      and (not outcome.flags.overflow or outcome.value.abs() == F64.infinity())
+      and (not outcome.flags.underflow or outcome.value.abs() <= F64.smallest_normal())
+  }
+
+  // No infinity or NaN is accepted from finite operands without a flag to account for it.
+  claim if result is none and left.is_finite() and right.is_finite() {
+    outcome.value.is_finite()
+      or outcome.flags.invalid
+      or outcome.flags.divide_by_zero
+      or outcome.flags.overflow
+  }
+
   // Repeating a lone operand lets the rules below look at both.
   call = Call { operation, left, right: if operation.operand_count == 1 { left } else { right } }
   if call.wrong_flag(outcome.value, outcome.flags) is some(flag) {

@@ -45,6 +45,12 @@ fn is_near_miss(operation: Operation, left: F64, right: F64) -> Bool {
 pub fn passes_damage(operation: Operation, operands: [Operand], side: Size, value: F64) -> Bool {
   require side < operands.size
 
+  // A sound operand is never at fault, and a broken one always is if the value is broken too.
+  claim if result { operands[side].is_damaged }
+  claim if operands[side].is_damaged and not operands[side].value.is_finite() {
+    result or value.is_finite()
+  }
+
   if not operands[side].is_damaged { return false }
   suspect = Suspect {
     operation,

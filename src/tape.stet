@@ -20,6 +20,31 @@ pub data Entry {
 
 // There's an entry for each of the model's steps.
 pub type Tape { pub readonly entries: List<Entry> = [] }
+  claim every step, entry in @entries {
+    every operand in entry.operands { operand < step }
+  }
+  claim every entry in @entries { is_consistent(entry, @entries) }
+
+// What the backward walk relies on, in each entry.
+pub spec fn is_consistent(entry: Entry, entries: [Entry]) -> Bool {
+  (every operand in entry.operands { operand < entries.size }) and match entry.health {
+    // An infinity or a NaN can only pass for sound downstream of a contradiction.
+    :sound => entry.value.is_finite()
+      or entry.contradiction is not none
+      or any operand in entry.operands { is_unexplained(entries[operand]) }
+    // A step that was handed a broken value isn't blamed for giving one.
+    :began(_) => entry.value.is_finite() or every operand in entry.operands {
+      entries[operand].value.is_finite() or is_unexplained(entries[operand])
+    }
+    :carried(culprits) => culprits.size > 0 and every culprit in culprits {
+      entry.operands.has(culprit) and entries[culprit].health is not :sound
+    }
+  }
+}
+
+pub spec fn is_unexplained(entry: Entry) -> Bool {
+  not entry.value.is_finite() and entry.health is :sound
+}
 
 // Both branches of an `if` are worked out, so a step has the same position on every policy's tape.
 pub fn record(model: Model, inputs: [F64]) -> Tape {
@@ -55,19 +80,11 @@ fn Tape.copy_of(self, source: Size, take operands: List<Size>) -> Entry {
 }
 
 fn Tape.perform(self, operation: Operation, operands: [Size]) -> Entry {
-  values = operands.map(step => blame.Operand {
-    value: @entries[step].value,
-    is_damaged: @entries[step].health is not :sound,
-  })
+  claim is_consistent(result, @entries)
 
-  (left, right) = (values[0].value, values[values.size - 1].value)
+  (left, right) = (@entries[operands[0]].value, @entries[operands[operands.size - 1]].value)
   outcome = Arithmetic.perform(operation, left, right)
-
-  var culprits = List<Size>()
-  for side, step in operands {
-    if blame.passes_damage(operation, values, side, outcome.value) { culprits.push(step) }
-  }
-
+  culprits = @culprits(operation, operands, outcome.value)
   health: Health = if not culprits.is_empty() {
     :carried(culprits)
   } else if blame.own_cause(operation, left, right, outcome) is some(cause) {
@@ -83,4 +100,37 @@ fn Tape.perform(self, operation: Operation, operands: [Size]) -> Entry {
     flags: outcome.flags,
     contradiction: audit.contradiction(operation, left, right, outcome),
   }
+}
+
+// Returns the operands whose damage explains the value.
+fn Tape.culprits(self, operation: Operation, operands: [Size], value: F64) -> List<Size> {
+  claim every operand in operands { operand < @entries.size }
+  claim every step in result { operands.has(step) and @entries[step].health is not :sound }
+  claim if result.is_empty() and not value.is_finite() {
+    every step in operands {
+      @entries[step].value.is_finite() or @entries[step].health is :sound
+    }
+  }
+
+  values = operands.map(step => blame.Operand {
+    value: @entries[step].value,
+    is_damaged: @entries[step].health is not :sound,
+  })
+
+  var culprits = List<Size>()
+  for side, step in operands {
+    invariant every culprit in culprits {
+      operands.has(culprit) and @entries[culprit].health is not :sound
+    }
+
+    invariant if culprits.is_empty() and not value.is_finite() {
+      every done in 0..side {
+        values[done].value.is_finite() or not values[done].is_damaged
+      }
+    }
+
+    if blame.passes_damage(operation, values, side, value) { culprits.push(step) }
+  }
+
+  culprits
 }
