@@ -1,7 +1,9 @@
 // Walks backward along a tape, from a result to the steps where its trouble began.
+part trail_rules
+
 import ./audit { Contradiction }
 import ./blame { Cause }
-import ./tape { Entry, Tape }
+import ./tape { Entry, Tape, is_unexplained }
 
 pub type Verdict = blamed(Cause) | withheld(Contradiction)
 
@@ -18,12 +20,22 @@ pub data Trail {
 
 // Returns all that there is to report about one policy.
 pub fn trace_all(tape: Tape, results: [Size]) -> List<Trail> {
+  require every target in results { target < tape.entries.size }
+
+  claim every target in results { misses_nothing(tape, target, result) }
+  claim every found in result { is_fair(tape, found) }
+
   var trails = List<Trail>()
   if tape.entries.all(entry => entry.value.is_finite() and entry.contradiction is none) {
     return trails
   }
 
-  for target in results { trails.append(trace_result(tape, target)) }
+  for at, target in results {
+    invariant every done in results[..at] { misses_nothing(tape, done, trails) }
+    invariant every found in trails { is_fair(tape, found) }
+
+    trails.append(trace_result(tape, target))
+  }
 
   // A contradiction in a branch that wasn't taken spoils no result, but the user should know of it.
   for start, entry in tape.entries {
@@ -37,18 +49,52 @@ pub fn trace_all(tape: Tape, results: [Size]) -> List<Trail> {
 }
 
 // Marks the step and all that it was worked out from.
-pub fn used_by(tape: Tape, step: Size) -> List<Bool> { behind(tape, :operand, only(tape, step)) }
+pub fn used_by(tape: Tape, step: Size) -> List<Bool> {
+  claim result.size == tape.entries.size
+  claim every other in 0..result.size { result[other] == depends_on(tape, step, other) }
+
+  marks = behind(tape, :operand, only(tape, step))
+  prove every other in 0..marks.size { marks[other] == depends_on(tape, step, other) } by {
+    marks_are_dependencies(tape, marks, step, other)
+  }
+
+  marks
+}
 
 fn trace_result(tape: Tape, target: Size) -> List<Trail> {
   require target < tape.entries.size
 
+  claim misses_nothing(tape, target, result)
+  claim every found in result { is_fair(tape, found) }
+
   is_used = used_by(tape, target)
   disputes = disputed_trails(tape, target, is_used)
-  if disputes.is_empty() { blamed_trails(tape, target, is_used) } else { disputes }
+  if not disputes.is_empty() { return disputes }
+
+  prove every step in 0..is_used.size {
+    if is_used[step] { not is_unexplained(tape.entries[step]) }
+  } by {
+    unexplained_means_disputed(tape, target, step)
+  }
+
+  blamed_trails(tape, target, is_used)
 }
 
 // Returns a trail for each contradiction that the target depends on.
 fn disputed_trails(tape: Tape, target: Size, is_used: [Bool]) -> List<Trail> {
+  claim every step, entry in tape.entries {
+    if is_used[step] and entry.contradiction is not none { has_trail(result, step, target) }
+  }
+
+  claim every found in result {
+    found.start < tape.entries.size
+      and is_used[found.start]
+      and not found.is_hidden
+      and found.result == target
+      and found.verdict is :withheld(contradiction)
+      and tape.entries[found.start].contradiction == contradiction
+  }
+
   var trails = List<Trail>()
   for start, entry in tape.entries {
     if is_used[start] and entry.contradiction is some(contradiction) {
@@ -62,12 +108,58 @@ fn disputed_trails(tape: Tape, target: Size, is_used: [Bool]) -> List<Trail> {
 
 // Returns a trail for each origin of an infinity or a NaN that the target depends on.
 fn blamed_trails(tape: Tape, target: Size, is_used: [Bool]) -> List<Trail> {
+  require is_used.size == tape.entries.size, target < is_used.size, is_used[target]
+
+  claim every step, entry in tape.entries {
+    if is_used[step] and not entry.value.is_finite() and entry.health is not :sound {
+      not result.is_empty() and (entry.health is not :began(_) or has_trail(result, step, target))
+    }
+  }
+
+  claim if not tape.entries[target].value.is_finite()
+      and tape.entries[target].health is not :sound {
+    any found in result { not found.is_hidden }
+  }
+
+  claim every found in result {
+    found.start < tape.entries.size
+      and found.result == target
+      and found.verdict is :blamed(cause)
+      and tape.entries[found.start].health == :began(cause)
+  }
+
   is_broken = broken_among(tape, is_used)
   is_involved = behind(tape, :damage, is_broken)
   damages_target = behind(tape, :damage, only(tape, target))
+  prove every step, entry in tape.entries {
+    if is_broken[step] and entry.health is not :sound {
+      any start in 0..=step {
+        is_involved[start] and tape.entries[start].health is :began(_)
+      }
+    }
+  } by {
+    damage_has_an_origin(tape, is_involved, is_involved, step)
+  }
+
+  prove if is_broken[target] and tape.entries[target].health is not :sound {
+    any start in 0..=target {
+      is_involved[start] and damages_target[start] and tape.entries[start].health is :began(_)
+    }
+  } by {
+    damage_has_an_origin(tape, is_involved, damages_target, target)
+  }
 
   var trails = List<Trail>()
   for start, entry in tape.entries {
+    invariant every step in 0..start {
+      if is_involved[step] and tape.entries[step].health is :began(_) {
+        any found in trails {
+          found.start == step
+            and found.is_hidden == not (is_broken[target] and damages_target[step])
+        }
+      }
+    }
+
     if is_involved[start] and entry.health is :began(cause) {
       carriers = carriers_of(tape, start, is_involved, is_used)
       is_hidden = not (is_broken[target] and damages_target[start])
@@ -116,10 +208,32 @@ fn only(tape: Tape, step: Size) -> List<Bool> {
 
 // Marks the seeds and every step that leads to one. Links point backward, so one pass is enough.
 fn behind(tape: Tape, link: Link, seeds: [Bool]) -> List<Bool> {
+  require seeds.size == tape.entries.size
+
+  claim result.size == seeds.size and is_closed(tape, link, result)
+  claim every step in 0..seeds.size {
+    result[step] == (seeds[step] or has_marked_user(tape, link, result, step, 0))
+  }
+
   var marks = copy seeds
   for step in reverse 0..tape.entries.size {
+    invariant marks.size == seeds.size
+    invariant every other in 0..seeds.size {
+      marks[other] == (seeds[other] or has_marked_user(tape, link, marks, other, step))
+    }
+
     if not marks[step] { continue }
-    for operand in links(tape.entries[step], link) { marks[operand] = true }
+    operands = links(tape.entries[step], link)
+    prove every operand in operands { operand < step }
+    spec before = marks
+    for at, operand in operands {
+      invariant marks.size == seeds.size
+      invariant every other in 0..seeds.size {
+        marks[other] == (before[other] or operands[..at].has(other))
+      }
+
+      marks[operand] = true
+    }
   }
 
   marks
