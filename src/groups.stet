@@ -14,6 +14,17 @@ pub fn Group.policy_count(self) -> Int { Set.of(@cases.map(case => case.policy_l
 
 // Contradictions come first, and then the causes that reach the most policies.
 pub fn by_origin(cases: [Case]) -> List<Group> {
+  // No case is lost, no group mixes causes, and no cause is split between groups.
+  claim every case in cases {
+    any group in result { group.cases.has(case) }
+  }
+
+  claim every group in result {
+    every case in group.cases { case.origin == group.origin }
+  }
+
+  claim every group in result { result.count(other => other.origin == group.origin) == 1 }
+
   var groups =
     cases.group_by(case => case.origin).map((origin, members) => Group { origin, cases: members })
   groups.sort_by(group => {
