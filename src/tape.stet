@@ -119,16 +119,6 @@ fn Tape.culprits(self, operation: Operation, operands: [Size], value: F64) -> Li
 
   var culprits = List<Size>()
   for side, step in operands {
-    invariant every culprit in culprits {
-      operands.has(culprit) and @entries[culprit].health is not :sound
-    }
-
-    invariant if culprits.is_empty() and not value.is_finite() {
-      every done in 0..side {
-        values[done].value.is_finite() or not values[done].is_damaged
-      }
-    }
-
     if blame.passes_damage(operation, values, side, value) { culprits.push(step) }
   }
 

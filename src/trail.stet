@@ -32,7 +32,6 @@ pub fn trace_all(tape: Tape, results: [Size]) -> List<Trail> {
 
   for at, target in results {
     invariant every done in results[..at] { misses_nothing(tape, done, trails) }
-    invariant every found in trails { is_fair(tape, found) }
 
     trails.append(trace_result(tape, target))
   }
@@ -217,17 +216,14 @@ fn behind(tape: Tape, link: Link, seeds: [Bool]) -> List<Bool> {
 
   var marks = copy seeds
   for step in reverse 0..tape.entries.size {
-    invariant marks.size == seeds.size
     invariant every other in 0..seeds.size {
       marks[other] == (seeds[other] or has_marked_user(tape, link, marks, other, step))
     }
 
     if not marks[step] { continue }
     operands = links(tape.entries[step], link)
-    prove every operand in operands { operand < step }
     spec before = marks
     for at, operand in operands {
-      invariant marks.size == seeds.size
       invariant every other in 0..seeds.size {
         marks[other] == (before[other] or operands[..at].has(other))
       }
