@@ -49,7 +49,7 @@ pub fn trace_all(tape: Tape, results: [Size]) -> List<Trail> {
 
 // Marks the step and all that it was worked out from.
 pub fn used_by(tape: Tape, step: Size) -> List<Bool> {
-  claim result.size == tape.entries.size
+  claim is_closed(tape, :operand, result)
   claim every other in 0..result.size { result[other] == depends_on(tape, step, other) }
 
   marks = behind(tape, :operand, only(tape, step))
@@ -107,7 +107,7 @@ fn disputed_trails(tape: Tape, target: Size, is_used: [Bool]) -> List<Trail> {
 
 // Returns a trail for each origin of an infinity or a NaN that the target depends on.
 fn blamed_trails(tape: Tape, target: Size, is_used: [Bool]) -> List<Trail> {
-  require is_used.size == tape.entries.size, target < is_used.size, is_used[target]
+  proved require is_closed(tape, :operand, is_used), target < is_used.size, is_used[target]
 
   claim every step, entry in tape.entries {
     if is_used[step] and not entry.value.is_finite() and entry.health is not :sound {
@@ -122,6 +122,7 @@ fn blamed_trails(tape: Tape, target: Size, is_used: [Bool]) -> List<Trail> {
 
   claim every found in result {
     found.start < tape.entries.size
+      and is_used[found.start]
       and found.result == target
       and found.verdict is :blamed(cause)
       and tape.entries[found.start].health == :began(cause)
@@ -130,6 +131,12 @@ fn blamed_trails(tape: Tape, target: Size, is_used: [Bool]) -> List<Trail> {
   is_broken = broken_among(tape, is_used)
   is_involved = behind(tape, :damage, is_broken)
   damages_target = behind(tape, :damage, only(tape, target))
+  prove every step in 0..is_used.size {
+    if is_involved[step] { is_used[step] }
+  } by {
+    damage_stays_used(tape, is_involved, is_used, step)
+  }
+
   prove every step, entry in tape.entries {
     if is_broken[step] and entry.health is not :sound {
       any start in 0..=step {

@@ -35,13 +35,19 @@ spec fn misses_nothing(tape: Tape, target: Size, trails: [Trail]) -> Bool {
   }
 }
 
-// Only a step that began some trouble is blamed, and never for a result that's in dispute.
+// Blame only goes to a step behind the result that began some trouble, and never if the result is
+// in dispute. A step that's blamed for an infinity or a NaN had finite operands.
 spec fn is_fair(tape: Tape, found: Trail) -> Bool {
-  found.start < tape.entries.size and match found.verdict {
-    :blamed(cause) => tape.entries[found.start].health == :began(cause)
+  if found.start >= tape.entries.size { return false }
+  entry = tape.entries[found.start]
+  match found.verdict {
+    :blamed(cause) => entry.health == :began(cause)
       and found.result is some(target)
+      and depends_on(tape, target, found.start)
       and not is_disputed(tape, target)
-    :withheld(contradiction) => tape.entries[found.start].contradiction == contradiction
+      and (entry.value.is_finite()
+        or every operand in entry.operands { tape.entries[operand].value.is_finite() })
+    :withheld(contradiction) => entry.contradiction == contradiction
   }
 }
 
@@ -97,5 +103,24 @@ proof fn damage_has_an_origin(tape: Tape, first: [Bool], second: [Bool], step: S
 
   if tape.entries[step].health is :carried(culprits) {
     damage_has_an_origin(tape, first, second, culprits[0])
+  }
+}
+
+// Damage travels along operands, so a walk that follows it stays among the steps that were used.
+proof fn damage_stays_used(tape: Tape, is_involved: [Bool], is_used: [Bool], step: Size) {
+  require is_closed(tape, :operand, is_used), step < is_used.size, is_involved.size == is_used.size
+  require every other in 0..is_used.size {
+    if is_involved[other] {
+      is_used[other] or has_marked_user(tape, :damage, is_involved, other, 0)
+    }
+  }
+
+  decreases is_used.size - step
+  claim if is_involved[step] { is_used[step] }
+
+  prove every user in step + 1..is_used.size {
+    if is_involved[user] { is_used[user] }
+  } by {
+    damage_stays_used(tape, is_involved, is_used, user)
   }
 }
