@@ -14,3 +14,19 @@
 5. The flags that I'm shown belong to that one operation, and are never left over from an earlier one.
 6. Policies are grouped together exactly when they share a cause, and grouping loses none of them.
 7. The order in which I write my formulas doesn't change a result.
+
+## Other rules
+- A zero is false if it comes from an underflow or from an infinity, as in `1 / inf`. If dividing by a false zero breaks
+  a result, the blame goes back to where it came from. If the zero is a true one, the division is blamed.
+- A number that underflowed but didn't reach zero is treated like a false zero, until it's scaled back into range.
+- A sum, an `exp` or a power that's rounded to exactly 1, such as `1 + 1e-18`, is blamed if `1 - x` or `ln(x)` then gives
+  a zero that breaks a result. Other rounding isn't followed, so the zero in `100 + 1e-18 - 100` counts as a true one.
+- If `min` or `max` has a tie between a false value and a true one, it's taken to have chosen the false one.
+- Any infinity or NaN that a result depends on is reported, even one that `min`, `max` or a comparison was meant to drop.
+- A result with several causes has a trail for each, so a policy can be in several groups.
+- A contradiction in a branch that wasn't taken is reported too, and gives exit code 3, but withholds no other verdict.
+- Contradictions are listed first, and then the causes that reach the most policies.
+- A trail lists the inputs behind its first step in full. Other values are shown to six digits, unless they'd look like 1.
+- A number in the model or the table that would be read as infinity or as a false zero, such as 1e999, is refused.
+- A table with no policies is refused. Ids may repeat, since each trail gives the policy's line too.
+- A formula that's nested about 1,000 deep is refused, so that it can't overflow the stack.
