@@ -64,3 +64,10 @@ test "a contradiction is explained, and other policies keep their verdicts"
         BLAMED  r  sqrt(a)  sqrt(-1) = NaN  invalid flag
     """
 }
+
+test "a contradiction with the operands is worded as one" {
+  expect clash(Contradiction { flag: :overflow, is_raised: true, evidence: :operands })
+    == "raised the overflow flag, but its operands rule that out"
+  expect clash(Contradiction { flag: :invalid, is_raised: false, evidence: :operands })
+    == "didn't raise the invalid flag, but its operands call for it"
+}

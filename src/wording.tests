@@ -70,4 +70,13 @@ test rounded {
 }
 
 expect spelled(:power, [-2.0, 0.5]) == "(-2) ^ 0.5"
+expect spelled(:negate, [-2.0]) == "-(-2)"
 expect shortened("a".repeat(30) + "b".repeat(30)) == "a".repeat(20) + "..." + "b".repeat(20)
+
+test "a contradiction that no result uses is still shown" with Arithmetic = FaultyRoots {} {
+  expect described("r = if(a > 0, b, sqrt(49))", 1.0) == """
+      P1 (line 2): no result depends on this step
+        inputs: none
+        DISPUTED  r  sqrt(49)  sqrt(49) = 7  overflow flag
+    """
+}
