@@ -22,6 +22,9 @@
 - A sum, an `exp` or a power that's rounded to exactly 1, such as `1 + 1e-18`, is blamed if `1 - x` or `ln(x)` then gives
   a zero that breaks a result. Other rounding isn't followed, so the zero in `100 + 1e-18 - 100` counts as a true one.
 - If `min` or `max` has a tie between a false value and a true one, it's taken to have chosen the false one.
+- The test in an `if` is in doubt if it has a NaN, or a tie with a false value, as `s > 0` does when `s` underflowed. If the
+  `if` then gives 0, 1, an infinity or a NaN, that's followed back through the test, unless the other branch truly has
+  the same value.
 - Any infinity or NaN that a result depends on is reported, even one that `min`, `max` or a comparison was meant to drop.
 - A result with several causes has a trail for each, so a policy can be in several groups.
 - A contradiction in a branch that wasn't taken is reported too, and gives exit code 3, but withholds no other verdict.

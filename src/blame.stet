@@ -3,6 +3,7 @@
 // A value is damaged if it's infinite or a NaN, or if it's tiny only because of an underflow or
 // other damage. Such a false zero does no harm until something divides by it. A probability or a
 // discount factor that was rounded to exactly 1 is damaged too, since 1 minus it is a false zero.
+// So is a comparison that damage decided, since an `if` may then choose a zero that it shouldn't.
 import ./arithmetic { Operation, Outcome }
 import ./audit { is_tiny }
 
@@ -64,6 +65,14 @@ pub fn passes_damage(operation: Operation, operands: [Operand], side: Size, valu
   is_tiny(value) and suspect.explains_tiny(value)
 }
 
+// Whether the damage in an `if`'s test explains its value. `other` is the branch that wasn't taken.
+pub fn test_passes_damage(test: Operand, chosen: Operand, other: Operand) -> Bool {
+  is_same_either_way = not other.is_damaged and other.value == chosen.value
+  test.is_damaged
+    and not is_same_either_way
+    and (is_tiny(chosen.value) or is_one(chosen.value) or not chosen.value.is_finite())
+}
+
 // A damaged operand. If the operation has only one, `other` is the same.
 data Suspect { operation: Operation, value: F64, is_left: Bool, other: Operand }
 
@@ -98,7 +107,7 @@ fn Suspect.explains_tiny(self, result: F64) -> Bool {
     :exp => not @value.is_finite()
     // These ignore a NaN, so nobody knows whether the zero would have been chosen.
     :min | :max => @value == result or @value.is_nan()
-    :at_most | :at_least | :less | :greater | :equal | :unequal => false
+    :at_most | :at_least | :less | :greater | :equal | :unequal => @decides_comparison()
   }
 }
 
@@ -111,6 +120,10 @@ fn Suspect.explains_one(self, result: F64) -> Bool {
     :power if @is_left => is_one(@value) and not @other.is_true_zero()
     :power => is_tiny(@value) and (@other.is_damaged or not is_one(@other.value))
     :min | :max => @value == result
-    :ln | :at_most | :at_least | :less | :greater | :equal | :unequal => false
+    :ln => false
+    :at_most | :at_least | :less | :greater | :equal | :unequal => @decides_comparison()
   }
 }
+
+// Rounding keeps numbers in order, but it can make them tie. A NaN might have been anything.
+fn Suspect.decides_comparison(self) -> Bool { @value == @other.value or @value.is_nan() }

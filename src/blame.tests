@@ -66,7 +66,13 @@ test culprit {
   :max, "0! 5"              => "sound"
   :max, "-inf 0"            => "sound"
   :max, "nan 0"             => "left"
-  :less, "nan 0"            => "sound"
+  :less, "nan 0"            => "left"
+  :greater, "0! 0"          => "left"
+  :equal, "1 1!"            => "right"
+  :less, "inf inf"          => "left and right"
+  :greater, "0! 1e-12"      => "sound"
+  :greater, "inf 0"         => "sound"
+  :less, "0! nan"           => "right"
   :add, "1 1e-20"           => "rounded_to_one"
   :subtract, "1e-20 1"      => "rounded_to_one"
   :exp, "-1e-20"            => "rounded_to_one"

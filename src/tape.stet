@@ -59,11 +59,12 @@ fn Tape.add(edit self, action: Action, inputs: [F64]) {
   entry = match action {
     :input(column) => given(inputs[column])
     :number(value) => given(value)
-    :refer(operand) => @copy_of(operand, [operand])
+    :refer(operand) => @copy_of(operand)
     :apply(operation, operands) => @perform(operation, operands)
-    :choose(condition, if_true, if_false) => {
-      chosen = if @entries[condition].value == 0.0 { if_false } else { if_true }
-      @copy_of(chosen, [condition, chosen])
+    :choose(condition, if_true, if_false) => if @entries[condition].value == 0.0 {
+      @choose(condition, if_false, if_true)
+    } else {
+      @choose(condition, if_true, if_false)
     }
   }
 
@@ -74,9 +75,27 @@ fn given(value: F64) -> Entry {
   Entry { value, health: if value.is_finite() { :sound } else { :began(:bad_input) } }
 }
 
-fn Tape.copy_of(self, source: Size, take operands: List<Size>) -> Entry {
+fn Entry.as_operand(self) -> blame.Operand {
+  blame.Operand { value: @value, is_damaged: @health is not :sound }
+}
+
+fn Tape.copy_of(self, source: Size) -> Entry {
   health: Health = if @entries[source].health is :sound { :sound } else { :carried([source]) }
-  Entry { value: @entries[source].value, health, operands }
+  Entry { value: @entries[source].value, health, operands: [source] }
+}
+
+// `other` is the branch that wasn't taken.
+fn Tape.choose(self, condition: Size, chosen: Size, other: Size) -> Entry {
+  (test, branch) = (@entries[condition].as_operand(), @entries[chosen].as_operand())
+  var culprits = List<Size>()
+  if blame.test_passes_damage(test, branch, @entries[other].as_operand()) {
+    culprits.push(condition)
+  }
+
+  if branch.is_damaged { culprits.push(chosen) }
+
+  health: Health = if culprits.is_empty() { :sound } else { :carried(culprits) }
+  Entry { value: branch.value, health, operands: [condition, chosen] }
 }
 
 fn Tape.perform(self, operation: Operation, operands: [Size]) -> Entry {
@@ -112,11 +131,7 @@ fn Tape.culprits(self, operation: Operation, operands: [Size], value: F64) -> Li
     }
   }
 
-  values = operands.map(step => blame.Operand {
-    value: @entries[step].value,
-    is_damaged: @entries[step].health is not :sound,
-  })
-
+  values = operands.map(step => @entries[step].as_operand())
   var culprits = List<Size>()
   for side, step in operands {
     if blame.passes_damage(operation, values, side, value) { culprits.push(step) }

@@ -43,6 +43,25 @@ test "a zero is followed back through a value that was rounded to 1" {
   expect traced("a = 1 + 1e-20; r = 5 / a") == ""
 }
 
+test "a zero that an `if` chose is followed back through a test that damage decided" {
+  choice = each("max(s, 0)", "if(s > 0, s, 0)", "if(s <= 0, 0, s)", "if(0 == s, 0, 7)")
+  expect traced("s = exp(-800); w = {choice}; r = 5 / w") == "underflow in s > w > r"
+  expect traced("s = 0 / 0; w = if(s > 0, s, 0); r = 5 / w") == "invalid in s > w > r"
+}
+
+test "so is a 1 or an infinity that it chose" {
+  expect traced("s = exp(-800); q = if(s > 0, 0.5, 1); r = 5 / ln(q)") == "underflow in s > q > r"
+  expect traced("q = 1 - 1e-20; w = if(q < 1, 7, 0); r = 5 / w") == "rounded_to_one in q > w > r"
+  expect traced("s = exp(-800); b = 1 / 0; r = if(s > 0, 7, b)")
+    == "underflow in s > r, division_by_zero in b > r"
+}
+
+test "a test isn't followed if the damage made no difference" {
+  choice = each("if(s > 1e-12, s, 0)", "if(s > 0, s * 0, 0)", "0 * if(s > 0, s, 0)")
+  expect traced("s = exp(-800); w = {choice}; r = 5 / w") == "division_by_zero in r"
+  expect traced("s = exp(-800); r = if(s > 0, 5 / s, 0)") == ""
+}
+
 test "a division is to blame if its zero is a true one" {
   expect traced("a = 3 - 3; b = 1 / a; r = b") == "division_by_zero in b > r"
   expect traced("a = exp(-800); b = 0 * a; r = 1 / b") == "division_by_zero in r"

@@ -3,7 +3,7 @@ import printf
 import unicode
 import ./arithmetic { Operation }
 import ./audit { Flag }
-import ./model { Model }
+import ./model { Action, Model }
 import ./policies { Policy }
 import ./tape { Entry, Tape }
 import ./trail { Trail }
@@ -14,7 +14,10 @@ const max_source_width = 44
 pub fn describe(model: Model, policy: Policy, tape: Tape, found: Trail) -> Text {
   var rows: List<List<Text>> = [row(model, tape, found, found.start)]
   for step in found.carriers {
-    if model.steps[step].is_last or is_turning_point(tape, tape.entries[step]) {
+    entry = tape.entries[step]
+    if model.steps[step].is_last
+        or is_turning_point(tape, entry)
+        or is_doubtful_test(model.steps[step].action, entry) {
       rows.push(row(model, tape, found, step))
     }
   }
@@ -56,6 +59,10 @@ fn inputs_behind(model: Model, tape: Tape, start: Size) -> Text {
 // Whether a value breaks at this step, or stops looking broken.
 fn is_turning_point(tape: Tape, entry: Entry) -> Bool {
   entry.value.is_finite() == has_broken_operand(tape, entry)
+}
+
+fn is_doubtful_test(action: Action, entry: Entry) -> Bool {
+  action is :apply(operation, _) and operation.form == :comparison and entry.health is :carried(_)
 }
 
 fn has_broken_operand(tape: Tape, entry: Entry) -> Bool {

@@ -32,6 +32,17 @@ test "a trail shows where trouble is hidden, even inside the blamed formula" {
     """
 }
 
+test "a trail shows a test that a false zero decided" {
+  expect described("s = exp(-a)\nw = if(s > 0, s, 0)\nr = 5 / w", 800.0) == """
+      P1 (line 2): r = Infinity
+        inputs: a = 800
+        BLAMED   s  exp(-a)          exp(-800) = 0     underflow flag
+        carrier  w  s > 0            (0 > 0) = 0
+        carrier  w  if(s > 0, s, 0)  0
+        carrier  r  5 / w            5 / 0 = Infinity  divide-by-zero flag
+    """
+}
+
 test "a trail can begin in the table" {
   expect described("r = if(a > -1, 1, b)", F64.nan()) == """
       P1 (line 2): r = 2, which looks innocent
