@@ -5,6 +5,9 @@
   probabilities underflow all the time and do no harm, so one is reported only if it leads to an infinity or a NaN.
 - **How far does a contradiction reach?** "That trail" is taken to be everything behind one result of one policy. A
   contradiction at any step that the result used withholds all blame for it. Other results keep their verdicts.
+- **How far should a doubtful `if` be followed?** Only if it gives 0, 1, an infinity or a NaN. With an underflowed `s`,
+  `1 / (if(s > 0, 7, 3) - 3)` and `sqrt(if(s > 0, 1, -1))` blame the division and the root. The tracer doesn't know a false
+  zero's real size either, so it believes a test such as `s * 1e300 > 1e-100`. Both would need a second run in wider numbers.
 
 ## Rules that must always hold
 1. Every result that comes out infinite or not a number gets a trail.
@@ -22,6 +25,7 @@
 - A sum, an `exp` or a power that's rounded to exactly 1, such as `1 + 1e-18`, is blamed if `1 - x` or `ln(x)` then gives
   a zero that breaks a result. Other rounding isn't followed, so the zero in `100 + 1e-18 - 100` counts as a true one.
 - If `min` or `max` has a tie between a false value and a true one, it's taken to have chosen the false one.
+  If it drops a NaN in favor of 0 or 1, that 0 or 1 is false.
 - The test in an `if` is in doubt if it has a NaN, or a tie with a false value, as `s > 0` does when `s` underflowed. If the
   `if` then gives 0, 1, an infinity or a NaN, that's followed back through the test, unless the other branch truly has
   the same value.

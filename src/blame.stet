@@ -113,13 +113,13 @@ fn Suspect.explains_tiny(self, result: F64) -> Bool {
 
 fn Suspect.explains_one(self, result: F64) -> Bool {
   match @operation {
-    :add | :subtract => is_tiny(@value) or (is_one(@value) and @other.value.abs() < 1.0)
+    :add | :subtract => is_tiny(@value) or is_one(@value)
     :multiply | :divide | :negate | :abs | :sqrt => is_one(@value)
     :exp => is_tiny(@value)
     // A power is truly 1 if its base is a true 1, or its exponent a true zero.
     :power if @is_left => is_one(@value) and not @other.is_true_zero()
     :power => is_tiny(@value) and (@other.is_damaged or not is_one(@other.value))
-    :min | :max => @value == result
+    :min | :max => @value == result or @value.is_nan()
     :ln => false
     :at_most | :at_least | :less | :greater | :equal | :unequal => @decides_comparison()
   }

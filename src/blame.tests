@@ -91,6 +91,8 @@ test culprit {
   :power, "0.9 0!"          => "right"
   :power, "1 0!"            => "sound"
   :min, "1! 1"              => "left"
+  :min, "nan 1"             => "left"
+  :subtract, "2 1!"         => "right"
   :subtract, "1 1!"         => "right"
   :subtract, "1 1"          => "sound"
   :ln, "1!"                 => "left"

@@ -41,6 +41,8 @@ test "a zero is followed back through a value that was rounded to 1" {
   expect traced("a = 1 + 1e-20; v = a ^ -9; r = (1 - v) / ln(a)") == "rounded_to_one in a > v > r"
   expect traced("a = 1 + 0; v = a ^ -9; r = (1 - v) / ln(a)") == "invalid in r"
   expect traced("a = 1 + 1e-20; r = 5 / a") == ""
+  expect traced("a = 1 + 1e-20; v = 2 - a; r = 5 / ln(v)") == "rounded_to_one in a > v > r"
+  expect traced("a = 0 / 0; q = min(a, 1); r = 5 / (1 - q)") == "invalid in a > q > r"
 }
 
 test "a zero that an `if` chose is followed back through a test that damage decided" {

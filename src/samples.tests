@@ -1,0 +1,89 @@
+// Made-up models that are full of trouble, for the tests that try many.
+import random
+import ./arithmetic { Operation }
+
+// A formula with one operation. A comparison is the test of an `if`, and only it uses the branches.
+pub data Line {
+  name: Text,
+  operation: Operation,
+  left: Text,
+  right: Text,
+  if_true: Text = "",
+  if_false: Text = "",
+}
+
+pub fn Line.written(self) -> Text {
+  symbol = @operation.symbol
+  formula = match @operation.form {
+    :infix => "{@left} {symbol} {@right}"
+    :comparison => "if({@left} {symbol} {@right}, {@if_true}, {@if_false})"
+    :function if @operation.operand_count == 2 => "{symbol}({@left}, {@right})"
+    :function | :prefix => "{symbol}({@left})"
+  }
+
+  "{@name} = {formula}"
+}
+
+pub table Input | value: F64 {
+  zero          | 0.0
+  one           | 1.0
+  minus_one     | -1.0
+  two           | 2.0
+  minus_two     | -2.0
+  half          | 0.5
+  large         | 1e200
+  small         | 1e-200
+  smaller       | 1e-120
+  blank         | F64.nan()
+}
+
+// Each kind of false value, on both sides of the true one.
+pub fn false_values() -> List<Line> {
+  [
+    Line { name: "above_zero", operation: :multiply, left: "small", right: "small" },
+    Line { name: "below_zero", operation: :negate, left: "above_zero", right: "above_zero" },
+    Line { name: "subnormal", operation: :multiply, left: "small", right: "smaller" },
+    Line { name: "above_one", operation: :add, left: "one", right: "small" },
+    Line { name: "below_one", operation: :subtract, left: "one", right: "small" },
+    Line { name: "near_minus_one", operation: :add, left: "minus_one", right: "small" },
+    Line { name: "too_large", operation: :multiply, left: "large", right: "large" },
+    Line { name: "too_low", operation: :negate, left: "too_large", right: "too_large" },
+  ]
+}
+
+pub fn first_names() -> List<Text> {
+  Input.all.map(input => "{input.name}") + false_values().map(line => line.name)
+}
+
+// The false values, and then `count` formulas that each use any operation on any earlier names.
+pub fn random_lines(edit rng: random.Rng, count: Size) -> List<Line> {
+  var lines = false_values(), names = first_names()
+  for at in 0..count {
+    lines.push(Line {
+      name: "f{at}",
+      operation: Operation.all[rng.below(Operation.all.size)],
+      left: earlier_name(edit rng, names),
+      right: earlier_name(edit rng, names),
+      if_true: earlier_name(edit rng, names),
+      if_false: earlier_name(edit rng, names),
+    })
+
+    names.push("f{at}")
+  }
+
+  lines
+}
+
+// Half are among the latest three, which makes long chains.
+fn earlier_name(edit rng: random.Rng, names: [Text]) -> Text {
+  names[names.size - 1 - rng.below(if rng.below(2) == 0 { 3 } else { names.size })]
+}
+
+pub fn model_text(lines: [Line]) -> Text {
+  "input "
+    + Input.all.map(input => input.name).join(", ")
+    + "\n"
+    + lines.map(line => line.written()).join("\n")
+}
+
+pub fn input_values() -> List<F64> { Input.all.map(input => input.value) }
