@@ -4,7 +4,9 @@
 // other damage. Such a false zero does no harm until something divides by it. A probability or a
 // discount factor that was rounded to exactly 1 is damaged too, since 1 minus it is a false zero.
 // So is a comparison that damage decided, since an `if` may then choose a zero that it shouldn't.
-import ./arithmetic { Operation, Outcome }
+part blame_rules
+
+import ./arithmetic { Flags, Operation, Outcome }
 import ./audit { is_tiny }
 
 pub table Cause    | label: Str          | explanation: Str {
@@ -20,6 +22,25 @@ pub data Operand { value: F64, is_damaged: Bool }
 
 // The cause that's to blame if no operand passed its damage on.
 pub fn own_cause(operation: Operation, left: F64, right: F64, outcome: Outcome) -> Cause? {
+  // A flag always gives a cause, and a cause that's named for a flag is never given without it.
+  claim (result is none | some(:rounded_to_one)) == (outcome.flags == Flags {})
+  claim (result != :invalid or outcome.flags.invalid)
+    and (result != :division_by_zero or outcome.flags.divide_by_zero)
+    and (result != :overflow or outcome.flags.overflow)
+    and (result != :underflow or outcome.flags.underflow)
+    and (result != :rounded_to_one or outcome.value.abs() == 1.0)
+    and result != :bad_input
+
+  // A 1 that has swallowed a small quantity isn't taken for a true one.
+  claim if outcome.value == 1.0 and match operation {
+    :add | :subtract => left == 1.0 and 0.0 < right.abs() < 1.0
+    :exp => left != 0.0
+    :power => left.abs() != 1.0 and right != 0.0
+    else => false
+  } {
+    result is not none
+  }
+
   flags = outcome.flags
   if flags.invalid { return :invalid }
   if flags.divide_by_zero { return :division_by_zero }
@@ -52,6 +73,14 @@ pub fn passes_damage(operation: Operation, operands: [Operand], side: Size, valu
     result or value.is_finite()
   }
 
+  // A false value is followed through the steps that keep it false, up to the one that it breaks.
+  spec other = operands[operands.size - 1 - side]
+  spec step = Step { operation, operand: operands[side].value, is_left: side == 0, other, value }
+  claim if operands[side].is_damaged and step.has_to_pass_damage() { result }
+
+  // A true zero is never made out to be false, and never excused for the division that it breaks.
+  claim if step.is_beyond_doubt() { not result }
+
   if not operands[side].is_damaged { return false }
   suspect = Suspect {
     operation,
@@ -67,6 +96,16 @@ pub fn passes_damage(operation: Operation, operands: [Operand], side: Size, valu
 
 // Whether the damage in an `if`'s test explains its value. `other` is the branch that wasn't taken.
 pub fn test_passes_damage(test: Operand, chosen: Operand, other: Operand) -> Bool {
+  // A zero, a 1 or a broken value that a doubtful test chose is followed back through that test.
+  claim if test.is_damaged and (other.is_damaged or other.value != chosen.value) {
+    result or (chosen.value.is_finite() and chosen.value != 0.0 and chosen.value.abs() != 1.0)
+  }
+
+  // A test isn't at fault if it's sound, or if the other branch truly has the same value.
+  claim if result {
+    test.is_damaged and (other.is_damaged or other.value != chosen.value)
+  }
+
   is_same_either_way = not other.is_damaged and other.value == chosen.value
   test.is_damaged
     and not is_same_either_way
