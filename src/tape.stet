@@ -1,5 +1,7 @@
 // Runs one policy through a model, and records what happened at each step.
-import ./arithmetic { Arithmetic, Flags, Operation }
+part tape_rules
+
+import ./arithmetic { Arithmetic, Flags, Operation, Outcome }
 import ./audit { Contradiction }
 import ./blame { Cause }
 import ./model { Action, Model }
@@ -50,12 +52,35 @@ pub spec fn is_unexplained(entry: Entry) -> Bool {
 pub fn record(model: Model, inputs: [F64]) -> Tape {
   require inputs.size == model.inputs.size
 
+  // Each entry has the operands that the model gives its step, and is judged by its own flags.
+  claim is_run_of(result, model, inputs)
+  claim every step, entry in result.entries {
+    was_answered(entry, model.steps[step].action, result.entries[..step])
+  }
+
   var tape = Tape {}
-  for step in model.steps { tape.add(step.action, inputs) }
+  for at, step in model.steps {
+    invariant tape.entries.size == at
+    invariant every done, entry in tape.entries {
+      is_record_of(entry, model.steps[done].action, tape.entries[..done], inputs)
+    }
+
+    invariant every done, entry in tape.entries {
+      was_answered(entry, model.steps[done].action, tape.entries[..done])
+    }
+
+    tape.add(step.action, inputs)
+  }
+
   tape
 }
 
 fn Tape.add(edit self, action: Action, inputs: [F64]) {
+  claim @entries.size == (old @entries).size + 1
+    and identical(@entries[..@entries.size - 1], old @entries)
+  claim is_record_of(@entries[@entries.size - 1], action, old @entries, inputs)
+  claim was_answered(@entries[@entries.size - 1], action, old @entries)
+
   entry = match action {
     :input(column) => given(inputs[column])
     :number(value) => given(value)
@@ -100,6 +125,7 @@ fn Tape.choose(self, condition: Size, chosen: Size, other: Size) -> Entry {
 
 fn Tape.perform(self, operation: Operation, operands: [Size]) -> Entry {
   claim is_consistent(result, @entries)
+  claim is_performed(result, operation, operands, @entries)
 
   (left, right) = (@entries[operands[0]].value, @entries[operands[operands.size - 1]].value)
   outcome = Arithmetic.perform(operation, left, right)
@@ -125,6 +151,7 @@ fn Tape.perform(self, operation: Operation, operands: [Size]) -> Entry {
 fn Tape.culprits(self, operation: Operation, operands: [Size], value: F64) -> List<Size> {
   claim every operand in operands { operand < @entries.size }
   claim every step in result { operands.has(step) and @entries[step].health is not :sound }
+  claim are_culprits(result, operation, operands, @entries, value)
   claim if result.is_empty() and not value.is_finite() {
     every step in operands {
       @entries[step].value.is_finite() or @entries[step].health is :sound
