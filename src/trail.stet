@@ -24,6 +24,14 @@ pub fn trace_all(tape: Tape, results: [Size]) -> List<Trail> {
 
   claim every target in results { misses_nothing(tape, target, result) }
   claim every found in result { is_fair(tape, found) }
+  claim every target in results { finds_each_origin(tape, target, result) }
+  claim every found in result { is_complete(tape, found) }
+
+  // The user hears of every contradiction, even one that no result depends on.
+  claim every step, entry in tape.entries {
+    entry.contradiction is none
+      or any found in result { found.start == step and found.verdict is :withheld(_) }
+  }
 
   var trails = List<Trail>()
   if tape.entries.all(entry => entry.value.is_finite() and entry.contradiction is none) {
@@ -32,6 +40,7 @@ pub fn trace_all(tape: Tape, results: [Size]) -> List<Trail> {
 
   for at, target in results {
     invariant every done in results[..at] { misses_nothing(tape, done, trails) }
+    invariant every done in results[..at] { finds_each_origin(tape, done, trails) }
 
     trails.append(trace_result(tape, target))
   }
@@ -65,6 +74,8 @@ fn trace_result(tape: Tape, target: Size) -> List<Trail> {
 
   claim misses_nothing(tape, target, result)
   claim every found in result { is_fair(tape, found) }
+  claim finds_each_origin(tape, target, result)
+  claim every found in result { is_complete(tape, found) }
 
   is_used = used_by(tape, target)
   disputes = disputed_trails(tape, target, is_used)
@@ -81,6 +92,9 @@ fn trace_result(tape: Tape, target: Size) -> List<Trail> {
 
 // Returns a trail for each contradiction that the target depends on.
 fn disputed_trails(tape: Tape, target: Size, is_used: [Bool]) -> List<Trail> {
+  proved require marks_dependencies(tape, target, is_used), is_closed(tape, :operand, is_used)
+
+  claim every found in result { is_complete(tape, found) }
   claim every step, entry in tape.entries {
     if is_used[step] and entry.contradiction is not none { has_trail(result, step, target) }
   }
@@ -108,6 +122,14 @@ fn disputed_trails(tape: Tape, target: Size, is_used: [Bool]) -> List<Trail> {
 // Returns a trail for each origin of an infinity or a NaN that the target depends on.
 fn blamed_trails(tape: Tape, target: Size, is_used: [Bool]) -> List<Trail> {
   proved require is_closed(tape, :operand, is_used), target < is_used.size, is_used[target]
+  proved require marks_dependencies(tape, target, is_used)
+
+  claim every found in result { is_complete(tape, found) }
+  claim every step, entry in tape.entries {
+    if entry.health is :began(_) and does_harm(tape, target, step) {
+      has_trail(result, step, target)
+    }
+  }
 
   claim every step, entry in tape.entries {
     if is_used[step] and not entry.value.is_finite() and entry.health is not :sound {
@@ -131,6 +153,11 @@ fn blamed_trails(tape: Tape, target: Size, is_used: [Bool]) -> List<Trail> {
   is_broken = broken_among(tape, is_used)
   is_involved = behind(tape, :damage, is_broken)
   damages_target = behind(tape, :damage, only(tape, target))
+  prove every step in 0..is_used.size { is_involved[step] == does_harm(tape, target, step) }
+  prove every step in 0..is_used.size {
+    damages_target[step] == leads_to(tape, :damage, step, target)
+  }
+
   prove every step in 0..is_used.size {
     if is_involved[step] { is_used[step] }
   } by {
@@ -179,6 +206,25 @@ fn blamed_trails(tape: Tape, target: Size, is_used: [Bool]) -> List<Trail> {
 // A false zero is followed only on its way to an infinity or a NaN, since its other uses are
 // harmless. Once a value has broken, all that's worked out from it is in doubt.
 fn carriers_of(tape: Tape, start: Size, is_involved: [Bool], is_used: [Bool]) -> List<Size> {
+  proved require is_closed(tape, :damage, is_involved), is_closed(tape, :operand, is_used)
+  proved require start < is_involved.size, is_involved[start]
+  proved require every step in 0..is_used.size {
+    if is_involved[step] { is_used[step] }
+  }
+
+  claim is_rising(result)
+  claim every step in result { start < step < is_used.size }
+  claim every step in start + 1..is_used.size {
+    result.has(step)
+      == ((is_involved[step] and leads_to(tape, :damage, start, step))
+        or (is_used[step] and any broken in 0..is_used.size {
+          is_involved[broken]
+            and not tape.entries[broken].value.is_finite()
+            and leads_to(tape, :damage, start, broken)
+            and leads_to(tape, :operand, broken, step)
+        }))
+  }
+
   is_damaged = ahead(tape, :damage, only(tape, start), is_involved)
   is_in_doubt = ahead(tape, :operand, broken_among(tape, is_damaged), is_used)
   marked_after(start, List.filled_by(is_used.size, step => is_damaged[step] or is_in_doubt[step]))
@@ -189,6 +235,10 @@ fn broken_among(tape: Tape, marks: [Bool]) -> List<Bool> {
 }
 
 fn marked_after(start: Size, marks: [Bool]) -> List<Size> {
+  claim is_rising(result)
+  claim every step in result { start < step < marks.size }
+  claim every step in start + 1..marks.size { result.has(step) == marks[step] }
+
   var steps = List<Size>()
   for step in start + 1..marks.size {
     if marks[step] { steps.push(step) }
@@ -221,6 +271,12 @@ fn behind(tape: Tape, link: Link, seeds: [Bool]) -> List<Bool> {
     result[step] == (seeds[step] or has_marked_user(tape, link, result, step, 0))
   }
 
+  claim every step in 0..seeds.size {
+    result[step] == any seed in 0..seeds.size { seeds[seed] and leads_to(tape, link, step, seed) }
+  } by {
+    marks_lead_to_seeds(tape, link, seeds, result, step)
+  }
+
   var marks = copy seeds
   for step in reverse 0..tape.entries.size {
     invariant every other in 0..seeds.size {
@@ -244,8 +300,26 @@ fn behind(tape: Tape, link: Link, seeds: [Bool]) -> List<Bool> {
 
 // Marks the seeds and every step that they lead to through allowed steps.
 fn ahead(tape: Tape, link: Link, seeds: [Bool], is_allowed: [Bool]) -> List<Bool> {
+  proved require is_closed(tape, link, is_allowed), seeds.size == is_allowed.size
+  proved require every step in 0..seeds.size {
+    if seeds[step] { is_allowed[step] }
+  }
+
+  claim result.size == seeds.size
+  claim every step in 0..seeds.size {
+    result[step] == (is_allowed[step] and follows_a_seed(tape, link, seeds, step))
+  }
+
   var marks = copy seeds
   for step, entry in tape.entries {
+    invariant marks.size == seeds.size
+    invariant every other in 0..step {
+      marks[other] == (is_allowed[other] and follows_a_seed(tape, link, seeds, other))
+    }
+
+    invariant every other in step..seeds.size { marks[other] == seeds[other] }
+
+    proof seeds_come_by_a_link(tape, link, seeds, step)
     if is_allowed[step] and links(entry, link).any(operand => marks[operand]) { marks[step] = true }
   }
 

@@ -1,6 +1,8 @@
+import random
 import ./arithmetic { Arithmetic, Operation }
 import ./helpers { FaultyRoots }
 import ./model { Model }
+import ./samples
 import ./tape
 
 fn describe(written: Model, trail: Trail) -> Text {
@@ -199,6 +201,34 @@ test "in any model, every broken step behind a result is on one of its trails" (
       expect path.all(step => used.has(step))
       expect run.entries[found.start].operands.all(step => run.entries[step].value.is_finite())
       expect found.carriers.all(step => run.entries[step].operands.any(from => path.has(from)))
+    }
+  }
+}
+
+test "a trail has no gap, whether the trouble is a false zero, in plain sight or hidden" (
+  seed: u64,
+) {
+  var rng = random.new(seed)
+  written = model.read(samples.model_text(samples.random_lines(edit rng, 14)))
+  run = tape.record(written, samples.input_values())
+  for found in trace_all(run, written.results) {
+    target = found.result else panic("only a contradiction can lack a result")
+    path = [found.start] + found.carriers
+    is_used = used_by(run, target)
+
+    // Each step hands the trouble to a later one, until it reaches the result.
+    for step in path {
+      expect step == target or found.carriers.any(user => run.entries[user].operands.has(step))
+    }
+
+    var is_after_break = List<Bool>()
+    for step, entry in run.entries {
+      is_handed_on = entry.operands.any(operand => is_after_break[operand])
+      if is_handed_on and is_used[step] { expect found.carriers.has(step) }
+
+      // Until something has broken, only a damaged value is a carrier.
+      if found.carriers.has(step) and not is_handed_on { expect entry.health is :carried(_) }
+      is_after_break.push(is_handed_on or (path.has(step) and not entry.value.is_finite()))
     }
   }
 }

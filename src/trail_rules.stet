@@ -51,6 +51,83 @@ spec fn is_fair(tape: Tape, found: Trail) -> Bool {
   }
 }
 
+// Whether `to` is `from`, or is worked out from it along links of this kind.
+spec fn leads_to(tape: Tape, link: Link, from: Size, to: Size) -> Bool {
+  decreases tape.entries.size - from
+
+  from == to or any user in 0..tape.entries.size {
+    user > from and links(tape.entries[user], link).has(from) and leads_to(tape, link, user, to)
+  }
+}
+
+// The step's damage, which may be a false zero, reaches an infinity or a NaN behind the target.
+spec fn does_harm(tape: Tape, target: Size, step: Size) -> Bool {
+  any broken, entry in tape.entries {
+    not entry.value.is_finite()
+      and depends_on(tape, target, broken)
+      and leads_to(tape, :damage, step, broken)
+  }
+}
+
+// Each step that began some harm has a trail, even if its own value is finite.
+spec fn finds_each_origin(tape: Tape, target: Size, trails: [Trail]) -> Bool {
+  is_disputed(tape, target) or every step, entry in tape.entries {
+    if entry.health is :began(_) and does_harm(tape, target, step) {
+      has_trail(trails, step, target)
+    }
+  }
+}
+
+// A carrier takes the damage toward a break, or else takes what broke toward the target, even if
+// the trouble is hidden by then.
+spec fn is_carrier(tape: Tape, start: Size, target: Size, step: Size) -> Bool {
+  (leads_to(tape, :damage, start, step) and does_harm(tape, target, step))
+    or (depends_on(tape, target, step) and any broken, entry in tape.entries {
+      not entry.value.is_finite()
+        and depends_on(tape, target, broken)
+        and leads_to(tape, :damage, start, broken)
+        and leads_to(tape, :operand, broken, step)
+    })
+}
+
+// The trail lists exactly the steps that passed its trouble along, in order. If it blames a step,
+// that step did harm, and the trail is called hidden unless the damage broke the result itself.
+spec fn is_complete(tape: Tape, found: Trail) -> Bool {
+  opaque
+
+  target = found.result else return found.carriers.size == 0
+  target < tape.entries.size
+    and is_rising(found.carriers)
+    and (every step in found.carriers { found.start < step < tape.entries.size })
+    and match found.verdict {
+      :blamed(_) => does_harm(tape, target, found.start)
+        and found.is_hidden
+          == (tape.entries[target].value.is_finite()
+            or not leads_to(tape, :damage, found.start, target))
+        and every step in found.start + 1..tape.entries.size {
+          found.carriers.has(step) == is_carrier(tape, found.start, target, step)
+        }
+      :withheld(_) => every step in found.start + 1..tape.entries.size {
+        found.carriers.has(step)
+          == (depends_on(tape, target, step) and leads_to(tape, :operand, found.start, step))
+      }
+    }
+}
+
+spec fn is_rising(steps: [Size]) -> Bool {
+  every at in 1..steps.size { steps[at - 1] < steps[at] }
+}
+
+spec fn marks_dependencies(tape: Tape, target: Size, marks: [Bool]) -> Bool {
+  target < tape.entries.size
+    and marks.size == tape.entries.size
+    and every step in 0..marks.size { marks[step] == depends_on(tape, target, step) }
+}
+
+spec fn follows_a_seed(tape: Tape, link: Link, seeds: [Bool], step: Size) -> Bool {
+  any seed in 0..seeds.size { seeds[seed] and leads_to(tape, link, seed, step) }
+}
+
 spec fn is_closed(tape: Tape, link: Link, marks: [Bool]) -> Bool {
   marks.size == tape.entries.size and every step, entry in tape.entries {
     if marks[step] {
@@ -122,5 +199,55 @@ proof fn damage_stays_used(tape: Tape, is_involved: [Bool], is_used: [Bool], ste
     if is_involved[user] { is_used[user] }
   } by {
     damage_stays_used(tape, is_involved, is_used, user)
+  }
+}
+
+proof fn marks_lead_to_seeds(tape: Tape, link: Link, seeds: [Bool], marks: [Bool], step: Size) {
+  require marks.size == tape.entries.size, seeds.size == marks.size, 0 <= step < marks.size
+  require every other in 0..marks.size {
+    marks[other] == (seeds[other] or has_marked_user(tape, link, marks, other, 0))
+  }
+
+  decreases marks.size - step
+  claim marks[step]
+    == any seed in 0..seeds.size { seeds[seed] and leads_to(tape, link, step, seed) }
+
+  prove every user in step + 1..marks.size {
+    marks[user] == any seed in 0..seeds.size { seeds[seed] and leads_to(tape, link, user, seed) }
+  } by {
+    marks_lead_to_seeds(tape, link, seeds, marks, user)
+  }
+}
+
+// A path can be taken apart at its last link, as well as at its first.
+proof fn last_link(tape: Tape, link: Link, from: Size, to: Size) {
+  require from < tape.entries.size, to < tape.entries.size
+  decreases tape.entries.size - from
+  claim leads_to(tape, link, from, to)
+    == (from == to
+      or any operand in links(tape.entries[to], link) { leads_to(tape, link, from, operand) })
+
+  prove every user in from + 1..tape.entries.size {
+    leads_to(tape, link, user, to)
+      == (user == to
+        or any operand in links(tape.entries[to], link) { leads_to(tape, link, user, operand) })
+  } by {
+    last_link(tape, link, user, to)
+  }
+}
+
+proof fn seeds_come_by_a_link(tape: Tape, link: Link, seeds: [Bool], step: Size) {
+  require seeds.size == tape.entries.size, step < seeds.size
+  claim follows_a_seed(tape, link, seeds, step)
+    == (seeds[step] or any operand in links(tape.entries[step], link) {
+      follows_a_seed(tape, link, seeds, operand)
+    })
+
+  prove every seed in 0..seeds.size {
+    leads_to(tape, link, seed, step)
+      == (seed == step
+        or any operand in links(tape.entries[step], link) { leads_to(tape, link, seed, operand) })
+  } by {
+    last_link(tape, link, seed, step)
   }
 }
