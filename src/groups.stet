@@ -25,6 +25,11 @@ pub fn by_origin(cases: [Case]) -> List<Group> {
 
   claim every group in result { result.count(other => other.origin == group.origin) == 1 }
 
+  // No case is made up or repeated, and a group keeps the table's order.
+  claim every group in result {
+    group.cases.size > 0 and group.cases == cases.filter(case => case.origin == group.origin)
+  }
+
   var groups =
     cases.group_by(case => case.origin).map((origin, members) => Group { origin, cases: members })
   groups.sort_by(group => {

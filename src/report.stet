@@ -1,23 +1,70 @@
 // Traces every policy, and writes the report: a tally, the causes, and then each cause's trails.
+part report_rules
+
 import unicode
 import ./audit { Contradiction }
 import ./groups { Case, Group, Origin }
 import ./model { Model }
 import ./policies { Policy }
-import ./tape
-import ./trail
+import ./tape { Tape }
+import ./trail { Trail }
 import ./wording
 
 // These count policies. One with a withheld verdict may be broken or have hidden trouble too.
 pub data Tally { checked: Int, broken: Int = 0, hidden: Int = 0, withheld: Int = 0 }
 
-pub data Report { tally: Tally, groups: List<Group> }
+pub data Report {
+  tally: Tally,
+  groups: List<Group>,
+  // What was found for each policy, in the table's order.
+  findings: ProofOnly<List<Finding>>,
+}
 
 pub fn investigate(model: Model, policies: [Policy]) -> Report {
+  // Each policy is run on its own inputs, and traced in full.
+  claim result.findings.size == policies.size
+    and every at, finding in result.findings { is_finding_for(finding, model, policies[at]) }
+
+  // Each trail is in the group of its cause, under its policy, and the groups hold nothing else.
+  claim every finding in result.findings {
+    every found in finding.trails {
+      any group in result.groups {
+        group.origin.step == found.start
+          and group.origin.verdict == found.verdict
+          and any case in group.cases { describes(case, model, finding.policy, finding.run, found) }
+      }
+    }
+  }
+
+  claim every group in result.groups {
+    group.cases.size > 0 and every case in group.cases {
+      case.origin == group.origin and was_found(case, model, result.findings)
+    }
+  }
+
+  claim every group in result.groups {
+    result.groups.count(other => other.origin == group.origin) == 1
+  }
+
+  claim result.tally.checked == policies.size and is_tally_of(result.tally, model, result.findings)
+
   var tally = Tally { checked: policies.size }, cases = List<Case>()
-  for policy in policies {
+  var findings: ProofOnly<List<Finding>> = proof_only([])
+  for at, policy in policies {
+    invariant findings.size == at
+      and every done, finding in findings { is_finding_for(finding, model, policies[done]) }
+    invariant every finding in findings {
+      every found in finding.trails {
+        any case in cases { describes(case, model, finding.policy, finding.run, found) }
+      }
+    }
+
+    invariant every case in cases { was_found(case, model, findings) }
+    invariant tally.checked == policies.size and is_tally_of(tally, model, findings)
+
     run = tape.record(model, policy.inputs)
     trails = trail.trace_all(run, model.results)
+    findings = proof_only(findings + [Finding { policy, run, trails }])
     if model.results.any(step => not run.entries[step].value.is_finite()) {
       tally.broken += 1
     } else if trails.any(found => found.is_hidden) {
@@ -26,16 +73,21 @@ pub fn investigate(model: Model, policies: [Policy]) -> Report {
 
     if trails.any(found => found.verdict is :withheld(_)) { tally.withheld += 1 }
 
-    for found in trails {
-      cases.push(Case {
-        origin: Origin { step: found.start, verdict: found.verdict },
-        policy_line: policy.line,
-        text: wording.describe(model, policy, run, found),
-      })
-    }
+    cases.append(cases_for(model, policy, run, trails))
   }
 
-  Report { tally, groups: groups.by_origin(cases) }
+  Report { tally, groups: groups.by_origin(cases), findings }
+}
+
+fn cases_for(model: Model, policy: Policy, run: Tape, trails: [Trail]) -> List<Case> {
+  claim result.size == trails.size
+    and every at, case in result { describes(case, model, policy, run, trails[at]) }
+
+  trails.map(found => Case {
+    origin: Origin { step: found.start, verdict: found.verdict },
+    policy_line: policy.line,
+    text: wording.describe(model, policy, run, found),
+  })
 }
 
 pub fn Report.written(self, model: Model) -> Text {

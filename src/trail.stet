@@ -26,12 +26,8 @@ pub fn trace_all(tape: Tape, results: [Size]) -> List<Trail> {
   claim every found in result { is_fair(tape, found) }
   claim every target in results { finds_each_origin(tape, target, result) }
   claim every found in result { is_complete(tape, found) }
-
-  // The user hears of every contradiction, even one that no result depends on.
-  claim every step, entry in tape.entries {
-    entry.contradiction is none
-      or any found in result { found.start == step and found.verdict is :withheld(_) }
-  }
+  claim tells_each_contradiction(tape, result)
+  claim is_account_of(result, tape, results)
 
   var trails = List<Trail>()
   if tape.entries.all(entry => entry.value.is_finite() and entry.contradiction is none) {

@@ -1,6 +1,25 @@
 // The terms in which trail.stet states its claims, and the lemmas that prove them.
 part of trail
 
+// All that `trace_all` claims of its trails, for other modules to pass on.
+pub spec fn is_account_of(trails: [Trail], tape: Tape, results: [Size]) -> Bool {
+  opaque
+
+  (every target in results {
+    misses_nothing(tape, target, trails) and finds_each_origin(tape, target, trails)
+  })
+    and (every found in trails { is_fair(tape, found) and is_complete(tape, found) })
+    and tells_each_contradiction(tape, trails)
+}
+
+// The user hears of every contradiction, even one that no result depends on.
+spec fn tells_each_contradiction(tape: Tape, trails: [Trail]) -> Bool {
+  every step, entry in tape.entries {
+    entry.contradiction is none
+      or any found in trails { found.start == step and found.verdict is :withheld(_) }
+  }
+}
+
 spec fn depends_on(tape: Tape, target: Size, step: Size) -> Bool {
   decreases tape.entries.size - step
 

@@ -1,0 +1,41 @@
+// The terms in which report.stet states its claims.
+part of report
+
+pub spec data Finding { policy: Policy, run: Tape, trails: List<Trail> }
+
+spec fn is_finding_for(finding: Finding, model: Model, policy: Policy) -> Bool {
+  opaque
+
+  identical(finding.policy, policy)
+    and tape.is_run_of(finding.run, model, policy.inputs)
+    and trail.is_account_of(finding.trails, finding.run, model.results)
+}
+
+spec fn describes(case: Case, model: Model, policy: Policy, run: Tape, found: Trail) -> Bool {
+  case.origin.step == found.start
+    and case.origin.verdict == found.verdict
+    and case.policy_line == policy.line
+    and wording.describe(model, policy, run, found) returns _
+    and case.text == wording.describe(model, policy, run, found)
+}
+
+spec fn was_found(case: Case, model: Model, findings: [Finding]) -> Bool {
+  any finding in findings {
+    any found in finding.trails { describes(case, model, finding.policy, finding.run, found) }
+  }
+}
+
+spec fn is_tally_of(tally: Tally, model: Model, findings: [Finding]) -> Bool {
+  tally.broken == findings.count(finding => is_broken(finding, model))
+    and tally.hidden == findings.count(
+      finding => not is_broken(finding, model) and finding.trails.any(found => found.is_hidden)
+    )
+    and tally.withheld
+      == findings.count(finding => finding.trails.any(found => found.verdict is :withheld(_)))
+}
+
+spec fn is_broken(finding: Finding, model: Model) -> Bool {
+  any step in model.results {
+    step < finding.run.entries.size and not finding.run.entries[step].value.is_finite()
+  }
+}
