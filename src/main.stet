@@ -25,6 +25,18 @@ fn read_file(file: cli.File) -> Text {
 }
 
 fn run(options: Options) -> Report {
+  // All that's printed is the report on the model and the table that were read.
+  claim if succeeds {
+    any report.investigate(formulas, rows) returned findings {
+      (any model.read returned read { identical(read, formulas) })
+        and (any policies.read(_, inputs) returned read {
+          identical(read, rows) and inputs == formulas.inputs
+        })
+        and identical(result, findings)
+        and io.printed() == findings.written(formulas).bytes
+    }
+  }
+
   formulas = model.read(read_file(options.model)) catch scan.ParseError(e) {
     fail CannotRun { message: "{options.model.path()}:{e.line}:{e.column}: {e.message}" }
   }

@@ -91,6 +91,8 @@ fn cases_for(model: Model, policy: Policy, run: Tape, trails: [Trail]) -> List<C
 }
 
 pub fn Report.written(self, model: Model) -> Text {
+  claim every at, group in @groups { result.contains(section(model, at + 1, group)) }
+
   checked = "Checked {policy_count(@tally.checked)}"
   if @groups.is_empty() { return "{checked}, and found no trouble.\n" }
 
@@ -109,11 +111,27 @@ pub fn Report.written(self, model: Model) -> Text {
 
   text.add(unicode.format_table(overview, [:right]))
   for at, group in @groups {
-    text.add("\n== {at + 1}. {title(model, group.origin)}\n{explanation(model, group.origin)}\n")
-    for case in group.cases { text.add("\n{case.text}") }
+    invariant every done in 0..at { text.contains(section(model, done + 1, @groups[done])) }
+
+    text.add(section(model, at + 1, group))
   }
 
   text
+}
+
+fn section(model: Model, number: Int, group: Group) -> Text {
+  // The cause's heading is followed by each of its trails, and by nothing else.
+  claim result.bytes
+    == heading(model, number, group.origin).bytes
+      + group.cases.flat_map(case => ['\n'] + case.text.bytes)
+
+  var text = heading(model, number, group.origin)
+  for case in group.cases { text.add("\n{case.text}") }
+  text
+}
+
+fn heading(model: Model, number: Int, origin: Origin) -> Text {
+  "\n== {number}. {title(model, origin)}\n{explanation(model, origin)}\n"
 }
 
 fn policy_count(count: Int) -> Text { count.with_noun("policy", "policies") }

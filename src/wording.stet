@@ -12,6 +12,8 @@ const max_source_width = 44
 
 // A heading with the result, a line with the inputs, and a row for each step that's worth showing.
 pub fn describe(model: Model, policy: Policy, tape: Tape, found: Trail) -> Text {
+  claim result.starts_with("  {printf.replace_control_chars(policy.id)} (line {policy.line}): ")
+
   var rows: List<List<Text>> = [row(model, tape, found, found.start)]
   for step in found.carriers {
     entry = tape.entries[step]
