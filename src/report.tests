@@ -1,7 +1,9 @@
+import random
 import ./arithmetic { Arithmetic }
 import ./helpers { FaultyRoots }
 import ./model
 import ./policies
+import ./samples
 
 fn report_for(formulas: Str, rows: Str) -> Text {
   written = model.read("input a\n{formulas}")
@@ -70,4 +72,72 @@ test "a contradiction with the operands is worded as one" {
     == "raised the overflow flag, but its operands rule that out"
   expect clash(Contradiction { flag: :invalid, is_raised: false, evidence: :operands })
     == "didn't raise the invalid flag, but its operands call for it"
+}
+
+// Every policy has the same awkward inputs, dealt out differently. FaultyRoots disputes the 49s.
+fn random_policies(edit rng: random.Rng) -> List<Policy> {
+  var rows = List<Policy>(), inputs = samples.input_values()
+  for line in 2..6 {
+    rows.push(Policy { id: "P{line % 3}", line, inputs })
+    inputs[rng.below(inputs.size)] = if line % 2 == 0 { 49.0 } else { -49.0 }
+    rng.shuffle(edit inputs)
+  }
+
+  rows
+}
+
+// Each group with its trails, leaving out line numbers and the order of whatever has no order of
+// its own.
+fn contents(written: Model, found: Report) -> List<Text> {
+  found.groups
+    .map(group => {
+      trails = group.cases.map(case => case.text.lines().sorted().join("\n")).sorted()
+      "{title(written, group.origin)}: {written.source(group.origin.step)}\n" + trails.join("\n\n")
+    })
+    .sorted()
+}
+
+fn values(written: Model, policy: Policy) -> List<Text> {
+  var named = List<Text>()
+  for step, entry in tape.record(written, policy.inputs).entries {
+    if written.steps[step].is_last {
+      named.push("{written.steps[step].name} = {entry.value.bits()}")
+    }
+  }
+
+  named.sorted()
+}
+
+test "the order of the formulas changes no value, trail or group" (seed: u64)
+    with Arithmetic = FaultyRoots {} {
+  var rng = random.new(seed)
+  text = samples.model_text(samples.random_lines(edit rng, 12))
+  var lines = text.lines()
+  rng.shuffle(edit lines)
+  (first, second) = (model.read(text), model.read(lines.join("\n")))
+
+  rows = random_policies(edit rng)
+  for policy in rows { expect values(first, policy) == values(second, policy) }
+
+  (before, after) = (investigate(first, rows), investigate(second, rows))
+  expect before.tally == after.tally
+  expect contents(first, before) == contents(second, after)
+  expect before.groups.map(group => group.policy_count())
+    == after.groups.map(group => group.policy_count())
+}
+
+test "a policy has the same trails in a table as it has alone, and counts once for each cause" (
+  seed: u64,
+) with Arithmetic = FaultyRoots {} {
+  var rng = random.new(seed)
+  written = model.read(samples.model_text(samples.random_lines(edit rng, 12)))
+  rows = random_policies(edit rng)
+  alone = rows.flat_map(policy => investigate(written, [policy]).groups)
+  together = investigate(written, rows).groups
+
+  expect together.sum(group => group.policy_count()) == alone.size
+  for group in together {
+    parts = alone.filter(part => part.origin == group.origin)
+    expect group.cases == parts.flat_map(part => part.cases) and group.policy_count() == parts.size
+  }
 }

@@ -1,6 +1,8 @@
+import random
 import ./arithmetic { Arithmetic }
 import ./helpers { FaultyRoots }
 import ./model
+import ./samples
 import ./tape
 
 // Describes the first trail of a model whose inputs are a and b.
@@ -90,4 +92,25 @@ test "a contradiction that no result uses is still shown" with Arithmetic = Faul
         inputs: none
         DISPUTED  r  sqrt(49)  sqrt(49) = 7  overflow flag
     """
+}
+
+test "a trail blames one formula, and names every other that it went through as a carrier" (
+  seed: u64,
+) {
+  var rng = random.new(seed)
+  written = model.read(samples.model_text(samples.random_lines(edit rng, 12)))
+  policy = Policy { id: "P1", line: 2, inputs: samples.input_values() }
+  run = tape.record(written, policy.inputs)
+  for found in trail.trace_all(run, written.results) {
+    blamed = written.steps[found.start].name
+    carriers = found.carriers.map(step => written.steps[step].name).filter(name => name != blamed)
+    var expected = ["BLAMED {blamed}"] + carriers.map(name => "carrier {name}")
+    var shown = describe(written, policy, run, found)
+      .lines()[2..]
+      .map(line => line.words().list()[..2].join(" "))
+      .filter(row => row != "then {blamed}")
+    expected.dedup()
+    shown.dedup()
+    expect shown == expected
+  }
 }
