@@ -44,6 +44,18 @@ pub fn contradiction(
       or outcome.flags.overflow
   }
 
+  // Of the four basic operations, a right answer that's well in range is never disputed. A wrong
+  // one can't cover up an infinity or a NaN that finite operands should have given.
+  spec is_basic = operation is :add | :subtract | :multiply | :divide
+  spec due = basic_answer(operation, left, right)
+  claim if is_basic and outcome.flags == Flags {} and outcome.value == due {
+    result is none or not due.is_finite() or due.abs() <= F64.smallest_normal()
+  }
+
+  claim if is_basic and outcome.flags == Flags {} and left.is_finite() and right.is_finite() {
+    due.is_finite() or result is not none
+  }
+
   // Repeating a lone operand lets the rules below look at both.
   call = Call { operation, left, right: if operation.operand_count == 1 { left } else { right } }
   if call.wrong_flag(outcome.value, outcome.flags) is some(flag) {
@@ -56,6 +68,15 @@ pub fn contradiction(
 
   flag = try call.wrong_flag(own_value, outcome.flags)
   Contradiction { flag, is_raised: flag.is_in(outcome.flags), evidence: :operands }
+}
+
+spec fn basic_answer(operation: Operation, left: F64, right: F64) -> F64 {
+  match operation {
+    :add => left + right
+    :subtract => left - right
+    :multiply => left * right
+    else => left / right
+  }
 }
 
 // Whether a value is zero, or as small as one that underflowed can be.
