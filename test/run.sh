@@ -32,3 +32,12 @@ expect_text err 'no such file or folder'
 
 expect_exit 0 "$PROGRAM" --help
 expect_text out usage
+
+expect_exit 2 "$PROGRAM" healthy.csv
+test ! -s out
+
+# A report that couldn't be written doesn't pass for an all-clear.
+if [ -w /dev/full ]; then
+  expect_exit 2 sh -c '"$@" > /dev/full' sh "$PROGRAM" "$examples/reserves.model" healthy.csv
+  expect_text err 'the report is incomplete'
+fi
