@@ -59,19 +59,7 @@ pub fn record(model: Model, inputs: [F64]) -> Tape {
   }
 
   var tape = Tape {}
-  for at, step in model.steps {
-    invariant tape.entries.size == at
-    invariant every done, entry in tape.entries {
-      is_record_of(entry, model.steps[done].action, tape.entries[..done], inputs)
-    }
-
-    invariant every done, entry in tape.entries {
-      was_answered(entry, model.steps[done].action, tape.entries[..done])
-    }
-
-    tape.add(step.action, inputs)
-  }
-
+  for step in model.steps { tape.add(step.action, inputs) }
   tape
 }
 

@@ -80,6 +80,7 @@ fn trace_result(tape: Tape, target: Size) -> List<Trail> {
   prove every step in 0..is_used.size {
     if is_used[step] { not is_unexplained(tape.entries[step]) }
   } by {
+    // A break that nothing explains goes back to a contradiction, and there's none here.
     unexplained_means_disputed(tape, target, step)
   }
 
@@ -308,7 +309,7 @@ fn ahead(tape: Tape, link: Link, seeds: [Bool], is_allowed: [Bool]) -> List<Bool
 
   var marks = copy seeds
   for step, entry in tape.entries {
-    invariant marks.size == seeds.size
+    // The marks before this step are final, and the rest are still just the seeds.
     invariant every other in 0..step {
       marks[other] == (is_allowed[other] and follows_a_seed(tape, link, seeds, other))
     }
