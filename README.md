@@ -39,16 +39,44 @@ A cell there holds a number, `inf` or `nan`, and a blank one counts as `nan`.
 
 ## How far to trust it
 
-Proved, whatever the C routine answers:
-- The flag check never accepts a flag beside a value that rules it out, or an infinity or a NaN that came from finite
-  operands with no flag.
-- A result that's infinite or not a number gets a trail. So does one that looks innocent but depends on such a step.
-- A contradiction that was found behind a result gets a trail, and then nothing is blamed for that result.
-- A blamed step is one that the result depends on. If it's blamed for an infinity or a NaN, its operands were finite.
-- Grouping loses no trail, and puts two in one group exactly when they have the same step and the same cause.
+All that's proved holds whatever the C routine answers. It begins with the model's list of steps and the table's rows,
+once they've been read, and it ends with the printed trails. It covers runs that finish, and doesn't rule out a crash.
 
-Those are about the recorded steps of a policy, and the trails that are found in them. The rest is only tested:
-- reading the model and the table, ordering the formulas, and recording each step's value, operands and contradiction
-- the C routine, and that the flag check accepts its honest answers and catches flags that the operands rule out
-- telling a false zero from a true one, which is also compared with exact arithmetic on generated models
-- the list of carriers, the words and counts in the report, and the exit codes
+**Proved**
+- *The record.* Each policy is run on its own inputs. Each step has the operands that the model gives it, the value and
+  flags that C returned for that operation on those operands, and the outcome of the flag check on just those.
+- *The flag check* never accepts a flag beside a value that rules it out, or an infinity or a NaN that came from finite
+  operands with no flag. For `+ - * /`, it accepts a right answer that has no flag and is neither tiny nor broken, and it
+  catches an answer with no flag where finite operands should have given an infinity or a NaN.
+- *False values.* A false zero or a false 1 passes its damage on in each case that src/blame_rules.stet lists, such as a
+  product, `1 - x`, a tie in `max` or in a comparison, and a division by it. An `if` that gives 0, 1 or a broken value
+  passes on the damage in its test, unless the other branch truly has that value too. A step whose value is explained
+  by such damage isn't blamed. Multiplying by a true zero never gives a false one, and a finite numerator is never at
+  fault for a division by a true zero.
+- *Trails.* A result that's infinite or not a number gets a trail. So does one that looks innocent but depends on such a
+  step. Unless the result is in dispute, each step that began damage which reaches that break gets its own trail, even
+  if all that it made was a false zero.
+- *Blame.* No other step is blamed. If a step is blamed for an infinity or a NaN, its operands were finite. A cause that's
+  named for a flag is only given if that flag was raised.
+- *Carriers* are exactly the steps that took the damage toward a break, or took what broke toward the result, whether or
+  not it was hidden by then. A blamed trail is marked as hidden unless its damage broke the result itself.
+- *Contradictions.* Each one that's found gets a trail, and nothing is blamed for a result that depends on it.
+- *The report.* Each trail is printed under the heading of its cause, and begins with its own policy's id and line. Two
+  trails are in one group exactly when they have the same step and the same cause, and a group holds nothing else. The
+  tally counts the policies that are broken, have hidden trouble or have a verdict withheld.
+
+**Only tested**
+- Reading the model and the table, and turning the formulas into steps. On generated models, shuffling the formulas
+  changes no value, trail or group.
+- The C routine, including that it clears the flags, and the rest of the flag check: underflows, the other operations,
+  and that an honest flag is accepted. These are tried at the edges of the range, with each flag flipped in turn.
+- That the listed cases are the right ones, so that a value is called false just when it is. Every operation, and `if`
+  with every test, is compared with arithmetic in fractions, on all pairs of 18 awkward values and on generated models.
+  That lets off what floats can't show: how a tie should have gone, an error that cancels out, a false value that has
+  been scaled far from its true size, and other rounding. [NOTES.md](NOTES.md) says what the tracer does with those.
+- The words of a trail after its policy, including which carriers get a row, and the words of a heading. The order of
+  the groups, their counts of policies, how the tally is printed, and the exit codes.
+- A contradiction is only tested with a stand-in for C, since the real routine doesn't give any.
+
+**Checked at run time:** every flag that C reports, and that a step's operands come before it. A step that broke that
+rule would stop the program.
