@@ -98,7 +98,7 @@ spec fn are_culprits(
     }
 }
 
-spec fn culprits_of(entry: Entry) -> [Size] {
+pub spec fn culprits_of(entry: Entry) -> [Size] {
   if entry.health is :carried(culprits) { culprits } else { [] }
 }
 

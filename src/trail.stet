@@ -3,7 +3,7 @@ part trail_rules
 
 import ./audit { Contradiction }
 import ./blame { Cause }
-import ./tape { Entry, Tape, is_unexplained }
+import ./tape { Entry, Tape, culprits_of, is_unexplained }
 
 pub type Verdict = blamed(Cause) | withheld(Contradiction)
 
@@ -248,6 +248,9 @@ fn marked_after(start: Size, marks: [Bool]) -> List<Size> {
 type Link = operand | damage
 
 fn links(entry: Entry, link: Link) -> [Size] {
+  // The claims about walks use this function too, so a slip here wouldn't show in them.
+  claim result == if link == :operand { entry.operands[..] } else { culprits_of(entry) }
+
   match (link, entry.health) {
     (:operand, _) => entry.operands
     (:damage, :carried(culprits)) => culprits
