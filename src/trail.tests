@@ -47,6 +47,11 @@ test "a zero is followed back through a value that was rounded to 1" {
   expect traced("a = 0 / 0; q = min(a, 1); r = 5 / (1 - q)") == "invalid in a > q > r"
 }
 
+test "so is a 1 that's the ratio of two numbers which underflowed to the same float" {
+  expect traced("a = exp(-744); b = a * 0.9; q = 1 - b / a; r = 1 / q")
+    == "underflow in a > b > q > r"
+}
+
 test "a zero that an `if` chose is followed back through a test that damage decided" {
   choice = each("max(s, 0)", "if(s > 0, s, 0)", "if(s <= 0, 0, s)", "if(0 == s, 0, 7)")
   expect traced("s = exp(-800); w = {choice}; r = 5 / w") == "underflow in s > w > r"
