@@ -112,7 +112,9 @@ fn Call.has_to_be_followed(self, false_value: F64) -> Bool {
   if @is_choice() { return @is_faithful() or @is_tie() }
 
   // A 1 that ordinary numbers make by chance, as exp(2) * exp(-2) may, is other rounding.
-  false_value == 0.0 or @operation is :exp | :power or @has_operand(value => value.abs() == 1.0)
+  false_value == 0.0
+    or @operation is :exp | :power
+    or @has_operand(value => value.abs() == 1.0 or value.abs() < F64.smallest_normal())
 }
 
 // Nobody can tell how a tie should have gone, or whether what was lost cancels out.

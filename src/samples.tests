@@ -45,6 +45,7 @@ pub fn false_values() -> List<Line> {
     Line { name: "subnormal", operation: :multiply, left: "small", right: "smaller" },
     Line { name: "above_one", operation: :add, left: "one", right: "small" },
     Line { name: "below_one", operation: :subtract, left: "one", right: "small" },
+    Line { name: "near_subnormal", operation: :multiply, left: "subnormal", right: "above_one" },
     Line { name: "near_minus_one", operation: :add, left: "minus_one", right: "small" },
     Line { name: "too_large", operation: :multiply, left: "large", right: "large" },
     Line { name: "too_low", operation: :negate, left: "too_large", right: "too_large" },
