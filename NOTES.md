@@ -22,6 +22,7 @@
 - A zero is false if it comes from an underflow or from an infinity, as in `1 / inf`. If dividing by a false zero breaks
   a result, the blame goes back to where it came from. If the zero is a true one, the division is blamed.
 - A number that underflowed but didn't reach zero is treated like a false zero, until it's scaled back into range.
+  If a quotient or a product scales it to exactly 1, that 1 is false.
 - A sum, an `exp` or a power that's rounded to exactly 1, such as `1 + 1e-18`, is blamed if `1 - x` or `ln(x)` then gives
   a zero that breaks a result. Other rounding isn't followed, so the zero in `100 + 1e-18 - 100` counts as a true one.
 - If `min` or `max` has a tie between a false value and a true one, it's taken to have chosen the false one.

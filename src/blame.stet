@@ -153,7 +153,9 @@ fn Suspect.explains_tiny(self, result: F64) -> Bool {
 fn Suspect.explains_one(self, result: F64) -> Bool {
   match @operation {
     :add | :subtract => is_tiny(@value) or is_one(@value)
-    :multiply | :divide | :negate | :abs | :sqrt => is_one(@value)
+    // Two numbers that underflow can lose the digits that told them apart, so their ratio is 1.
+    :multiply | :divide => is_tiny(@value) or is_one(@value)
+    :negate | :abs | :sqrt => is_one(@value)
     :exp => is_tiny(@value)
     // A power is truly 1 if its base is a true 1, or its exponent a true zero.
     :power if @is_left => is_one(@value) and not @other.is_true_zero()

@@ -86,6 +86,7 @@ test culprit {
   :subtract, "1 0!"         => "right"
   :exp, "0!"                => "left"
   :divide, "1 1!"           => "right"
+  :divide, "5e-324! 5e-324" => "left"
   :power, "1! -20"          => "left"
   :power, "1! 0"            => "sound"
   :power, "0.9 0!"          => "right"

@@ -44,12 +44,13 @@ spec fn Step.makes_zero(self) -> Bool {
   }
 }
 
-// 1 - 0, exp(0), 1 * 1, 1 ^ 5 and 5 ^ 0
+// 1 - 0, exp(0), 1 * 1, 1e-323 / 1e-323, 1 ^ 5 and 5 ^ 0
 spec fn Step.makes_one(self) -> Bool {
   @value.abs() == 1.0 and match @operation {
     :add | :subtract => @operand == 0.0 or @operand.abs() == 1.0
     :exp => @operand == 0.0
-    :multiply | :divide | :negate | :abs | :sqrt => @operand.abs() == 1.0
+    :multiply | :divide => vanishes(@operand) or @operand.abs() == 1.0
+    :negate | :abs | :sqrt => @operand.abs() == 1.0
     :power if @is_left => @operand.abs() == 1.0 and not @has_true_zero()
     :power => @operand == 0.0 and @other.value.abs() != 1.0
     else => false
