@@ -37,6 +37,11 @@ test "blame goes to the step where the trouble began" {
   expect traced("a = exp(800); b = 1 / a; r = 1 / b") == "overflow in a > b > r"
 }
 
+test "a negative number that underflowed is blamed for the overflow that it leads to" {
+  inverse = each("1 / a", "a ^ -1", "a ^ -2")
+  expect traced("a = -exp(-720); r = {inverse}") == "underflow in a > r"
+}
+
 test "a zero is followed back through a value that was rounded to 1" {
   expect traced("p = exp(-50); q = 1 - p; r = 1 / (1 - q)") == "rounded_to_one in q > r"
   expect traced("p = exp(-800); q = 1 - p; r = 1 / (1 - q)") == "underflow in p > q > r"
