@@ -71,7 +71,7 @@ once they've been read, and it ends with the printed trails. It covers runs that
 - The C routine, including that it clears the flags, and the rest of the flag check: underflows, the other operations,
   and that an honest flag is accepted. These are tried at the edges of the range, with each flag flipped in turn.
 - That the listed cases are the right ones, so that a value is called false just when it is. Every operation, and `if`
-  with every test, is compared with arithmetic in fractions, on all pairs of 19 awkward values and on generated models.
+  with every test, is compared with arithmetic in fractions, on all pairs of 20 awkward values and on generated models.
   That lets off what floats can't show: how a tie should have gone, an error that cancels out, a false value that has
   been scaled far from its true size, and other rounding. [NOTES.md](NOTES.md) says what the tracer does with those.
 - The words of a trail after its policy, including which carriers get a row, and the words of a heading. The order of

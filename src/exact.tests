@@ -13,6 +13,10 @@ data Value { entry: Entry, truth: Fraction? }
 
 fn Value.is_damaged(self) -> Bool { @entry.health is not :sound }
 
+fn Value.has_vanished(self) -> Bool {
+  @is_damaged() and @entry.value.abs() <= F64.smallest_normal()
+}
+
 // Whether the float is still the nearest one to the truth. A false zero that's scaled up far enough
 // isn't, and the tracer can't know that. It does know that a NaN might have been anything.
 fn Value.is_faithful(self) -> Bool { @entry.value.is_nan() or @truth?.rounded() == @entry.value }
@@ -55,6 +59,10 @@ fn judged(line: Line, values: Map<Text, Value>, entry: Entry) -> Fraction? {
     operation: line.operation,
     left: values[line.left],
     right: values[if line.operation.operand_count == 1 { line.left } else { line.right }],
+  }
+
+  if entry.health is :began(:overflow) and (call.left.has_vanished() or call.right.has_vanished()) {
+    fail Mistake { complaint: "it's blamed for an overflow that a vanished operand led to" }
   }
 
   var truth = fractions.answer(line.operation, try call.left.truth, try call.right.truth) catch e {

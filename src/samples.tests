@@ -43,6 +43,7 @@ pub fn false_values() -> List<Line> {
     Line { name: "above_zero", operation: :multiply, left: "small", right: "small" },
     Line { name: "below_zero", operation: :negate, left: "above_zero", right: "above_zero" },
     Line { name: "subnormal", operation: :multiply, left: "small", right: "smaller" },
+    Line { name: "minus_subnormal", operation: :negate, left: "subnormal", right: "subnormal" },
     Line { name: "above_one", operation: :add, left: "one", right: "small" },
     Line { name: "below_one", operation: :subtract, left: "one", right: "small" },
     Line { name: "near_subnormal", operation: :multiply, left: "subnormal", right: "above_one" },
