@@ -89,7 +89,7 @@ pub fn passes_damage(operation: Operation, operands: [Operand], side: Size, valu
     other: operands[operands.size - 1 - side],
   }
 
-  if not value.is_finite() { return suspect.explains_break() }
+  if not value.is_finite() { return suspect.explains_break(value) }
   if is_one(value) { return suspect.explains_one(value) }
   is_tiny(value) and suspect.explains_tiny(value)
 }
@@ -117,7 +117,7 @@ data Suspect { operation: Operation, value: F64, is_left: Bool, other: Operand }
 
 fn Operand.is_true_zero(self) -> Bool { @value == 0.0 and not @is_damaged }
 
-fn Suspect.explains_break(self) -> Bool {
+fn Suspect.explains_break(self, result: F64) -> Bool {
   if not @value.is_finite() { return true }
   if not is_tiny(@value) { return false }
 
@@ -127,8 +127,8 @@ fn Suspect.explains_break(self) -> Bool {
     :divide if @is_left => is_zero and @other.value == 0.0 and @other.is_damaged
     :divide => is_zero or @other.value.is_finite()
     :multiply => is_zero and @other.value.abs() == F64.infinity()
-    // A negative base is wrong whatever its size.
-    :power => @is_left and @value >= 0.0 and @other.value < 0.0
+    // A negative base that has no such power wouldn't have one at any size.
+    :power => @is_left and @other.value < 0.0 and (@value >= 0.0 or not result.is_nan())
     :ln => is_zero
     else => false
   }

@@ -19,7 +19,9 @@ spec fn Step.breaks_on_zero(self) -> Bool {
     :divide =>
       not @is_left and (@operand == 0.0 or (vanishes(@operand) and @other.value.is_finite()))
     :ln => @operand == 0.0
-    :power => @is_left and @operand == 0.0 and @other.value < 0.0
+    :power => @is_left
+      and @other.value < 0.0
+      and (@operand == 0.0 or (vanishes(@operand) and not @value.is_nan()))
     :multiply => @operand == 0.0 and @other.value.abs() == F64.infinity()
     else => false
   }
