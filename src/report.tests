@@ -42,6 +42,11 @@ test "policies that share a cause are reported together" {
     """
 }
 
+test "an expression that's written twice in a formula is one cause" {
+  expect report_for("r = if(a > 850, 2 * exp(a), 3 * exp(a))", "P1,800\nP2,900")
+    .contains("\n\n1.  overflow in r  2 policies\n\n")
+}
+
 test "a contradiction is explained, and other policies keep their verdicts"
     with Arithmetic = FaultyRoots {} {
   expect report_for("r = sqrt(a)", "P1,-1\nP2,-49") == """
