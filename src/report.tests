@@ -146,3 +146,26 @@ test "a policy has the same trails in a table as it has alone, and counts once f
     expect group.cases == parts.flat_map(part => part.cases) and group.policy_count() == parts.size
   }
 }
+
+// It has so few parts to choose from that it often repeats itself.
+fn nested_formula(edit rng: random.Rng, depth: Size) -> Text {
+  if depth == 0 {
+    return if rng.below(3) == 0 { "0" } else { "a" }
+  }
+
+  (left, right) = (nested_formula(edit rng, depth - 1), nested_formula(edit rng, depth - 1))
+  match rng.below(4) {
+    0 => "exp({left})"
+    1 => "({left} * {right})"
+    2 => "({left} / {right})"
+    else => "if(a > 0, {left}, {right})"
+  }
+}
+
+test "no two groups have the same heading" (seed: u64) {
+  var rng = random.new(seed)
+  written = model.read("input a\nr = {nested_formula(edit rng, 4)}")
+  rows = policies.read("id,a\nP1,800\nP2,-800\nP3,1e200\nP4,-1e-200", written.inputs)
+  headings = investigate(written, rows).groups.map(group => heading(written, 1, group.origin))
+  expect Set.of(headings).size == headings.size
+}
