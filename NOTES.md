@@ -32,6 +32,8 @@
   the same value.
 - Any infinity or NaN that a result depends on is reported, even one that `min`, `max` or a comparison was meant to drop.
 - A result with several causes has a trail for each, so a policy can be in several groups.
+- An expression that's written twice in one formula is one step, shown with the line where it first appears. In two
+  formulas it's two steps, and so two causes.
 - A contradiction in a branch that wasn't taken is reported too, and gives exit code 3, but withholds no other verdict.
 - Contradictions are listed first, and then the causes that reach the most policies. Causes that tie, and carriers that
   don't depend on each other, come in an order that can change if the formulas are moved.

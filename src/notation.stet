@@ -45,12 +45,18 @@ pub fn parse(source: Str) -> Notation {
 
 // Each method that parses part of an expression adds its nodes, and returns the position of the
 // last.
-type Parser { input: Scanner, nodes: List<Node> = [] }
+type Parser {
+  input: Scanner,
+  nodes: List<Node> = [],
+  // The position of each of those nodes, by its term in print, since a float can't be in a key.
+  positions: Map<Text, Size> = Map(),
+}
 
 fn Parser.formula(edit self) -> Formula {
   name = @name()
   @input.expect_token("=")
   _ = @sum() catch TooDeep(_) { fail @input.error("the formula is nested too deeply") }
+  @positions.clear()
   Formula { name, nodes: replace(edit @nodes, []) }
 }
 
@@ -180,7 +186,11 @@ fn Parser.eat_operator(edit self, choices: [Operation]) -> Operation? {
   none
 }
 
+// What a formula says twice gets one node, so that any trouble there has one cause.
 fn Parser.add_node(edit self, take term: Term, start: Size) -> Size {
+  key = "{term}"
+  if @positions.get(key) is some(position) { return position }
+  @positions[key] = @nodes.size
   @nodes.push(Node { term, span: Span { start, end: @last_token_end() } })
   @nodes.size - 1
 }

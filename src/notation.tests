@@ -49,8 +49,16 @@ test "each node knows its own text" {
   expect texts == ["a", "1", "a + 1", "b", "exp(b)", "(a + 1) * exp(b)"]
 }
 
+test "what a formula says twice gets one node, and what only looks alike doesn't" {
+  notation = parse("y = a\nx = exp(a) / (1.0 + exp( a )) - (1.0000000000000002 + ln(a)) * (a + 1)")
+  nodes = notation.formulas[1].nodes
+  expect nodes.size == 11
+  expect bracketed(nodes, 10)
+    == "(- (/ (exp a) (+ 1 (exp a))) (* (+ 1.0000000000000002 (ln a)) (+ a 1)))"
+}
+
 test "a long formula is read, and one that would overflow the stack is refused" {
-  expect parse("x = 1" + " + 1".repeat(50_000)).formulas[0].nodes.size == 100_001
+  expect parse("x = 1" + " + 1".repeat(50_000)).formulas[0].nodes.size == 50_001
   expect parsed("x = " + each("(", "-", "exp(", "if(", "2^").repeat(50_000))
     .ends_with("the formula is nested too deeply")
 }
