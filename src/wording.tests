@@ -45,6 +45,34 @@ test "a trail shows a test that a false zero decided" {
     """
 }
 
+// Formulas that hand the value of {name}0 along, unchanged, to {name}{count}.
+fn chain(name: Str, count: Size) -> Text {
+  List.filled_by(count, at => "{name}{at + 1} = {name}{at}\n").join("")
+}
+
+test "a trail through hundreds of months is short, and shows where it breaks and is hidden" {
+  formulas = "p0 = exp(-a)\nq0 = 1 / p200\nr0 = min(q200, b)\n"
+    + chain("p", 200)
+    + chain("q", 200)
+    + chain("r", 80)
+  expect described(formulas, 800.0) == """
+      P1 (line 2): r80 = 2, which looks innocent
+        inputs: a = 800
+        BLAMED   p0   exp(-a)         exp(-800) = 0         underflow flag
+        carrier  p1   p0              0
+        carrier  p2   p1              0
+        carrier  p3   p2              0
+        ...           197 more steps
+        carrier  q0   1 / p200        1 / 0 = Infinity      divide-by-zero flag
+        ...           200 more steps
+        carrier  r0   min(q200, b)    min(Infinity, 2) = 2  hides it
+        ...           77 more steps
+        carrier  r78  r77             2
+        carrier  r79  r78             2
+        carrier  r80  r79             2
+    """
+}
+
 test "a trail can begin in the table" {
   expect described("r = if(a > -1, 1, b)", F64.nan()) == """
       P1 (line 2): r = 2, which looks innocent
