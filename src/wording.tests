@@ -142,3 +142,34 @@ test "a trail blames one formula, and names every other that it went through as 
     expect shown == expected
   }
 }
+
+test "any trail is short, counts what it leaves out, and shows its first break and its end" (
+  seed: u64,
+) {
+  var rng = random.new(seed), formulas = "f0 = exp(-a)\n"
+  (first_break, last) = (1 + rng.below(40), 41 + rng.below(40))
+  for at in 1..=last {
+    // After the first break, the trouble keeps going in and out of hiding.
+    symbol = if at == first_break or (at > first_break and rng.below(2) == 0) { "/" } else { "*" }
+    formulas.add("f{at} = b {symbol} f{at - 1}\n")
+  }
+
+  rows =
+    described(formulas, 800.0).lines()[2..].map(line => line.words().list().map(word => "{word}"))
+  expect rows.size <= 30
+
+  // The rows and the counts between them account for each formula, in order.
+  var next = 0
+  for words in rows {
+    if words[0] == "..." {
+      skipped = words[1].to_int() else panic("a gap begins with its count")
+      expect not (next <= first_break < next + skipped) and 0 < next and next + skipped <= last
+      next += skipped
+    } else {
+      expect words[1] == "f{next}"
+      next += 1
+    }
+  }
+
+  expect next == last + 1
+}
