@@ -3,27 +3,22 @@ import printf
 import unicode
 import ./arithmetic { Operation }
 import ./audit { Flag }
-import ./model { Action, Model }
+import ./model { Action, Model, Step }
 import ./policies { Policy }
 import ./tape { Entry, Tape }
 import ./trail { Trail }
 
 const max_source_width = 44
 
+// A trail that wouldn't fit on a screen is cut down to its ends and its main turning points.
+const max_rows = 30
+const carriers_at_each_end = 3
+
 // A heading with the result, a line with the inputs, and a row for each step that's worth showing.
 pub fn describe(model: Model, policy: Policy, tape: Tape, found: Trail) -> Text {
   claim result.starts_with("  {printf.replace_control_chars(policy.id)} (line {policy.line}): ")
 
-  var rows: List<List<Text>> = [row(model, tape, found, found.start)]
-  for step in found.carriers {
-    entry = tape.entries[step]
-    if model.steps[step].is_last
-        or is_turning_point(tape, entry)
-        or is_doubtful_test(model.steps[step].action, entry) {
-      rows.push(row(model, tape, found, step))
-    }
-  }
-
+  rows = [row(model, tape, found, found.start)] + carrier_rows(model, tape, found)
   var text = "  {policy_label(policy)}: {ending(model, tape, found)}\n"
   text.add("    inputs: {inputs_behind(model, tape, found.start)}\n")
   for line in unicode.format_table(rows, []).lines() { text.add("    {line.trim_end()}\n") }
@@ -58,9 +53,39 @@ fn inputs_behind(model: Model, tape: Tape, start: Size) -> Text {
   if parts.is_empty() { "none" } else { parts.join(", ") }
 }
 
-// Whether a value breaks at this step, or stops looking broken.
-fn is_turning_point(tape: Tape, entry: Entry) -> Bool {
-  entry.value.is_finite() == has_broken_operand(tape, entry)
+fn carrier_rows(model: Model, tape: Tape, found: Trail) -> List<List<Text>> {
+  steps =
+    found.carriers.filter(step => is_worth_showing(model.steps[step], tape, tape.entries[step]))
+  if steps.size < max_rows { return steps.map(step => row(model, tape, found, step)) }
+
+  first_break = steps.find_where(step => breaks(tape, tape.entries[step]))
+  last_hiding = steps.find_last_where(step => hides(tape, tape.entries[step]))
+  var rows = List<List<Text>>(), skipped = 0
+  for at, step in steps {
+    is_in_middle = carriers_at_each_end <= at < steps.size - carriers_at_each_end
+    if is_in_middle and at != first_break and at != last_hiding {
+      skipped += 1
+      continue
+    }
+
+    if skipped > 0 { rows.push(["...", "", skipped.with_noun("more step")]) }
+    skipped = 0
+    rows.push(row(model, tape, found, step))
+  }
+
+  rows
+}
+
+fn is_worth_showing(step: Step, tape: Tape, entry: Entry) -> Bool {
+  step.is_last or breaks(tape, entry) or hides(tape, entry) or is_doubtful_test(step.action, entry)
+}
+
+fn breaks(tape: Tape, entry: Entry) -> Bool {
+  not entry.value.is_finite() and not has_broken_operand(tape, entry)
+}
+
+fn hides(tape: Tape, entry: Entry) -> Bool {
+  entry.value.is_finite() and has_broken_operand(tape, entry)
 }
 
 fn is_doubtful_test(action: Action, entry: Entry) -> Bool {
@@ -80,7 +105,7 @@ fn row(model: Model, tape: Tape, found: Trail, step: Size) -> List<Text> {
   }
 
   var notes = Flag.all.filter(flag => flag.is_in(entry.flags)).map(flag => "{flag.label} flag")
-  if entry.value.is_finite() and has_broken_operand(tape, entry) { notes.push("hides it") }
+  if hides(tape, entry) { notes.push("hides it") }
 
   [
     role(model, found, step),
