@@ -96,6 +96,11 @@ test "hidden trouble isn't called innocent if the result is broken anyway" {
   expect described("r = min(exp(a), 1) / 0", 800.0).contains("r = Infinity, for another reason")
 }
 
+test "nor is it cleared of a break that it may have caused" {
+  formulas = "r = 100 / (65 - min(a, 65))"
+  expect not described(formulas, F64.nan()).contains("for another reason")
+}
+
 test "a policy's id can't send the terminal commands" {
   expect policy_label(Policy { id: "\u{1b}[2J", line: 2, inputs: [] }) == "\u{fffd}[2J (line 2)"
 }
