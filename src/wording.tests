@@ -178,3 +178,21 @@ test "any trail is short, counts what it leaves out, and shows its first break a
 
   expect next == last + 1
 }
+
+test "a trail's heading says no more of the result than its rows show" (seed: u64) {
+  var rng = random.new(seed)
+  written = model.read(samples.model_text(samples.random_lines(edit rng, 12)))
+  policy = Policy { id: "P1", line: 2, inputs: samples.input_values() }
+  run = tape.record(written, policy.inputs)
+  for found in trail.trace_all(run, written.results) {
+    text = describe(written, policy, run, found)
+    (ending, remark) = text.lines()[0].cut(',')
+    is_broken = ending.ends_with("Infinity") or ending.ends_with("NaN")
+    if remark is some(words) {
+      expect text.contains("hides it")
+        and words.contains(if is_broken { "hidden" } else { "innocent" })
+    } else {
+      expect is_broken
+    }
+  }
+}
