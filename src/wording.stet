@@ -37,7 +37,8 @@ fn ending(model: Model, tape: Tape, found: Trail) -> Text {
   } else if value.is_finite() {
     ", which looks innocent"
   } else {
-    ", for another reason"
+    // It may still be why the result broke, by way of an ordinary number that it made wrong.
+    ", though this trouble was hidden on the way"
   }
 
   "{model.steps[step].name} = {rounded(value)}{note}"

@@ -93,7 +93,8 @@ test "a withheld trail has no blame and no carriers" with Arithmetic = FaultyRoo
 }
 
 test "hidden trouble isn't called innocent if the result is broken anyway" {
-  expect described("r = min(exp(a), 1) / 0", 800.0).contains("r = Infinity, for another reason")
+  expect described("r = min(exp(a), 1) / 0", 800.0)
+    .contains("r = Infinity, though this trouble was hidden on the way")
 }
 
 test "nor is it cleared of a break that it may have caused" {
