@@ -117,6 +117,7 @@ test rounded {
 }
 
 expect spelled(:power, [-2.0, 0.5]) == "(-2) ^ 0.5"
+expect spelled(:power, [-2.0, 3.0000001]) == "(-2) ^ 3.0000001"
 expect spelled(:negate, [-2.0]) == "-(-2)"
 expect shortened("a".repeat(30) + "b".repeat(30)) == "a".repeat(20) + "..." + "b".repeat(20)
 
