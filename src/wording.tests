@@ -121,6 +121,21 @@ expect spelled(:power, [-2.0, 3.0000001]) == "(-2) ^ 3.0000001"
 expect spelled(:negate, [-2.0]) == "-(-2)"
 expect shortened("a".repeat(30) + "b".repeat(30)) == "a".repeat(20) + "..." + "b".repeat(20)
 
+// A small whole number, or one that six digits can't tell from it.
+fn nearly_whole(edit rng: random.Rng) -> F64 {
+  F64(rng.below(7) - 3) * (1.0 + F64(rng.below(3) - 1) * 1e-9)
+}
+
+test "a row shows a NaN just when the numbers that it shows would give one" (seed: u64) {
+  var rng = random.new(seed)
+  for operation in Operation.all.filter(operation => operation.form != :comparison) {
+    operands = [nearly_whole(edit rng), nearly_whole(edit rng)]
+    value = Arithmetic.perform(operation, operands[0], operands[1]).value
+    shown = model.read("r = {spelled(operation, operands[..operation.operand_count])}")
+    expect tape.record(shown, []).entries[shown.results[0]].value.is_nan() == value.is_nan()
+  }
+}
+
 test "a contradiction that no result uses is still shown" with Arithmetic = FaultyRoots {} {
   expect described("r = if(a > 0, b, sqrt(49))", 1.0) == """
       P1 (line 2): no result depends on this step
