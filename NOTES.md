@@ -39,7 +39,8 @@
   don't depend on each other, come in an order that can change if the formulas are moved.
 - A trail of more than 30 rows is cut down to its first four, its last three, the first where a value breaks and the last
   that hides one, with a count of those in between. Which carriers those are can change if the formulas are moved.
-- A trail lists the inputs behind its first step in full. Other values are shown to six digits, unless they'd look like 1.
+- A trail lists the inputs behind its first step in full. Other values are shown to six digits, unless they'd look like 1
+  or are the exponent of a negative base.
 - A number in the model or the table that would be read as infinity or as a false zero, such as 1e999, is refused.
 - A table with no policies is refused. Ids may repeat, since each trail gives the policy's line too.
 - A formula that's nested about 1,000 deep is refused, so that it can't overflow the stack.
