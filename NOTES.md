@@ -5,9 +5,19 @@
   probabilities underflow all the time and do no harm, so one is reported only if it leads to an infinity or a NaN.
 - **How far does a contradiction reach?** "That trail" is taken to be everything behind one result of one policy. A
   contradiction at any step that the result used withholds all blame for it. Other results keep their verdicts.
-- **How far should a doubtful `if` be followed?** Only if it gives 0, 1, an infinity or a NaN. With an underflowed `s`,
-  `1 / (if(s > 0, 7, 3) - 3)` and `sqrt(if(s > 0, 1, -1))` blame the division and the root. The tracer doesn't know a false
-  zero's real size either, so it believes a test such as `s * 1e300 > 1e-100`. Both would need a second run in wider numbers.
+- **Should a result with hundreds of causes have hundreds of trails?** There's one for each cause and each result that it
+  reaches. If a model has a formula for each month, an impossible age makes every month underflow. With a reserve for each
+  of 240 months, eleven such policies give a report of 276 MB, and need over 1 GB of memory. The alternative is to print
+  only a policy's first few causes and results, and count the rest, which would weaken rules 1, 3 and 6.
+- **Should damage be followed through ordinary numbers?** It's followed only through tiny values, 1, infinities and NaNs.
+  So each of these blames its last step. Following more would blame more steps that are innocent, unless the model were
+  run again in wider numbers.
+  - With a blank `age`, `100 / (65 - min(age, 65))`. The blank gets a trail too, marked as hidden.
+  - With an underflowed `s`, `1 / (if(s > 0, 7, 3) - 3)`, `sqrt(if(s > 0, 1, -1))`, `1 / (1000 - 1000 * (1 - s))` and
+    `1 / (ln(s) - ln(0.9 * s))`. The underflow isn't mentioned. A test such as `s * 1e300 > 1e-100` is believed.
+- **Should a tie with a false value always be in doubt?** It is, since the tracer doesn't know which way the value is off.
+  So with an underflowed `s`, `1 / if(s >= 0, 0, 1)` blames `s` and not the division, though the zero is a true one. The
+  alternative is to keep track of that direction where it's known.
 
 ## Rules that must always hold
 1. Every result that comes out infinite or not a number gets a trail.
@@ -23,8 +33,9 @@
   a result, the blame goes back to where it came from. If the zero is a true one, the division is blamed.
 - A number that underflowed but didn't reach zero is treated like a false zero, until it's scaled back into range.
   If a quotient or a product scales it to exactly 1, that 1 is false.
-- A sum, an `exp` or a power that's rounded to exactly 1, such as `1 + 1e-18`, is blamed if `1 - x` or `ln(x)` then gives
-  a zero that breaks a result. Other rounding isn't followed, so the zero in `100 + 1e-18 - 100` counts as a true one.
+- A sum in which 1 swallows the other term, such as `1 + 1e-18`, is blamed if `1 - x` or `ln(x)` then gives a zero that
+  breaks a result. So is an `exp` or a power that's rounded to exactly 1. Other rounding isn't followed, so the zero in
+  `100 + 1e-18 - 100` counts as a true one, and so does the 1 in `0.3 + 0.7` or a cell of 0.99999999999999999999.
 - If `min` or `max` has a tie between a false value and a true one, it's taken to have chosen the false one.
   If it drops a NaN in favor of 0 or 1, that 0 or 1 is false.
 - The test in an `if` is in doubt if it has a NaN, or a tie with a false value, as `s > 0` does when `s` underflowed. If the

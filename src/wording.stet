@@ -132,6 +132,7 @@ fn spelled(operation: Operation, operands: [F64]) -> Text {
 
   // A negative base has a power only if the exponent is whole, so there every digit counts.
   if operation == :power and operands[0] < 0.0 { plain[1] = exact(operands[1]) }
+
   bracketed = plain.map(text => if text.starts_with("-") { "({text})" } else { text })
   match operation.form {
     :function => operation.symbol + "(" + plain.join(", ") + ")"
