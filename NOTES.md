@@ -15,6 +15,7 @@
   - With a blank `age`, `100 / (65 - min(age, 65))`. The blank gets a trail too, marked as hidden.
   - With an underflowed `s`, `1 / (if(s > 0, 7, 3) - 3)`, `sqrt(if(s > 0, 1, -1))`, `1 / (1000 - 1000 * (1 - s))` and
     `1 / (ln(s) - ln(0.9 * s))`. The underflow isn't mentioned. A test such as `s * 1e300 > 1e-100` is believed.
+  - `1 / 0 ^ if(s > 0, 0, 1)`, since a false 1 is taken to be close to 1, even if an `if` chose it in place of 0.
 - **Should a tie with a false value always be in doubt?** It is, since the tracer doesn't know which way the value is off.
   So with an underflowed `s`, `1 / if(s >= 0, 0, 1)` blames `s` and not the division, though the zero is a true one. The
   alternative is to keep track of that direction where it's known.

@@ -119,6 +119,10 @@ fn Call.has_to_be_followed(self, false_value: F64) -> Bool {
   if false_value != 0.0 and false_value.abs() != 1.0 { return false }
   if @is_choice() { return @is_faithful() or @is_tie() }
 
+  // A true zero to the power of a false 1 is a true zero, unless that 1 is nowhere near the truth.
+  is_power_of_zero = @operation == :power and @left.entry.value == 0.0 and not @left.is_damaged()
+  if is_power_of_zero and @right.entry.value == 1.0 { return @right.is_faithful() }
+
   // A 1 that ordinary numbers make by chance, as exp(2) * exp(-2) may, is other rounding.
   false_value == 0.0
     or @operation is :exp | :power

@@ -83,6 +83,12 @@ test "a division is to blame if its zero is a true one" {
     == "hidden division_by_zero in a > b > r, division_by_zero in r"
 }
 
+// In the second, the exponent should have been 0. NOTES.md has that as an open question.
+test "a power of a true zero counts as a true one, even if its exponent is a false 1" {
+  exponent = each("1 + s", "0 ^ s")
+  expect traced("s = exp(-800); w = 0 ^ ({exponent}); r = 1 / w") == "division_by_zero in r"
+}
+
 test "an underflow that breaks nothing isn't reported, and nor are its harmless uses" {
   expect traced("a = exp(-800); r = 5 + a") == ""
   expect traced("a = exp(-800); b = a * 2; c = 5 + b; r = c / a") == "underflow in a > r"
