@@ -89,6 +89,13 @@ test "a power of a true zero counts as a true one, even if its exponent is a fal
   expect traced("s = exp(-800); w = 0 ^ ({exponent}); r = 1 / w") == "division_by_zero in r"
 }
 
+test "a power of -1 is in doubt if its exponent is" {
+  expect traced("s = exp(-800); w = (-1) ^ if(s > 0, 1, 0); r = 1 / (1 - w)")
+    == "underflow in s > w > r"
+  expect traced("s = exp(-800); w = (-1) ^ if(s > 0, 0, 1); r = 1 / (1 + w)")
+    == "underflow in s > w > r"
+}
+
 test "an underflow that breaks nothing isn't reported, and nor are its harmless uses" {
   expect traced("a = exp(-800); r = 5 + a") == ""
   expect traced("a = exp(-800); b = a * 2; c = 5 + b; r = c / a") == "underflow in a > r"
