@@ -46,7 +46,7 @@ spec fn Step.makes_zero(self) -> Bool {
   }
 }
 
-// 1 - 0, exp(0), 1 * 1, 1e-323 / 1e-323, 1 ^ 5 and 5 ^ 0
+// 1 - 0, exp(0), 1 * 1, 1e-323 / 1e-323, 1 ^ 5, 5 ^ 0 and (-1) ^ 1
 spec fn Step.makes_one(self) -> Bool {
   @value.abs() == 1.0 and match @operation {
     :add | :subtract => @operand == 0.0 or @operand.abs() == 1.0
@@ -54,7 +54,7 @@ spec fn Step.makes_one(self) -> Bool {
     :multiply | :divide => vanishes(@operand) or @operand.abs() == 1.0
     :negate | :abs | :sqrt => @operand.abs() == 1.0
     :power if @is_left => @operand.abs() == 1.0 and not @has_true_zero()
-    :power => @operand == 0.0 and @other.value.abs() != 1.0
+    :power => @other.value == -1.0 or (@operand == 0.0 and @other.value != 1.0)
     else => false
   }
 }
