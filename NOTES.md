@@ -37,6 +37,7 @@
 - A sum in which 1 swallows the other term, such as `1 + 1e-18`, is blamed if `1 - x` or `ln(x)` then gives a zero that
   breaks a result. So is an `exp` or a power that's rounded to exactly 1. Other rounding isn't followed, so the zero in
   `100 + 1e-18 - 100` counts as a true one, and so does the 1 in `0.3 + 0.7` or a cell of 0.99999999999999999999.
+- A power of -1 is false if its exponent is.
 - If `min` or `max` has a tie between a false value and a true one, it's taken to have chosen the false one.
   If it drops a NaN in favor of 0 or 1, that 0 or 1 is false.
 - The test in an `if` is in doubt if it has a NaN, or a tie with a false value, as `s > 0` does when `s` underflowed. If the

@@ -76,8 +76,9 @@ once they've been read, and it ends with the printed trails. It covers runs that
   and that an honest flag is accepted. These are tried at the edges of the range, with each flag flipped in turn.
 - That the listed cases are the right ones, so that a value is called false just when it is. Every operation, and `if`
   with every test, is compared with arithmetic in fractions, on all pairs of 20 awkward values and on generated models.
-  That lets off what floats can't show: how a tie should have gone, an error that cancels out, a false value that's
-  far from its true size, and other rounding. [NOTES.md](NOTES.md) says what the tracer does with those.
+  That lets off what floats can't show: how a tie should have gone, an error that cancels out, whether an overflow was
+  even, a false value that's far from its true size, and other rounding. [NOTES.md](NOTES.md) says what the tracer does
+  with those.
 - The words of a trail after its policy, including which carriers get a row and how a long trail is cut, and the words
   of a heading. The order of the groups, their counts of policies, how the tally is printed, and the exit codes.
 - A contradiction is only tested with a stand-in for C, since the real routine doesn't give any.

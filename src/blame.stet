@@ -159,7 +159,9 @@ fn Suspect.explains_one(self, result: F64) -> Bool {
     :exp => is_tiny(@value)
     // A power is truly 1 if its base is a true 1, or its exponent a true zero.
     :power if @is_left => is_one(@value) and not @other.is_true_zero()
-    :power => is_tiny(@value) and (@other.is_damaged or not is_one(@other.value))
+    // A power of -1 turns on whether the exponent is even, which a false value doesn't show.
+    :power if @other.value == -1.0 => true
+    :power => is_tiny(@value) and (@other.is_damaged or @other.value != 1.0)
     :min | :max => @value == result or @value.is_nan()
     :ln => false
     :at_most | :at_least | :less | :greater | :equal | :unequal => @decides_comparison()

@@ -129,11 +129,13 @@ fn Call.has_to_be_followed(self, false_value: F64) -> Bool {
     or @has_operand(value => value.abs() == 1.0 or value.abs() < F64.smallest_normal())
 }
 
-// Nobody can tell how a tie should have gone, or whether what was lost cancels out.
+// Nobody can tell how a tie should have gone, whether what was lost cancels out, or whether a
+// number that overflowed was even.
 fn Call.may_be_true_by_chance(self) -> Bool {
   if not @is_faithful() { return true }
   if @is_choice() { return @is_tie() or @has_operand(value => value.is_nan()) }
   @operation is :add | :subtract
+    or (@operation == :power and @left.entry.value == -1.0 and not @right.entry.value.is_finite())
     or (@operation.operand_count == 2 and @left.is_damaged() and @right.is_damaged())
 }
 
