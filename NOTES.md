@@ -1,24 +1,10 @@
 # Notes
 
 ## Open questions
-- **Is an underflow worth reporting by itself?** The spec asks for hidden overflows, and is silent on this. Tiny
-  probabilities underflow all the time and do no harm, so one is reported only if it leads to an infinity or a NaN.
-- **How far does a contradiction reach?** "That trail" is taken to be everything behind one result of one policy. A
-  contradiction at any step that the result used withholds all blame for it. Other results keep their verdicts.
 - **Should a result with hundreds of causes have hundreds of trails?** There's one for each cause and each result that it
   reaches. If a model has a formula for each month, an impossible age makes every month underflow. With a reserve for each
   of 240 months, eleven such policies give a report of 276 MB, and need over 1 GB of memory. The alternative is to print
   only a policy's first few causes and results, and count the rest, which would weaken rules 1, 3 and 6.
-- **Should damage be followed through ordinary numbers?** It's followed only through tiny values, 1, infinities and NaNs.
-  So each of these blames its last step. Following more would blame more steps that are innocent, unless the model were
-  run again in wider numbers.
-  - With a blank `age`, `100 / (65 - min(age, 65))`. The blank gets a trail too, marked as hidden.
-  - With an underflowed `s`, `1 / (if(s > 0, 7, 3) - 3)`, `sqrt(if(s > 0, 1, -1))`, `1 / (1000 - 1000 * (1 - s))` and
-    `1 / (ln(s) - ln(0.9 * s))`. The underflow isn't mentioned. A test such as `s * 1e300 > 1e-100` is believed.
-  - `1 / 0 ^ if(s > 0, 0, 1)`, since a false 1 is taken to be close to 1, even if an `if` chose it in place of 0.
-- **Should a tie with a false value always be in doubt?** It is, since the tracer doesn't know which way the value is off.
-  So with an underflowed `s`, `1 / if(s >= 0, 0, 1)` blames `s` and not the division, though the zero is a true one. The
-  alternative is to keep track of that direction where it's known.
 
 ## Rules that must always hold
 1. Every result that comes out infinite or not a number gets a trail.
@@ -30,6 +16,11 @@
 7. The order in which I write my formulas doesn't change a result.
 
 ## Other rules
+- An underflow that breaks nothing isn't reported.
+- A contradiction at any step that a result used withholds all blame for that one result of that one policy.
+- Damage is followed only through tiny values, 1, infinities and NaNs, and never through ordinary numbers. There's no
+  second run in wider numbers.
+- A tie with a false value is always in doubt.
 - A zero is false if it comes from an underflow or from an infinity, as in `1 / inf`. If dividing by a false zero breaks
   a result, the blame goes back to where it came from. If the zero is a true one, the division is blamed.
 - A number that underflowed but didn't reach zero is treated like a false zero, until it's scaled back into range.

@@ -20,9 +20,6 @@ Trouble is reported even if a later step hides it, as when a division turns an o
 contradicts its value or its operands, the step is marked DISPUTED, and nothing is blamed for that result. A very long
 trail is cut down to its ends and its turning points.
 
-Blame can land too late if the trouble passes through an ordinary-looking number, as when `min(age, 65)` turns a blank age
-into 65. [NOTES.md](NOTES.md) has the known cases.
-
 It exits with 0 if it finds no trouble, 1 if it finds some, 2 if it can't run, and 3 if it withholds a verdict. Building
 needs a C compiler, and the program needs the folder main.foreign beside it. The example model takes about a third of a
 second for 5,000 policies. One with formulas for each of 480 months takes about 40 seconds for 3,000.
@@ -40,6 +37,18 @@ second for 5,000 policies. One with formulas for each of 480 months takes about 
 
 The policy table is CSV with a header row. Its first column identifies the policy, and it has a column for each input.
 A cell there holds a number, `inf` or `nan`, and a blank one counts as `nan`.
+
+## Limits
+
+- An underflow that breaks nothing isn't reported, since tiny probabilities underflow all the time.
+- A contradiction withholds all blame for that one result of that one policy, even for trouble that has nothing to do
+  with it. The policy's other results keep their verdicts.
+- Damage isn't followed through ordinary numbers, and there's no second run in wider numbers, so blame can land too late.
+  With an underflowed `s`, each of these blames its last step and doesn't mention `s`: `1 / (if(s > 0, 7, 3) - 3)`,
+  `sqrt(if(s > 0, 1, -1))`, `1 / (1000 - 1000 * (1 - s))` and `1 / (ln(s) - ln(0.9 * s))`. So does
+  `1 / 0 ^ if(s > 0, 0, 1)`, since a false 1 is taken to be close to 1. A test such as `s * 1e300 > 1e-100` is believed.
+- A tie with a false value is always in doubt, since the tracer doesn't know which way the value is off. So
+  `1 / if(s >= 0, 0, 1)` blames `s` and not the division, though the zero is a true one.
 
 ## How far to trust it
 
@@ -77,8 +86,8 @@ once they've been read, and it ends with the printed trails. It covers runs that
 - That the listed cases are the right ones, so that a value is called false just when it is. Every operation, and `if`
   with every test, is compared with arithmetic in fractions, on all pairs of 20 awkward values and on generated models.
   That lets off what floats can't show: how a tie should have gone, an error that cancels out, whether an overflow was
-  even, a false value that's far from its true size, and other rounding. [NOTES.md](NOTES.md) says what the tracer does
-  with those.
+  even, a false value that's far from its true size, and other rounding. The limits above and
+  [NOTES.md](NOTES.md) say what the tracer does with those.
 - The words of a trail after its policy, including which carriers get a row and how a long trail is cut, and the words
   of a heading. The order of the groups, their counts of policies, how the tally is printed, and the exit codes.
 - A contradiction is only tested with a stand-in for C, since the real routine doesn't give any.

@@ -104,7 +104,7 @@ fn is_fitting(cause: Cause, nearest: F64) -> Bool {
   }
 }
 
-// Its methods say what can be asked of a tracer that only sees floats. NOTES.md has those limits.
+// Its methods say what can be asked of a tracer that only sees floats. README.md has those limits.
 data Call { operation: Operation, left: Value, right: Value }
 
 fn Call.has_operand(self, test: fn(F64) -> Bool) -> Bool {

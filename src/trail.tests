@@ -83,7 +83,7 @@ test "a division is to blame if its zero is a true one" {
     == "hidden division_by_zero in a > b > r, division_by_zero in r"
 }
 
-// In the second, the exponent should have been 0. NOTES.md has that as an open question.
+// In the second, the exponent should have been 0. README.md has that among its limits.
 test "a power of a true zero counts as a true one, even if its exponent is a false 1" {
   exponent = each("1 + s", "0 ^ s")
   expect traced("s = exp(-800); w = 0 ^ ({exponent}); r = 1 / w") == "division_by_zero in r"
