@@ -1,4 +1,7 @@
 import ./arithmetic { Arithmetic, Flags, Operation, Outcome }
+import ./model
+import ./policies
+import ./report
 
 // Real arithmetic, except that a square root of 49 raises the overflow flag, and a square root of
 // -49 raises no flag.
@@ -10,4 +13,10 @@ pub FaultyRoots is Arithmetic {
     if operation != :sqrt or left.abs() != 49.0 { return outcome }
     Outcome { ..outcome, flags: Flags { overflow: left > 0.0 } }
   }
+}
+
+// The whole report, without its last newline.
+pub fn report_on(formulas: Str, rows: Str) -> Text {
+  written = model.read(formulas)
+  report.investigate(written, policies.read(rows, written.inputs)).written(written).trim_end()
 }

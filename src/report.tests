@@ -1,14 +1,11 @@
 import random
 import ./arithmetic { Arithmetic }
-import ./helpers { FaultyRoots }
+import ./helpers { FaultyRoots, report_on }
 import ./model
 import ./policies
 import ./samples
 
-fn report_for(formulas: Str, rows: Str) -> Text {
-  written = model.read("input a\n{formulas}")
-  investigate(written, policies.read("id,a\n{rows}", written.inputs)).written(written).trim_end()
-}
+fn report_for(formulas: Str, rows: Str) -> Text { report_on("input a\n{formulas}", "id,a\n{rows}") }
 
 expect report_for("r = 1 / a", "P1,1") == "Checked 1 policy, and found no trouble."
 
