@@ -1,4 +1,9 @@
+import random
 import ./helpers { report_on }
+import ./model
+import ./samples { Input }
+import ./tape { Entry, Tape }
+import ./trail
 
 test "a blank age that was capped isn't put among those who really are 65" {
   formulas = """
@@ -168,4 +173,47 @@ test "a division by a true zero is still blamed, whatever was guessed" {
         BLAMED  cost  100 / (share * entry)                 100 / 0 = Infinity         divide-by-zero flag
         then    cost  entry / term + 100 / (share * entry)  6.5 + Infinity = Infinity
     """
+}
+
+// The tracer takes 0 * x and 0 / x to be zero whatever x is. It can't foresee that some x would
+// turn the zero's sign, or make a NaN of it.
+fn spoils_a_zero(written: model.Model, run: Tape, filled: Tape, step: Size) -> Bool {
+  (before, after) = (run.entries[step].value, filled.entries[step].value)
+  has_same_zero = run.entries[step].operands.any(operand => {
+    run.entries[operand].value == 0.0 and filled.entries[operand].value == 0.0
+  })
+
+  written.steps[step].action is :apply(:multiply | :divide, _) | :choose(_, _, _)
+    and has_same_zero
+    and before == 0.0
+    and (after.is_nan() or after.bits() == (-before).bits())
+}
+
+fn divides_by_zero(written: model.Model, run: Tape, step: Size) -> Bool {
+  written.steps[step].action is :apply(:divide, operands) and run.entries[operands[1]].value == 0.0
+}
+
+test "whatever is blamed beside a blank goes wrong however the blank is filled in" (seed: u64) {
+  var rng = random.new(seed)
+  written = model.read(samples.model_text(samples.random_lines(edit rng, 40)))
+  run = tape.record(written, samples.input_values())
+  trails = trail.trace_all(run, written.results)
+  for meant in [-3.0, 0.0, 0.25, 1.0, 3.0, 1e250] {
+    inputs = Input.all.map(input => if input == :blank { meant } else { input.value })
+    filled = tape.record(written, inputs)
+    spoiled = List
+      .filled_by(run.entries.size, step => step)
+      .filter(step => spoils_a_zero(written, run, filled, step))
+    for step in trails.map(found => found.start).filter(step => step >= inputs.size) {
+      is_used = trail.used_by(run, step)
+      if spoiled.any(zero => is_used[zero]) { continue }
+
+      (before, after) = (run.entries[step], filled.entries[step])
+      if divides_by_zero(written, run, step) {
+        expect divides_by_zero(written, filled, step)
+      } else {
+        expect after.flags == before.flags and "{after.value}" == "{before.value}"
+      }
+    }
+  }
 }

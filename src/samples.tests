@@ -37,7 +37,8 @@ pub table Input | value: F64 {
   blank         | F64.nan()
 }
 
-// Each kind of false value, on both sides of the true one.
+// Each kind of false value, on both sides of the true one, and some numbers that stand in for the
+// blank.
 pub fn false_values() -> List<Line> {
   [
     Line { name: "above_zero", operation: :multiply, left: "small", right: "small" },
@@ -50,6 +51,9 @@ pub fn false_values() -> List<Line> {
     Line { name: "near_minus_one", operation: :add, left: "minus_one", right: "small" },
     Line { name: "too_large", operation: :multiply, left: "large", right: "large" },
     Line { name: "too_low", operation: :negate, left: "too_large", right: "too_large" },
+    Line { name: "guessed_two", operation: :min, left: "blank", right: "two" },
+    Line { name: "guessed_zero", operation: :subtract, left: "guessed_two", right: "two" },
+    Line { name: "guessed_large", operation: :max, left: "large", right: "blank" },
   ]
 }
 
