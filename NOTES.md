@@ -5,6 +5,9 @@
   reaches. If a model has a formula for each month, an impossible age makes every month underflow. With a reserve for each
   of 240 months, eleven such policies give a report of 276 MB, and need over 1 GB of memory. The alternative is to print
   only a policy's first few causes and results, and count the rest, which would weaken rules 1, 3 and 6.
+- **Does rule 8 reach a cause that had no guess as an operand?** It's taken not to, since such a step goes wrong whatever
+  the blank holds. So with a blank `age`, `if(age < 55, 1, exp(800))` still blames the overflow, as rule 3 asks, and
+  `1 / (65 - min(age, 65) + s)` still blames an underflowed `s`. The blank gets a trail too. Fill in 40, and neither breaks.
 
 ## Rules that must always hold
 1. Every result that comes out infinite or not a number gets a trail.
@@ -14,12 +17,13 @@
 5. The flags that I'm shown belong to that one operation, and are never left over from an earlier one.
 6. Policies are grouped together exactly when they share a cause, and grouping loses none of them.
 7. The order in which I write my formulas doesn't change a result.
+8. No policy is put under a cause that only a guess brought about.
 
 ## Other rules
 - An underflow that breaks nothing isn't reported.
 - A contradiction at any step that a result used withholds all blame for that one result of that one policy.
-- Damage is followed only through tiny values, 1, infinities and NaNs, and never through ordinary numbers. There's no
-  second run in wider numbers.
+- Apart from guesses, damage is followed only through tiny values, 1, infinities and NaNs, and never through ordinary
+  numbers. There's no second run in wider numbers.
 - A tie with a false value is always in doubt.
 - A zero is false if it comes from an underflow or from an infinity, as in `1 / inf`. If dividing by a false zero breaks
   a result, the blame goes back to where it came from. If the zero is a true one, the division is blamed.
@@ -33,7 +37,13 @@
   If it drops a NaN in favor of 0 or 1, that 0 or 1 is false.
 - The test in an `if` is in doubt if it has a NaN, or a tie with a false value, as `s > 0` does when `s` underflowed. If the
   `if` then gives 0, 1, an infinity or a NaN, that's followed back through the test, unless the other branch truly has
-  the same value.
+  the same value. A branch that's a guess never truly has it.
+- The other operand settles a value alone, so that it isn't a guess, in just these cases: `0 * x` and `0 / x` if they give
+  zero, `x ^ 0` and `1 ^ x`. That 0 or 1 has to be a true one. A power that drops a NaN gives no guess either.
+- A NaN's source is the cause of the step where it first appeared. An infinity that was later added to it isn't one.
+- A step that a guess excuses gets a row if it would have been blamed, even inside a formula. In a trail that's cut, it can
+  be among those that are only counted.
+- A guess of zero that's divided by a true zero is blamed as an invalid operation, since that's the flag that it raises.
 - Any infinity or NaN that a result depends on is reported, even one that `min`, `max` or a comparison was meant to drop.
 - A result with several causes has a trail for each, so a policy can be in several groups.
 - An expression that's written twice in one formula is one step, shown with the line where it first appears. In two

@@ -20,6 +20,21 @@ Trouble is reported even if a later step hides it, as when a division turns an o
 contradicts its value or its operands, the step is marked DISPUTED, and nothing is blamed for that result. A very long
 trail is cut down to its ends and its turning points.
 
+### Guesses
+
+Nobody knows what a blank cell or any other NaN should have been, so a number that stands in for one is a *guess*.
+
+- A number that `min` or `max` gives in place of a NaN is a guess, whatever its size. So is the value of an `if` whose test
+  has a NaN or a guess, unless the other branch truly has the same value. Such a test gets a row.
+- Whatever is worked out from a guess is a guess, unless the other operand settles it alone, as a true zero does in a product.
+- A step that would be blamed, but has a guess as an operand, is a carrier, and its row still shows its flag. The NaN's
+  source takes the blame in its place, on a trail that's marked as hidden only if the step's would have been.
+- Dividing a guess by a true zero still blames the division.
+
+So with a blank `age`, `fund / (65 - min(age, 65))` blames only the blank.
+
+### Running it
+
 It exits with 0 if it finds no trouble, 1 if it finds some, 2 if it can't run, and 3 if it withholds a verdict. Building
 needs a C compiler, and the program needs the folder main.foreign beside it. The example model takes about a third of a
 second for 5,000 policies. One with formulas for each of 480 months takes about 40 seconds for 3,000.
@@ -43,7 +58,10 @@ A cell there holds a number, `inf` or `nan`, and a blank one counts as `nan`.
 - An underflow that breaks nothing isn't reported, since tiny probabilities underflow all the time.
 - A contradiction withholds all blame for that one result of that one policy, even for trouble that has nothing to do
   with it. The policy's other results keep their verdicts.
-- Damage isn't followed through ordinary numbers, and there's no second run in wider numbers, so blame can land too late.
+- A second cause may show only once the blank is filled in. With a blank `age`, `sqrt(-1 - min(age, 65))` blames only the
+  blank, though no real age would mend it.
+- Apart from guesses, damage isn't followed through ordinary numbers, and there's no second run in wider numbers, so blame
+  can land too late.
   With an underflowed `s`, each of these blames its last step and doesn't mention `s`: `1 / (if(s > 0, 7, 3) - 3)`,
   `sqrt(if(s > 0, 1, -1))`, `1 / (1000 - 1000 * (1 - s))` and `1 / (ln(s) - ln(0.9 * s))`. So does
   `1 / 0 ^ if(s > 0, 0, 1)`, since a false 1 is taken to be close to 1. A test such as `s * 1e300 > 1e-100` is believed.
@@ -66,6 +84,9 @@ once they've been read, and it ends with the printed trails. It covers runs that
   passes on the damage in its test, unless the other branch truly has that value too. A step whose value is explained
   by such damage isn't blamed. Multiplying by a true zero never gives a false one, and a finite numerator is never at
   fault for a division by a true zero.
+- *Guesses.* Each step's record says which NaNs its value stands in for, by the rule above and the cases of settling that
+  NOTES.md lists. A step that has a guess as an operand is never blamed, unless it divides by a true zero. If it would
+  have been, its damage is put down to just the NaNs behind its operands, and what's said below of damage covers that.
 - *Trails.* A result that's infinite or not a number gets a trail. So does one that looks innocent but depends on such a
   step. Unless the result is in dispute, each step that began damage which reaches that break gets its own trail, even
   if all that it made was a false zero.
@@ -84,10 +105,12 @@ once they've been read, and it ends with the printed trails. It covers runs that
 - The C routine, including that it clears the flags, and the rest of the flag check: underflows, the other operations,
   and that an honest flag is accepted. These are tried at the edges of the range, with each flag flipped in turn.
 - That the listed cases are the right ones, so that a value is called false just when it is. Every operation, and `if`
-  with every test, is compared with arithmetic in fractions, on all pairs of 20 awkward values and on generated models.
+  with every test, is compared with arithmetic in fractions, on all pairs of 23 awkward values and on generated models.
   That lets off what floats can't show: how a tie should have gone, an error that cancels out, whether an overflow was
   even, a false value that's far from its true size, and other rounding. The limits above and
   [NOTES.md](NOTES.md) say what the tracer does with those.
+- That the rule on guesses does its job. On generated models, whatever is blamed beside a blank still goes wrong when the
+  blank is filled in six ways. That lets off a value which turns a settled zero's sign, or makes a NaN of it.
 - The words of a trail after its policy, including which carriers get a row and how a long trail is cut, and the words
   of a heading. The order of the groups, their counts of policies, how the tally is printed, and the exit codes.
 - A contradiction is only tested with a stand-in for C, since the real routine doesn't give any.

@@ -18,7 +18,12 @@ pub table Cause    | label: Str          | explanation: Str {
   invalid          | "invalid operation" | "has no answer for these operands"
 }
 
-pub data Operand { value: F64, is_damaged: Bool }
+// guesses.stet says what a guess is.
+pub data Operand { value: F64, is_damaged: Bool, is_guess: Bool = false }
+
+pub fn Operand.is_truly(self, value: F64) -> Bool {
+  @value == value and not @is_damaged and not @is_guess
+}
 
 // The cause that's to blame if no operand passed its damage on.
 pub fn own_cause(operation: Operation, left: F64, right: F64, outcome: Outcome) -> Cause? {
@@ -97,24 +102,24 @@ pub fn passes_damage(operation: Operation, operands: [Operand], side: Size, valu
 // Whether the damage in an `if`'s test explains its value. `other` is the branch that wasn't taken.
 pub fn test_passes_damage(test: Operand, chosen: Operand, other: Operand) -> Bool {
   // A zero, a 1 or a broken value that a doubtful test chose is followed back through that test.
-  claim if test.is_damaged and (other.is_damaged or other.value != chosen.value) {
+  spec may_differ = other.is_damaged or other.is_guess or other.value != chosen.value
+  claim if test.is_damaged and may_differ {
     result or (chosen.value.is_finite() and chosen.value != 0.0 and chosen.value.abs() != 1.0)
   }
 
   // A test isn't at fault if it's sound, or if the other branch truly has the same value.
-  claim if result {
-    test.is_damaged and (other.is_damaged or other.value != chosen.value)
-  }
+  claim if result { test.is_damaged and may_differ }
 
-  is_same_either_way = not other.is_damaged and other.value == chosen.value
   test.is_damaged
-    and not is_same_either_way
+    and not other.is_truly(chosen.value)
     and (is_tiny(chosen.value) or is_one(chosen.value) or not chosen.value.is_finite())
 }
 
 // A damaged operand. If the operation has only one, `other` is the same.
 data Suspect { operation: Operation, value: F64, is_left: Bool, other: Operand }
 
+// A guess of zero counts. It masks the suspect's damage until the NaN behind it is mended, and
+// takes the blame meanwhile.
 fn Operand.is_true_zero(self) -> Bool { @value == 0.0 and not @is_damaged }
 
 fn Suspect.explains_break(self, result: F64) -> Bool {

@@ -1,15 +1,22 @@
 // Works models out again in fractions, to judge which values are false and which steps are at
 // fault.
 import random
-import ./arithmetic { Operation }
+import ./arithmetic { Arithmetic, Operation }
 import ./blame { Cause }
 import ./fractions { Fraction }
 import ./model
 import ./samples { Input, Line }
-import ./tape { Entry }
+import ./tape { Entry, Health }
 
-// What the tracer recorded for a name, and its true value if that's known.
-data Value { entry: Entry, truth: Fraction? }
+// What the tracer recorded for a name, its true value if that's known, and whether the rule in
+// NOTES.md makes it a guess.
+data Value { entry: Entry, truth: Fraction?, is_guess: Bool = false }
+
+fn Value.is_unknown(self) -> Bool { @is_guess or @entry.value.is_nan() }
+
+fn Value.is_truly(self, value: F64) -> Bool {
+  @entry.value == value and not @is_damaged() and not @is_guess
+}
 
 fn Value.is_damaged(self) -> Bool { @entry.health is not :sound }
 
@@ -41,32 +48,70 @@ fn misjudged(lines: [Line], meant: F64) -> List<Text> {
       none
     }
 
+    is_guess = gives_guess(line, values, entry.value)
+    if not entry.value.is_nan() and entry.is_guess() != is_guess {
+      mistakes.push("{line.written()}: it's wrongly taken for a guess, or wrongly not")
+    }
+
     // Other rounding isn't followed, so from here on a sound value stands for itself.
     values[line.name] = Value {
       entry,
       truth: if entry.health is :sound { fractions.of(entry.value) } else { truth },
+      is_guess,
     }
   }
 
   mistakes
 }
 
-data Mistake { complaint: Text }
-
-// Returns the formula's true value, or none if there's no use in following it.
-fn judged(line: Line, values: Map<Text, Value>, entry: Entry) -> Fraction? {
-  call = Call {
+fn call_of(line: Line, values: Map<Text, Value>) -> Call {
+  Call {
     operation: line.operation,
     left: values[line.left],
     right: values[if line.operation.operand_count == 1 { line.left } else { line.right }],
   }
+}
 
-  if entry.health is :began(:overflow) and (call.left.has_vanished() or call.right.has_vanished()) {
+fn gives_guess(line: Line, values: Map<Text, Value>, value: F64) -> Bool {
+  call = call_of(line, values)
+  (left, right) = (call.left, call.right)
+  has_unknown = left.is_unknown() or right.is_unknown()
+  if line.operation.form == :comparison {
+    holds = Arithmetic.perform(line.operation, left.entry.value, right.entry.value).value == 1.0
+    chosen = values[if holds { line.if_true } else { line.if_false }]
+    other = values[if holds { line.if_false } else { line.if_true }]
+    return chosen.is_guess or (has_unknown and not other.is_truly(value))
+  }
+
+  match line.operation {
+    :min | :max => has_unknown
+    :multiply if value == 0.0 and (left.is_truly(0.0) or right.is_truly(0.0)) => false
+    :divide if value == 0.0 and left.is_truly(0.0) => false
+    :power if left.is_truly(1.0) or right.is_truly(0.0) => false
+    :power if value == 1.0 =>
+      [left, right].any(operand => operand.is_guess and not operand.entry.value.is_nan())
+    else => left.is_guess or right.is_guess
+  }
+}
+
+data Mistake { complaint: Text }
+
+// Returns the formula's true value, or none if there's no use in following it.
+fn judged(line: Line, values: Map<Text, Value>, entry: Entry) -> Fraction? {
+  call = call_of(line, values)
+  if entry.health is :began(_) | :excused(_)
+      and (entry.health is :excused(_)) != call.has_excuse() {
+    fail Mistake { complaint: "it's blamed though it had a guess, or excused though it had none" }
+  }
+
+  // An excused step is held to all that a blamed one is.
+  health = if entry.health is :excused(_) { Health.began(call.own_cause()) } else { entry.health }
+  if health is :began(:overflow) and (call.left.has_vanished() or call.right.has_vanished()) {
     fail Mistake { complaint: "it's blamed for an overflow that a vanished operand led to" }
   }
 
   var truth = fractions.answer(line.operation, try call.left.truth, try call.right.truth) catch e {
-    if e == :undefined and call.is_plainly_undefined() and entry.health is not :began(_) {
+    if e == :undefined and call.is_plainly_undefined() and health is not :began(_) {
       fail Mistake { complaint: "it has no true value, but isn't blamed" }
     }
 
@@ -78,7 +123,7 @@ fn judged(line: Line, values: Map<Text, Value>, entry: Entry) -> Fraction? {
   }
 
   is_true = truth.is_exactly(entry.value)
-  match entry.health {
+  match health {
     :sound => if not is_true and call.has_to_be_followed(entry.value) {
       fail Mistake { complaint: "{entry.value} is false, but it passed for true" }
     }
@@ -86,6 +131,7 @@ fn judged(line: Line, values: Map<Text, Value>, entry: Entry) -> Fraction? {
       if call.may_be_true_by_chance() { return none }
       fail Mistake { complaint: "{entry.value} is true, but it passed for false" }
     }
+    :excused(_) => panic("it's judged as if it were blamed")
     :began(cause) => if call.is_faithful() and (is_true or not is_fitting(cause, truth.rounded())) {
       fail Mistake { complaint: "it's blamed for {cause.name}, but is truly {truth.rounded()}" }
     }
@@ -109,6 +155,16 @@ data Call { operation: Operation, left: Value, right: Value }
 
 fn Call.has_operand(self, test: fn(F64) -> Bool) -> Bool {
   test(@left.entry.value) or test(@right.entry.value)
+}
+
+fn Call.has_excuse(self) -> Bool {
+  (@left.is_guess or @right.is_guess) and not (@operation == :divide and @right.is_truly(0.0))
+}
+
+fn Call.own_cause(self) -> Cause {
+  (left, right) = (@left.entry.value, @right.entry.value)
+  blame.own_cause(@operation, left, right, Arithmetic.perform(@operation, left, right))
+    else panic("only a step that went wrong is excused")
 }
 
 fn Call.is_choice(self) -> Bool { @operation.form == :comparison or @operation is :min | :max }

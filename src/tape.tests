@@ -12,6 +12,7 @@ fn summary(formulas: Str, a: F64) -> Text {
       :sound => ""
       :began(cause) => " {cause.name}"
       :carried(_) => " carried"
+      :excused(_) => " excused"
     }
 
     parts.push("{written.steps[at].name}={entry.value}{note}")

@@ -12,8 +12,8 @@ spec fn is_record_of(entry: Entry, action: Action, earlier: [Entry], inputs: [F6
 
   (action is :apply(_, _) or (entry.flags == Flags {} and entry.contradiction is none))
     and match action {
-      :input(column) => column < inputs.size and is_given(entry, inputs[column])
-      :number(value) => is_given(entry, value)
+      :input(column) => column < inputs.size and is_given(entry, inputs[column], earlier.size)
+      :number(value) => is_given(entry, value, earlier.size)
       :refer(source) => entry.operands == [source] and is_copy(entry, source, earlier)
       :apply(operation, operands) => is_performed(entry, operation, operands, earlier)
       :choose(condition, if_true, if_false) => condition < earlier.size
@@ -25,9 +25,10 @@ spec fn is_record_of(entry: Entry, action: Action, earlier: [Entry], inputs: [F6
     }
 }
 
-spec fn is_given(entry: Entry, value: F64) -> Bool {
+spec fn is_given(entry: Entry, value: F64, step: Int) -> Bool {
   identical(entry.value, value)
     and entry.operands.size == 0
+    and (every nan: Size { entry.nans.has(nan) == (nan == step and value.is_nan()) })
     and if value.is_finite() { entry.health is :sound } else { entry.health is :began(:bad_input) }
 }
 
@@ -35,6 +36,7 @@ spec fn is_given(entry: Entry, value: F64) -> Bool {
 spec fn is_copy(entry: Entry, source: Size, earlier: [Entry]) -> Bool {
   source < earlier.size
     and identical(entry.value, earlier[source].value)
+    and entry.nans == earlier[source].nans
     and entry.health is not :began(_)
     and culprits_of(entry).has(source) == (earlier[source].health is not :sound)
 }
@@ -50,7 +52,12 @@ spec fn is_choice(
   if max(condition, max(chosen, other)) >= earlier.size { return false }
   (test, branch) = (as_judged(earlier[condition]), as_judged(earlier[chosen]))
   is_test_at_fault = blame.test_passes_damage(test, branch, as_judged(earlier[other]))
+  is_guessed = guesses.test_passes_guess(test, branch, as_judged(earlier[other]))
   entry.operands == [condition, chosen]
+    and (every nan: Size {
+      entry.nans.has(nan)
+        == (earlier[chosen].nans.has(nan) or (is_guessed and earlier[condition].nans.has(nan)))
+    })
     and identical(entry.value, branch.value)
     and entry.health is not :began(_)
     and every step in entry.operands {
@@ -69,14 +76,51 @@ spec fn is_performed(
   if operands.size == 0 or any operand in operands { operand >= earlier.size } { return false }
   (left, right) = (earlier[operands[0]].value, earlier[operands[operands.size - 1]].value)
   outcome = Outcome { value: entry.value, flags: entry.flags }
+  cause = blame.own_cause(operation, left, right, outcome)
+  has_excuse = guesses.is_excused(
+    operation,
+    as_judged(earlier[operands[0]]),
+    as_judged(earlier[operands[operands.size - 1]]),
+  )
+
+  is_new_nan = entry.value.is_nan() and not left.is_nan() and not right.is_nan()
   entry.operands == operands
     and entry.contradiction == audit.contradiction(operation, left, right, outcome)
-    and are_culprits(culprits_of(entry), operation, operands, earlier, entry.value)
+    and are_culprits(
+      if entry.health is :carried(culprits) { culprits } else { [] },
+      operation,
+      operands,
+      earlier,
+      entry.value,
+    )
+    and (every nan: Size {
+      entry.nans.has(nan)
+        == (is_passed_on(nan, operation, operands, earlier, entry.value)
+          or (nan == earlier.size and is_new_nan and entry.health is not :sound))
+    })
     and match entry.health {
-      :sound => blame.own_cause(operation, left, right, outcome) is none
-      :began(cause) => blame.own_cause(operation, left, right, outcome) == cause
+      :sound => cause is none
+      :began(blamed) => cause == blamed and not has_excuse
       :carried(_) => true
+      // The blame goes to each NaN behind the operands, and to nothing else.
+      :excused(nans) => cause is not none
+        and has_excuse
+        and every nan: Size { nans.has(nan) == is_handed(operands, nan, earlier) }
     }
+}
+
+spec fn is_passed_on(
+  nan: Size,
+  operation: Operation,
+  operands: [Size],
+  earlier: [Entry],
+  value: F64,
+) -> Bool {
+  if any operand in operands { operand >= earlier.size } { return false }
+  judged = operands.map(operand => as_judged(earlier[operand]))
+  any side, operand in operands {
+    guesses.passes_guess(operation, judged, side, value) and earlier[operand].nans.has(nan)
+  }
 }
 
 spec fn are_culprits(
@@ -99,11 +143,15 @@ spec fn are_culprits(
 }
 
 pub spec fn culprits_of(entry: Entry) -> [Size] {
-  if entry.health is :carried(culprits) { culprits } else { [] }
+  if entry.health is :carried(culprits) | :excused(culprits) { culprits } else { [] }
 }
 
 spec fn as_judged(entry: Entry) -> blame.Operand {
-  blame.Operand { value: entry.value, is_damaged: entry.health is not :sound }
+  blame.Operand {
+    value: entry.value,
+    is_damaged: entry.health is not :sound,
+    is_guess: entry.nans.size > 0,
+  }
 }
 
 // The value and the flags came from one call of C, for this operation and these operands.

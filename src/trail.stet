@@ -65,6 +65,24 @@ pub fn used_by(tape: Tape, step: Size) -> List<Bool> {
   marks
 }
 
+// Returns the carriers that the trail's cause takes the blame for. An excused step whose damage
+// breaks nothing isn't one, since it wouldn't have been blamed.
+pub fn excused_on(tape: Tape, found: Trail) -> List<Size> {
+  target = found.result else return []
+  excused = found.carriers.filter(step => tape.entries[step].health is :excused(_))
+  if excused.is_empty() or found.verdict is :withheld(_) { return [] }
+
+  is_harmed = harmed_by(tape, found.start, used_by(tape, target))
+  excused.filter(step => is_harmed[step])
+}
+
+// Marks the steps that take the damage in `start` toward a break among those that are used.
+fn harmed_by(tape: Tape, start: Size, is_used: [Bool]) -> List<Bool> {
+  is_involved = behind(tape, :damage, broken_among(tape, is_used))
+  seeds = List.filled_by(is_involved.size, step => step == start and is_involved[step])
+  ahead(tape, :damage, seeds, is_involved)
+}
+
 fn trace_result(tape: Tape, target: Size) -> List<Trail> {
   require target < tape.entries.size
 
@@ -244,7 +262,8 @@ fn marked_after(start: Size, marks: [Bool]) -> List<Size> {
   steps
 }
 
-// Which of a step's operands a walk follows: all of them, or those that damaged it.
+// What a walk follows from a step: all of its operands, or what damaged it. For a step that a guess
+// excused, that's the NaNs behind the guess.
 type Link = operand | damage
 
 fn links(entry: Entry, link: Link) -> [Size] {
@@ -253,7 +272,7 @@ fn links(entry: Entry, link: Link) -> [Size] {
 
   match (link, entry.health) {
     (:operand, _) => entry.operands
-    (:damage, :carried(culprits)) => culprits
+    (:damage, :carried(culprits) | :excused(culprits)) => culprits
     (:damage, :sound | :began(_)) => []
   }
 }

@@ -96,6 +96,61 @@ test "a power of -1 is in doubt if its exponent is" {
     == "underflow in s > w > r"
 }
 
+test "a step that goes wrong on a guess leaves the blame to the NaN's source" {
+  step = each(
+    "1 / (65 - g)",
+    "ln(65 - g)",
+    "sqrt(-g)",
+    "exp(g * 20)",
+    "1 / exp(-g * 20)",
+    "1 / ln(1 + 2 ^ -g)",
+    "0 ^ -g",
+    "0 / (65 - g)",
+    "1 / 0 ^ g",
+  )
+  expect traced("n = 0 / 0; g = min(n, 65); r = {step}") == "invalid in n > g > r"
+}
+
+test "that source may be an earlier cause, and there may be several" {
+  expect traced("a = exp(800); n = a - a; g = max(n, 2); r = sqrt(-g)")
+    == "overflow in a > n > g > r"
+  expect traced("m = 0 / 0; n = ln(-1); r = sqrt(-min(m, 2) - min(n, 2))")
+    == "invalid in m > r, invalid in n > r"
+}
+
+test "its trail is hidden just if the step's would have been" {
+  step = each("min(exp(g * 20), 5)", "min(exp(g * 20), 5) / 0", "g * exp(800)", "g / exp(-800)")
+  expect traced("n = 0 / 0; g = min(n, 65); r = {step}").starts_with("hidden invalid in n > g > r")
+}
+
+test "other trouble that a guess passed through doesn't take the step's blame" {
+  expect traced("n = 0 / 0; g = min(n, 65); b = g / 0; r = sqrt(-min(b, 5))")
+    == "invalid in n > g > b > r, hidden division_by_zero in b > r"
+}
+
+test "a value isn't a guess if it's the same whatever the NaN should have been" {
+  zero =
+    each("g * 0", "0 / g", "g ^ 0 - 1", "1 ^ g - 1", "if(g < 60, 7, 7) - 7", "if(n < 60, 7, 7) - 7")
+  expect traced("n = 0 / 0; g = min(n, 65); r = 1 / ({zero})")
+    .ends_with("> r, division_by_zero in r")
+}
+
+test "a guess doesn't settle anything, even in a branch that isn't taken" {
+  zero = "n = 0 / 0; z = 65 - min(n, 65)"
+  expect traced("{zero}; r = 1 / (z * z)") == "invalid in n > z > r"
+  expect traced("{zero}; r = z / z") == "invalid in n > z > r"
+  expect traced("{zero}; m = ln(-1); r = 1 / if(m > 0, z, 0)") == "invalid in m > r"
+  expect traced("{zero}; s = exp(-800); r = 1 / if(s > 0, z, 0)") == "underflow in s > r"
+}
+
+test "trouble that had no guess as an operand is still blamed, though a guess let it through" {
+  zero = "n = 0 / 0; z = 65 - min(n, 65)"
+  expect traced("{zero}; b = exp(800); r = if(z > 0, 1, b)")
+    == "hidden invalid in n > z > r, overflow in b > r"
+  expect traced("{zero}; s = exp(-800); r = 1 / (z + s)")
+    == "hidden invalid in n > z > r, underflow in s > r"
+}
+
 test "an underflow that breaks nothing isn't reported, and nor are its harmless uses" {
   expect traced("a = exp(-800); r = 5 + a") == ""
   expect traced("a = exp(-800); b = a * 2; c = 5 + b; r = c / a") == "underflow in a > r"

@@ -197,7 +197,7 @@ proof fn damage_has_an_origin(tape: Tape, first: [Bool], second: [Bool], step: S
     first[start] and second[start] and tape.entries[start].health is :began(_)
   }
 
-  if tape.entries[step].health is :carried(culprits) {
+  if tape.entries[step].health is :carried(culprits) | :excused(culprits) {
     damage_has_an_origin(tape, first, second, culprits[0])
   }
 }
@@ -218,6 +218,24 @@ proof fn damage_stays_used(tape: Tape, is_involved: [Bool], is_used: [Bool], ste
     if is_involved[user] { is_used[user] }
   } by {
     damage_stays_used(tape, is_involved, is_used, user)
+  }
+
+  prove every user, entry in tape.entries {
+    if is_used[user] and entry.nans.has(step) { is_used[step] }
+  } by {
+    nans_are_used(tape, is_used, user, step)
+  }
+}
+
+// A guess was worked out from each NaN that it stands in for.
+proof fn nans_are_used(tape: Tape, is_used: [Bool], guess: Size, nan: Size) {
+  require is_closed(tape, :operand, is_used), guess < is_used.size
+  decreases guess
+  claim if is_used[guess] and tape.entries[guess].nans.has(nan) { is_used[nan] }
+
+  if tape.entries[guess].operands.first_where(operand => tape.entries[operand].nans.has(nan))
+      is some(operand) {
+    nans_are_used(tape, is_used, operand, nan)
   }
 }
 

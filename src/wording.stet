@@ -55,8 +55,11 @@ fn inputs_behind(model: Model, tape: Tape, start: Size) -> Text {
 }
 
 fn carrier_rows(model: Model, tape: Tape, found: Trail) -> List<List<Text>> {
-  steps =
-    found.carriers.filter(step => is_worth_showing(model.steps[step], tape, tape.entries[step]))
+  excused = Set.of(trail.excused_on(tape, found))
+  steps = found.carriers.filter(step => {
+    excused.has(step) or is_worth_showing(model.steps[step], tape, tape.entries[step])
+  })
+
   if steps.size < max_rows { return steps.map(step => row(model, tape, found, step)) }
 
   first_break = steps.find_where(step => breaks(tape, tape.entries[step]))
@@ -90,7 +93,9 @@ fn hides(tape: Tape, entry: Entry) -> Bool {
 }
 
 fn is_doubtful_test(action: Action, entry: Entry) -> Bool {
-  action is :apply(operation, _) and operation.form == :comparison and entry.health is :carried(_)
+  action is :apply(operation, _)
+    and operation.form == :comparison
+    and (entry.health is :carried(_) or entry.is_guess())
 }
 
 fn has_broken_operand(tape: Tape, entry: Entry) -> Bool {

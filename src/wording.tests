@@ -45,6 +45,19 @@ test "a trail shows a test that a false zero decided" {
     """
 }
 
+test "a step that a guess excused has a row with its flag, unless it broke nothing" {
+  expect described("r = 1 / exp(-min(a, 900)) + exp(-max(a, 800))", F64.nan()) == """
+      P1 (line 2): r = Infinity
+        inputs: a = NaN
+        BLAMED   a  a                                          NaN
+        carrier  r  min(a, 900)                                min(NaN, 900) = 900      hides it
+        carrier  r  exp(-min(a, 900))                          exp(-900) = 0            underflow flag
+        carrier  r  1 / exp(-min(a, 900))                      1 / 0 = Infinity         divide-by-zero flag
+        carrier  r  max(a, 800)                                max(NaN, 800) = 800      hides it
+        carrier  r  1 / exp(-min(a, 900)) + exp(-max(a, 800))  Infinity + 0 = Infinity
+    """
+}
+
 // Formulas that hand the value of {name}0 along, unchanged, to {name}{count}.
 fn chain(name: Str, count: Size) -> Text {
   List.filled_by(count, at => "{name}{at + 1} = {name}{at}\n").join("")
