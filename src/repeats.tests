@@ -1,4 +1,13 @@
-import ./helpers { report_on }
+import random
+import ./arithmetic { Arithmetic }
+import ./helpers { FaultyRoots, report_on }
+import ./model
+import ./policies { Policy }
+import ./report
+import ./samples
+import ./tape
+import ./trail
+import ./wording
 
 const four_results = """
   input d, c, b, a
@@ -164,4 +173,38 @@ test "12 trails are all printed" {
         carrier  total   a + b + c + d  NaN + 1 = NaN
         carrier  capped  min(total, 5)  min(NaN, 5) = 5  hides it
     """
+}
+
+test "a report grows with causes plus results, and drops no cause, break or contradiction" (
+  seed: u64,
+) with Arithmetic = FaultyRoots {} {
+  var rng = random.new(seed)
+  written = model.read(samples.tangled_model(edit rng))
+  policy = Policy { id: "P1", line: 2, inputs: samples.input_values() }
+  run = tape.record(written, policy.inputs)
+  trails = trail.trace_all(run, written.results)
+  findings = report.investigate(written, [policy])
+  printed = trails.filter(found => {
+    text = wording.describe(written, policy, run, found)
+    findings.groups.any(group => {
+      group.origin.step == found.start and group.cases.any(case => case.text == text)
+    })
+  })
+
+  blamed = printed.filter(found => found.verdict is :blamed(_))
+  causes = Set.of(blamed.map(found => found.start))
+  expect blamed.size <= max(12, causes.size + written.results.size)
+
+  for found in trails {
+    expect printed.any(other => other.start == found.start)
+    expect found.verdict is :blamed(_) or printed.has(found)
+  }
+
+  for target in written.results.filter(step => not run.entries[step].value.is_finite()) {
+    expect printed.any(found => found.result == target and not found.is_hidden)
+  }
+
+  left_out = trails.size - printed.size
+  expect (findings.written(written).lines().get(1) else "")
+    == if left_out == 0 { "" } else { "Trails left out as repeats: {left_out}." }
 }
