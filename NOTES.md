@@ -1,10 +1,6 @@
 # Notes
 
 ## Open questions
-- **Should a result with hundreds of causes have hundreds of trails?** There's one for each cause and each result that it
-  reaches. If a model has a formula for each month, an impossible age makes every month underflow. With a reserve for each
-  of 240 months, eleven such policies give a report of 276 MB, and need over 1 GB of memory. The alternative is to print
-  only a policy's first few causes and results, and count the rest, which would weaken rules 1, 3 and 6.
 - **Does rule 8 reach a cause that had no guess as an operand?** It's taken not to, since such a step goes wrong whatever
   the blank holds. So with a blank `age`, `if(age < 55, 1, exp(800))` still blames the overflow, as rule 3 asks, and
   `1 / (65 - min(age, 65) + s)` still blames an underflowed `s`. The blank gets a trail too. Fill in 40, and neither breaks.
@@ -18,6 +14,9 @@
 6. Policies are grouped together exactly when they share a cause, and grouping loses none of them.
 7. The order in which I write my formulas doesn't change a result.
 8. No policy is put under a cause that only a guess brought about.
+9. However many trails are left out, each cause of a policy has a trail in its group, and each broken result has a trail
+   that shows what broke it.
+10. Moving my formulas doesn't change which trails are printed.
 
 ## Other rules
 - An underflow that breaks nothing isn't reported.
@@ -45,7 +44,9 @@
   be among those that are only counted.
 - A guess of zero that's divided by a true zero is blamed as an invalid operation, since that's the flag that it raises.
 - Any infinity or NaN that a result depends on is reported, even one that `min`, `max` or a comparison was meant to drop.
-- A result with several causes has a trail for each, so a policy can be in several groups.
+- A result with several causes has a trail for each, unless it's left out as a repeat, so a policy can be in several groups.
+- To choose between two causes in one formula, their expressions are compared in full, with each run of whitespace as one
+  space, as a group's heading shows them.
 - An expression that's written twice in one formula is one step, shown with the line where it first appears. In two
   formulas it's two steps, and so two causes.
 - A contradiction in a branch that wasn't taken is reported too, and gives exit code 3, but withholds no other verdict.

@@ -33,6 +33,18 @@ Nobody knows what a blank cell or any other NaN should have been, so a number th
 
 So with a blank `age`, `fund / (65 - min(age, 65))` blames only the blank.
 
+### Repeats
+
+A policy has a trail for each cause and each result that it reaches. If it has more than 12 blamed trails, only these are
+printed:
+
+- for each of its causes, the trail to that cause's first result;
+- for each of its results, the trail from that result's first cause.
+
+A trail that isn't marked as hidden comes first. After that they go by the ASCII order of the result's name, or of the name
+of the cause's formula or input and then its expression. Contradictions are always printed. If any trails were left out, the
+line after the tally counts them.
+
 ### Running it
 
 It exits with 0 if it finds no trouble, 1 if it finds some, 2 if it can't run, and 3 if it withholds a verdict. Building

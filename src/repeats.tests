@@ -175,6 +175,68 @@ test "12 trails are all printed" {
     """
 }
 
+// The trails that are printed for a model with no inputs, whose formulas are separated by
+// semicolons.
+fn printed_for(formulas: Str) -> Text {
+  written = model.read(formulas.replace(";", "\n"))
+  worth_printing(written, trail.trace_all(tape.record(written, []), written.results))
+    .map(found => {
+      target = found.result.map(step => written.steps[step].name) else "nothing"
+      "{written.source(found.start)} > {target}"
+    })
+    .join(", ")
+}
+
+// Formulas that make results of r1 to r{count}, each with the value of t.
+fn copies(count: Size) -> Text { List.filled_by(count, at => "r{at + 1} = t").join("; ") }
+
+test "13 trails are too many" {
+  expect printed_for("a = 1 / 0; t = a + 2 / 0; {copies(6)}; s = a")
+    == "1 / 0 > r1, 2 / 0 > r1, 1 / 0 > r2, 1 / 0 > r3, 1 / 0 > r4, 1 / 0 > r5, 1 / 0 > r6, 1 / 0 > s"
+}
+
+test "a cause's first result is one that it broke, and then the first in ASCII order" {
+  (extra, first) = each(
+    ("s = t", "r1"),
+    ("_a = t; Z = t", "Z"),
+    ("a9 = t; a10 = t", "a10"),
+    ("A = min(t, 1)", "r1"),
+  )
+  text = printed_for("t = 1 / 0 + 2 / 0; {extra}; {copies(6)}")
+  expect text.count("2 / 0") == 1 and text.contains("2 / 0 > {first},")
+}
+
+test "a result's first cause is one that broke it, and then the first by name and by expression" {
+  (causes, first) = each(
+    ("a = min(1 / 0, 5); t = a + 2 / 0", "2 / 0"),
+    ("a = 1 / 0; B = 2 / 0; t = a + B", "2 / 0"),
+    ("t = 9 / 0 + 10 / 0", "10 / 0"),
+  )
+
+  text = printed_for("{causes}; {copies(7)}")
+  expect text.count("> r7") == 1 and text.ends_with(", {first} > r7")
+}
+
+test "contradictions are always printed, and don't count toward the 12"
+    with Arithmetic = FaultyRoots {} {
+  (results, blamed) = each((6, 12), (7, 8))
+  disputes = "c = sqrt(49) + sqrt(-49); d = c; e = c + t; f = if(1 < 2, 0, sqrt(49))"
+  text = printed_for("t = 1 / 0 + 2 / 0; {copies(results)}; {disputes}")
+  expect text.count("sqrt") == 5 and text.count("/ 0") == blamed
+}
+
+test "each policy has its own limit, and the line after the tally adds them up" {
+  expect report_on(four_results, "id,a,b,c,d\nP1,,,,\nP2,,,,1\nP3,,,,").starts_with("""
+    Checked 3 policies: 3 broken, 0 more with hidden trouble.
+    Trails left out as repeats: 18.
+
+    1.  bad input in c  3 policies
+    2.  bad input in b  3 policies
+    3.  bad input in a  3 policies
+    4.  bad input in d  2 policies
+    """)
+}
+
 test "a report grows with causes plus results, and drops no cause, break or contradiction" (
   seed: u64,
 ) with Arithmetic = FaultyRoots {} {

@@ -6,6 +6,7 @@ import ./audit { Contradiction }
 import ./groups { Case, Group, Origin }
 import ./model { Model }
 import ./policies { Policy }
+import ./repeats
 import ./tape { Tape }
 import ./trail { Trail }
 import ./wording
@@ -16,6 +17,7 @@ pub data Tally { checked: Int, broken: Int = 0, hidden: Int = 0, withheld: Int =
 pub data Report {
   tally: Tally,
   groups: List<Group>,
+  trails_left_out: Int,
   // What was found for each policy, in the table's order.
   findings: ProofOnly<List<Finding>>,
 }
@@ -25,9 +27,10 @@ pub fn investigate(model: Model, policies: [Policy]) -> Report {
   claim result.findings.size == policies.size
     and every at, finding in result.findings { is_finding_for(finding, model, policies[at]) }
 
-  // Each trail is in the group of its cause, under its policy, and the groups hold nothing else.
+  // Each trail that's worth printing is in the group of its cause, under its policy, and the groups
+  // hold nothing else.
   claim every finding in result.findings {
-    every found in finding.trails {
+    every found in finding.printed {
       any group in result.groups {
         group.origin.step == found.start
           and group.origin.verdict == found.verdict
@@ -47,24 +50,27 @@ pub fn investigate(model: Model, policies: [Policy]) -> Report {
   }
 
   claim result.tally.checked == policies.size and is_tally_of(result.tally, model, result.findings)
+  claim result.trails_left_out == count_left_out(result.findings)
 
-  var tally = Tally { checked: policies.size }, cases = List<Case>()
+  var tally = Tally { checked: policies.size }, cases = List<Case>(), trails_left_out = 0
   var findings: ProofOnly<List<Finding>> = proof_only([])
   for at, policy in policies {
     invariant findings.size == at
       and every done, finding in findings { is_finding_for(finding, model, policies[done]) }
     invariant every finding in findings {
-      every found in finding.trails {
+      every found in finding.printed {
         any case in cases { describes(case, model, finding.policy, finding.run, found) }
       }
     }
 
     invariant every case in cases { was_found(case, model, findings) }
     invariant tally.checked == policies.size and is_tally_of(tally, model, findings)
+    invariant trails_left_out == count_left_out(findings)
 
     run = tape.record(model, policy.inputs)
     trails = trail.trace_all(run, model.results)
-    findings = proof_only(findings + [Finding { policy, run, trails }])
+    printed = repeats.worth_printing(model, trails)
+    findings = proof_only(findings + [Finding { policy, run, trails, printed }])
     if model.results.any(step => not run.entries[step].value.is_finite()) {
       tally.broken += 1
     } else if trails.any(found => found.is_hidden) {
@@ -73,10 +79,11 @@ pub fn investigate(model: Model, policies: [Policy]) -> Report {
 
     if trails.any(found => found.verdict is :withheld(_)) { tally.withheld += 1 }
 
-    cases.append(cases_for(model, policy, run, trails))
+    cases.append(cases_for(model, policy, run, printed))
+    trails_left_out += trails.size - printed.size
   }
 
-  Report { tally, groups: groups.by_origin(cases), findings }
+  Report { tally, groups: groups.by_origin(cases), trails_left_out, findings }
 }
 
 fn cases_for(model: Model, policy: Policy, run: Tape, trails: [Trail]) -> List<Case> {
@@ -102,7 +109,12 @@ pub fn Report.written(self, model: Model) -> Text {
     text.add(", {@tally.withheld.with_commas()} with a verdict withheld")
   }
 
-  text.add(".\n\n")
+  text.add(".\n")
+  if @trails_left_out > 0 {
+    text.add("Trails left out as repeats: {@trails_left_out.with_commas()}.\n")
+  }
+
+  text.add("\n")
 
   var overview = List<List<Text>>()
   for at, group in @groups {

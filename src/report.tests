@@ -113,7 +113,13 @@ fn values(written: Model, policy: Policy) -> List<Text> {
 test "the order of the formulas changes no value, trail or group" (seed: u64)
     with Arithmetic = FaultyRoots {} {
   var rng = random.new(seed)
-  text = samples.model_text(samples.random_lines(edit rng, 12))
+  is_tangled = each(false, true)
+  text = if is_tangled {
+    samples.tangled_model(edit rng)
+  } else {
+    samples.model_text(samples.random_lines(edit rng, 12))
+  }
+
   var lines = text.lines()
   rng.shuffle(edit lines)
   (first, second) = (model.read(text), model.read(lines.join("\n")))

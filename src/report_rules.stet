@@ -1,7 +1,7 @@
 // The terms in which report.stet states its claims.
 part of report
 
-pub spec data Finding { policy: Policy, run: Tape, trails: List<Trail> }
+pub spec data Finding { policy: Policy, run: Tape, trails: List<Trail>, printed: List<Trail> }
 
 spec fn is_finding_for(finding: Finding, model: Model, policy: Policy) -> Bool {
   opaque
@@ -9,6 +9,7 @@ spec fn is_finding_for(finding: Finding, model: Model, policy: Policy) -> Bool {
   identical(finding.policy, policy)
     and tape.is_run_of(finding.run, model, policy.inputs)
     and trail.is_account_of(finding.trails, finding.run, model.results)
+    and repeats.is_digest_of(finding.printed, model, finding.trails)
 }
 
 spec fn describes(case: Case, model: Model, policy: Policy, run: Tape, found: Trail) -> Bool {
@@ -21,7 +22,7 @@ spec fn describes(case: Case, model: Model, policy: Policy, run: Tape, found: Tr
 
 spec fn was_found(case: Case, model: Model, findings: [Finding]) -> Bool {
   any finding in findings {
-    any found in finding.trails { describes(case, model, finding.policy, finding.run, found) }
+    any found in finding.printed { describes(case, model, finding.policy, finding.run, found) }
   }
 }
 
@@ -32,6 +33,10 @@ spec fn is_tally_of(tally: Tally, model: Model, findings: [Finding]) -> Bool {
     )
     and tally.withheld
       == findings.count(finding => finding.trails.any(found => found.verdict is :withheld(_)))
+}
+
+spec fn count_left_out(findings: [Finding]) -> Int {
+  findings.sum(finding => finding.trails.size - finding.printed.size)
 }
 
 spec fn is_broken(finding: Finding, model: Model) -> Bool {
