@@ -10,8 +10,6 @@ pub type Verdict = blamed(Cause) | withheld(Contradiction)
 pub data Trail {
   start: Size,
   verdict: Verdict,
-  // The later steps that passed the trouble along to the result, in order.
-  carriers: List<Size> = [],
   // This is none for a contradiction that no result depends on.
   result: Size? = none,
   // Whether the trouble was covered up on the way, so that the result's value doesn't show it.
@@ -25,7 +23,7 @@ pub fn trace_all(tape: Tape, results: [Size]) -> List<Trail> {
   claim every target in results { misses_nothing(tape, target, result) }
   claim every found in result { is_fair(tape, found) }
   claim every target in results { finds_each_origin(tape, target, result) }
-  claim every found in result { is_complete(tape, found) }
+  claim every found in result { is_true_to_harm(tape, found) }
   claim tells_each_contradiction(tape, result)
   claim is_account_of(result, tape, results)
 
@@ -65,22 +63,37 @@ pub fn used_by(tape: Tape, step: Size) -> List<Bool> {
   marks
 }
 
-// Returns the carriers that the trail's cause takes the blame for. An excused step whose damage
-// breaks nothing isn't one, since it wouldn't have been blamed.
-pub fn excused_on(tape: Tape, found: Trail) -> List<Size> {
-  target = found.result else return []
-  excused = found.carriers.filter(step => tape.entries[step].health is :excused(_))
-  if excused.is_empty() or found.verdict is :withheld(_) { return [] }
+// Returns the later steps that passed the trouble along to the result, in order. A Trail doesn't
+// hold them, since a policy can have thousands of long trails that are never printed.
+pub fn carriers_of(tape: Tape, found: Trail) -> List<Size> {
+  claim are_carriers(result, tape, found)
 
-  is_harmed = harmed_by(tape, found.start, used_by(tape, target))
-  excused.filter(step => is_harmed[step])
+  target = found.result else return []
+  is_used = used_by(tape, target)
+  if found.verdict is :withheld(_) {
+    return marked_after(found.start, ahead_of(tape, :operand, found.start, is_used))
+  }
+
+  // A false zero is followed only on its way to an infinity or a NaN, since its other uses are
+  // harmless. Once a value has broken, all that's worked out from it is in doubt.
+  is_damaged = ahead_of(tape, :damage, found.start, harmful_among(tape, is_used))
+  is_in_doubt = ahead(tape, :operand, broken_among(tape, is_damaged), is_used)
+  marked_after(
+    found.start,
+    List.filled_by(is_used.size, step => is_damaged[step] or is_in_doubt[step]),
+  )
 }
 
-// Marks the steps that take the damage in `start` toward a break among those that are used.
-fn harmed_by(tape: Tape, start: Size, is_used: [Bool]) -> List<Bool> {
-  is_involved = behind(tape, :damage, broken_among(tape, is_used))
-  seeds = List.filled_by(is_involved.size, step => step == start and is_involved[step])
-  ahead(tape, :damage, seeds, is_involved)
+// Returns the carriers that the trail's cause takes the blame for. An excused step whose damage
+// breaks nothing isn't one, since it wouldn't have been blamed.
+pub fn excused_among(tape: Tape, found: Trail, carriers: [Size]) -> List<Size> {
+  target = found.result else return []
+  excused = carriers.filter(step => tape.entries[step].health is :excused(_))
+  if excused.is_empty() or found.verdict is :withheld(_) { return [] }
+
+  is_involved = harmful_among(tape, used_by(tape, target))
+  is_damaged = ahead_of(tape, :damage, found.start, is_involved)
+  excused.filter(step => is_damaged[step])
 }
 
 fn trace_result(tape: Tape, target: Size) -> List<Trail> {
@@ -89,7 +102,7 @@ fn trace_result(tape: Tape, target: Size) -> List<Trail> {
   claim misses_nothing(tape, target, result)
   claim every found in result { is_fair(tape, found) }
   claim finds_each_origin(tape, target, result)
-  claim every found in result { is_complete(tape, found) }
+  claim every found in result { is_true_to_harm(tape, found) }
 
   is_used = used_by(tape, target)
   disputes = disputed_trails(tape, target, is_used)
@@ -109,7 +122,7 @@ fn trace_result(tape: Tape, target: Size) -> List<Trail> {
 fn disputed_trails(tape: Tape, target: Size, is_used: [Bool]) -> List<Trail> {
   proved require marks_dependencies(tape, target, is_used), is_closed(tape, :operand, is_used)
 
-  claim every found in result { is_complete(tape, found) }
+  claim every found in result { is_true_to_harm(tape, found) }
   claim every step, entry in tape.entries {
     if is_used[step] and entry.contradiction is not none { has_trail(result, step, target) }
   }
@@ -126,8 +139,7 @@ fn disputed_trails(tape: Tape, target: Size, is_used: [Bool]) -> List<Trail> {
   var trails = List<Trail>()
   for start, entry in tape.entries {
     if is_used[start] and entry.contradiction is some(contradiction) {
-      carriers = marked_after(start, ahead(tape, :operand, only(tape, start), is_used))
-      trails.push(Trail { start, verdict: :withheld(contradiction), carriers, result: target })
+      trails.push(Trail { start, verdict: :withheld(contradiction), result: target })
     }
   }
 
@@ -139,7 +151,7 @@ fn blamed_trails(tape: Tape, target: Size, is_used: [Bool]) -> List<Trail> {
   proved require is_closed(tape, :operand, is_used), target < is_used.size, is_used[target]
   proved require marks_dependencies(tape, target, is_used)
 
-  claim every found in result { is_complete(tape, found) }
+  claim every found in result { is_true_to_harm(tape, found) }
   claim every step, entry in tape.entries {
     if entry.health is :began(_) and does_harm(tape, target, step) {
       has_trail(result, step, target)
@@ -166,17 +178,10 @@ fn blamed_trails(tape: Tape, target: Size, is_used: [Bool]) -> List<Trail> {
   }
 
   is_broken = broken_among(tape, is_used)
-  is_involved = behind(tape, :damage, is_broken)
+  is_involved = harmful_among(tape, is_used)
   damages_target = behind(tape, :damage, only(tape, target))
-  prove every step in 0..is_used.size { is_involved[step] == does_harm(tape, target, step) }
   prove every step in 0..is_used.size {
     damages_target[step] == leads_to(tape, :damage, step, target)
-  }
-
-  prove every step in 0..is_used.size {
-    if is_involved[step] { is_used[step] }
-  } by {
-    damage_stays_used(tape, is_involved, is_used, step)
   }
 
   prove every step, entry in tape.entries {
@@ -209,40 +214,26 @@ fn blamed_trails(tape: Tape, target: Size, is_used: [Bool]) -> List<Trail> {
     }
 
     if is_involved[start] and entry.health is :began(cause) {
-      carriers = carriers_of(tape, start, is_involved, is_used)
       is_hidden = not (is_broken[target] and damages_target[start])
-      trails.push(Trail { start, verdict: :blamed(cause), carriers, result: target, is_hidden })
+      trails.push(Trail { start, verdict: :blamed(cause), result: target, is_hidden })
     }
   }
 
   trails
 }
 
-// A false zero is followed only on its way to an infinity or a NaN, since its other uses are
-// harmless. Once a value has broken, all that's worked out from it is in doubt.
-fn carriers_of(tape: Tape, start: Size, is_involved: [Bool], is_used: [Bool]) -> List<Size> {
-  proved require is_closed(tape, :damage, is_involved), is_closed(tape, :operand, is_used)
-  proved require start < is_involved.size, is_involved[start]
-  proved require every step in 0..is_used.size {
-    if is_involved[step] { is_used[step] }
+// Marks the steps whose damage reaches an infinity or a NaN among those that are used.
+fn harmful_among(tape: Tape, is_used: [Bool]) -> List<Bool> {
+  proved require is_closed(tape, :operand, is_used)
+
+  claim result.size == is_used.size
+  claim every step in 0..is_used.size {
+    if result[step] { is_used[step] }
+  } by {
+    damage_stays_used(tape, result, is_used, step)
   }
 
-  claim is_rising(result)
-  claim every step in result { start < step < is_used.size }
-  claim every step in start + 1..is_used.size {
-    result.has(step)
-      == ((is_involved[step] and leads_to(tape, :damage, start, step))
-        or (is_used[step] and any broken in 0..is_used.size {
-          is_involved[broken]
-            and not tape.entries[broken].value.is_finite()
-            and leads_to(tape, :damage, start, broken)
-            and leads_to(tape, :operand, broken, step)
-        }))
-  }
-
-  is_damaged = ahead(tape, :damage, only(tape, start), is_involved)
-  is_in_doubt = ahead(tape, :operand, broken_among(tape, is_damaged), is_used)
-  marked_after(start, List.filled_by(is_used.size, step => is_damaged[step] or is_in_doubt[step]))
+  behind(tape, :damage, broken_among(tape, is_used))
 }
 
 fn broken_among(tape: Tape, marks: [Bool]) -> List<Bool> {
@@ -315,6 +306,18 @@ fn behind(tape: Tape, link: Link, seeds: [Bool]) -> List<Bool> {
   }
 
   marks
+}
+
+fn ahead_of(tape: Tape, link: Link, start: Size, is_allowed: [Bool]) -> List<Bool> {
+  proved require is_closed(tape, link, is_allowed)
+  require start < is_allowed.size, is_allowed[start]
+
+  claim result.size == is_allowed.size
+  claim every step in 0..result.size {
+    result[step] == (is_allowed[step] and leads_to(tape, link, start, step))
+  }
+
+  ahead(tape, link, only(tape, start), is_allowed)
 }
 
 // Marks the seeds and every step that they lead to through allowed steps.

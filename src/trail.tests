@@ -5,9 +5,9 @@ import ./model { Model }
 import ./samples
 import ./tape
 
-fn describe(written: Model, trail: Trail) -> Text {
+fn describe(written: Model, run: Tape, trail: Trail) -> Text {
   name = written.steps[trail.start].name
-  carriers = trail.carriers
+  carriers = carriers_of(run, trail)
     .filter(step => written.steps[step].is_last)
     .map(step => written.steps[step].name)
     .filter(carrier => carrier != name)
@@ -24,8 +24,8 @@ fn describe(written: Model, trail: Trail) -> Text {
 // Traces a model that has no inputs, and whose formulas are separated by semicolons.
 fn traced(formulas: Str) -> Text {
   written = model.read(formulas.replace(";", "\n"))
-  trails = trace_all(tape.record(written, []), written.results)
-  trails.map(trail => describe(written, trail)).join(", ")
+  run = tape.record(written, [])
+  trace_all(run, written.results).map(trail => describe(written, run, trail)).join(", ")
 }
 
 test "blame goes to the step where the trouble began" {
@@ -270,15 +270,16 @@ test "in any model, every broken step behind a result is on one of its trails" (
     used = slowly_used(run.entries, target)
     for step in used {
       expect run.entries[step].value.is_finite()
-        or trails.any(found => found.start == step or found.carriers.has(step))
+        or trails.any(found => found.start == step or carriers_of(run, found).has(step))
     }
 
     for found in trails {
-      path = [found.start] + found.carriers
+      carriers = carriers_of(run, found)
+      path = [found.start] + carriers
       expect found.verdict is :blamed(_) and path.last() == target
       expect path.all(step => used.has(step))
       expect run.entries[found.start].operands.all(step => run.entries[step].value.is_finite())
-      expect found.carriers.all(step => run.entries[step].operands.any(from => path.has(from)))
+      expect carriers.all(step => run.entries[step].operands.any(from => path.has(from)))
     }
   }
 }
@@ -291,21 +292,22 @@ test "a trail has no gap, whether the trouble is a false zero, in plain sight or
   run = tape.record(written, samples.input_values())
   for found in trace_all(run, written.results) {
     target = found.result else panic("only a contradiction can lack a result")
-    path = [found.start] + found.carriers
+    carriers = carriers_of(run, found)
+    path = [found.start] + carriers
     is_used = used_by(run, target)
 
     // Each step hands the trouble to a later one, until it reaches the result.
     for step in path {
-      expect step == target or found.carriers.any(user => run.entries[user].operands.has(step))
+      expect step == target or carriers.any(user => run.entries[user].operands.has(step))
     }
 
     var is_after_break = List<Bool>()
     for step, entry in run.entries {
       is_handed_on = entry.operands.any(operand => is_after_break[operand])
-      if is_handed_on and is_used[step] { expect found.carriers.has(step) }
+      if is_handed_on and is_used[step] { expect carriers.has(step) }
 
       // Until something has broken, only a damaged value is a carrier.
-      if found.carriers.has(step) and not is_handed_on { expect entry.health is :carried(_) }
+      if carriers.has(step) and not is_handed_on { expect entry.health is :carried(_) }
       is_after_break.push(is_handed_on or (path.has(step) and not entry.value.is_finite()))
     }
   }

@@ -8,7 +8,7 @@ pub spec fn is_account_of(trails: [Trail], tape: Tape, results: [Size]) -> Bool 
   (every target in results {
     misses_nothing(tape, target, trails) and finds_each_origin(tape, target, trails)
   })
-    and (every found in trails { is_fair(tape, found) and is_complete(tape, found) })
+    and (every found in trails { is_fair(tape, found) and is_true_to_harm(tape, found) })
     and tells_each_contradiction(tape, trails)
 }
 
@@ -109,26 +109,31 @@ spec fn is_carrier(tape: Tape, start: Size, target: Size, step: Size) -> Bool {
     })
 }
 
-// The trail lists exactly the steps that passed its trouble along, in order. If it blames a step,
-// that step did harm, and the trail is called hidden unless the damage broke the result itself.
-spec fn is_complete(tape: Tape, found: Trail) -> Bool {
+// A step that's blamed did harm, and its trail is called hidden unless the damage broke the result
+// itself.
+spec fn is_true_to_harm(tape: Tape, found: Trail) -> Bool {
   opaque
 
-  target = found.result else return found.carriers.size == 0
+  target = found.result else return true
   target < tape.entries.size
-    and is_rising(found.carriers)
-    and (every step in found.carriers { found.start < step < tape.entries.size })
-    and match found.verdict {
-      :blamed(_) => does_harm(tape, target, found.start)
+    and if found.verdict is :blamed(_) {
+      does_harm(tape, target, found.start)
         and found.is_hidden
           == (tape.entries[target].value.is_finite()
             or not leads_to(tape, :damage, found.start, target))
-        and every step in found.start + 1..tape.entries.size {
-          found.carriers.has(step) == is_carrier(tape, found.start, target, step)
-        }
-      :withheld(_) => every step in found.start + 1..tape.entries.size {
-        found.carriers.has(step)
-          == (depends_on(tape, target, step) and leads_to(tape, :operand, found.start, step))
+    }
+}
+
+// These are exactly the steps that passed the trail's trouble along, in order.
+spec fn are_carriers(steps: [Size], tape: Tape, found: Trail) -> Bool {
+  target = found.result else return steps.size == 0
+  is_rising(steps)
+    and (every step in steps { found.start < step < tape.entries.size })
+    and every step in found.start + 1..tape.entries.size {
+      steps.has(step) == match found.verdict {
+        :blamed(_) => is_carrier(tape, found.start, target, step)
+        :withheld(_) =>
+          depends_on(tape, target, step) and leads_to(tape, :operand, found.start, step)
       }
     }
 }

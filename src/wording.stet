@@ -55,8 +55,9 @@ fn inputs_behind(model: Model, tape: Tape, start: Size) -> Text {
 }
 
 fn carrier_rows(model: Model, tape: Tape, found: Trail) -> List<List<Text>> {
-  excused = Set.of(trail.excused_on(tape, found))
-  steps = found.carriers.filter(step => {
+  carriers = trail.carriers_of(tape, found)
+  excused = Set.of(trail.excused_among(tape, found, carriers))
+  steps = carriers.filter(step => {
     excused.has(step) or is_worth_showing(model.steps[step], tape, tape.entries[step])
   })
 

@@ -166,7 +166,9 @@ test "a trail blames one formula, and names every other that it went through as 
   run = tape.record(written, policy.inputs)
   for found in trail.trace_all(run, written.results) {
     blamed = written.steps[found.start].name
-    carriers = found.carriers.map(step => written.steps[step].name).filter(name => name != blamed)
+    carriers = trail.carriers_of(run, found)
+      .map(step => written.steps[step].name)
+      .filter(name => name != blamed)
     var expected = ["BLAMED {blamed}"] + carriers.map(name => "carrier {name}")
     var shown = describe(written, policy, run, found)
       .lines()[2..]
