@@ -49,7 +49,8 @@ line after the tally counts them.
 
 It exits with 0 if it finds no trouble, 1 if it finds some, 2 if it can't run, and 3 if it withholds a verdict. Building
 needs a C compiler, and the program needs the folder main.foreign beside it. The example model takes about a third of a
-second for 5,000 policies. One with formulas for each of 480 months takes about 40 seconds for 3,000.
+second for 5,000 policies. One with formulas for each of 480 months takes about 40 seconds for 3,000. If every one of
+240 months underflows for eleven policies, the report has under 4 MB, and takes about a second and 20 MB of memory.
 
 ## The model
 
@@ -101,19 +102,23 @@ once they've been read, and it ends with the printed trails. It covers runs that
   have been, its damage is put down to just the NaNs behind its operands, and what's said below of damage covers that.
 - *Trails.* A result that's infinite or not a number gets a trail. So does one that looks innocent but depends on such a
   step. Unless the result is in dispute, each step that began damage which reaches that break gets its own trail, even
-  if all that it made was a false zero.
+  if all that it made was a false zero. Some of those may then be left out as repeats.
 - *Blame.* No other step is blamed. If a step is blamed for an infinity or a NaN, its operands were finite. A cause that's
   named for a flag is only given if that flag was raised.
 - *Carriers* are exactly the steps that took the damage toward a break, or took what broke toward the result, whether or
   not it was hidden by then. A blamed trail is marked as hidden unless its damage broke the result itself.
 - *Contradictions.* Each one that's found gets a trail, and nothing is blamed for a result that depends on it.
-- *The report.* Each trail is printed under the heading of its cause, and begins with its own policy's id and line. Two
-  trails are in one group exactly when they have the same step and the same cause, and a group holds nothing else. The
-  tally counts the policies that are broken, have hidden trouble or have a verdict withheld.
+- *Repeats.* The trails that are kept are just those that the rule above names, in the order that they had. However many
+  are left out, each cause of a policy keeps a trail, each broken result keeps one that isn't marked as hidden, and every
+  contradiction is kept. Which name or expression comes first is only tested.
+- *The report.* Each trail that's kept is printed under the heading of its cause, and begins with its own policy's id and
+  line. Two trails are in one group exactly when they have the same step and the same cause, and a group holds nothing
+  else. The tally counts the policies that are broken, have hidden trouble or have a verdict withheld, and the total of
+  trails left out is exact.
 
 **Only tested**
 - Reading the model and the table, and turning the formulas into steps, so that one cause is one step. On generated
-  models, shuffling the formulas changes no value, trail or group.
+  models, shuffling the formulas changes no value, trail or group, nor which trails are printed.
 - The C routine, including that it clears the flags, and the rest of the flag check: underflows, the other operations,
   and that an honest flag is accepted. These are tried at the edges of the range, with each flag flipped in turn.
 - That the listed cases are the right ones, so that a value is called false just when it is. Every operation, and `if`
@@ -124,7 +129,8 @@ once they've been read, and it ends with the printed trails. It covers runs that
 - That the rule on guesses does its job. On generated models, whatever is blamed beside a blank still goes wrong when the
   blank is filled in six ways. That lets off a value which turns a settled zero's sign, or makes a NaN of it.
 - The words of a trail after its policy, including which carriers get a row and how a long trail is cut, and the words
-  of a heading. The order of the groups, their counts of policies, how the tally is printed, and the exit codes.
+  of a heading. The order of the groups, their counts of policies, how the tally and the total left out are printed, and
+  the exit codes.
 - A contradiction is only tested with a stand-in for C, since the real routine doesn't give any.
 
 **Checked at run time:** every flag that C reports, and that a step's operands come before it. A step that broke that

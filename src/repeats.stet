@@ -12,13 +12,73 @@ pub fn worth_printing(model: Model, trails: [Trail]) -> List<Trail> {
   blamed = trails.filter(found => found.verdict is :blamed(_))
   if blamed.size <= max_in_full { return copy trails }
 
-  for_cause = first_ranks(model, blamed, found => (found.start, found.verdict))
-  for_result = first_ranks(model, blamed, found => found.result)
-  trails.filter(found => {
-    if found.verdict is :withheld(_) { return true }
-    place = rank(model, found)
-    place == for_cause[(found.start, found.verdict)] or place == for_result[found.result]
-  })
+  for_cause = firsts(model, blamed, found => (found.start, found.verdict))
+  for_result = firsts(model, blamed, found => found.result)
+  prove every found in trails { blamed.has(found) == (found.verdict is :blamed(_)) }
+  prove every found in blamed { trails.has(found) and found.verdict is :blamed(_) }
+  prove every found in blamed {
+    for_cause.has(found) == is_first_for_cause(model, trails, found)
+  }
+
+  prove every found in blamed {
+    for_result.has(found) == is_first_for_result(model, trails, found)
+  }
+
+  prove trails.count(other => other.verdict is :blamed(_)) > 12
+  prove every found in trails {
+    is_wanted(model, trails, found)
+      == (found.verdict is :withheld(_) or for_cause.has(found) or for_result.has(found))
+  }
+
+  proof filter_same(
+    trails,
+    found => found.verdict is :withheld(_) or for_cause.has(found) or for_result.has(found),
+    found => is_wanted(model, trails, found),
+  )
+
+  printed = trails.filter(
+    found => found.verdict is :withheld(_) or for_cause.has(found) or for_result.has(found)
+  )
+  prove every found in blamed {
+    if for_cause.has(found) or for_result.has(found) { printed.has(found) }
+  }
+
+  prove every found in blamed {
+    any other in blamed {
+      for_cause.has(other) and other.start == found.start and other.verdict == found.verdict
+    }
+  }
+
+  prove every found in blamed {
+    any other in blamed {
+      for_result.has(other)
+        and other.result == found.result
+        and (found.is_hidden or not other.is_hidden)
+    }
+  }
+
+  prove every found in blamed { is_spoken_for(found, printed) }
+  prove every found in trails { is_spoken_for(found, printed) }
+  printed
+}
+
+// Returns the first of the trails that have each key.
+fn firsts<K: Key + Copy>(model: Model, trails: [Trail], key: fn(Trail) -> K) -> Set<Trail> {
+  claim every found in trails { rank(model, found) returns _ }
+  claim every found in trails {
+    result.has(found) == every other in trails {
+      if key(other) == key(found) { rank(model, found) <= rank(model, other) }
+    }
+  }
+
+  claim every found in trails {
+    any first in trails {
+      result.has(first) and key(first) == key(found) and (found.is_hidden or not first.is_hidden)
+    }
+  }
+
+  lowest = lowest_ranks(model, trails, key)
+  Set.of(trails.filter(found => rank(model, found) == lowest[key(found)]))
 }
 
 // The lowest comes first. One order serves both for a cause's trails and for a result's.
@@ -27,6 +87,8 @@ data Rank { is_hidden: Bool, result_name: Text, cause_name: Text, expression: Te
 Rank is Ordered
 
 fn rank(model: Model, found: Trail) -> Rank {
+  claim result.is_hidden == found.is_hidden
+
   target = found.result else panic("only a contradiction can lack a result")
   Rank {
     is_hidden: found.is_hidden,
@@ -37,15 +99,35 @@ fn rank(model: Model, found: Trail) -> Rank {
 }
 
 // Returns the lowest rank among the trails that have each key.
-fn first_ranks<K: Key + Copy>(model: Model, trails: [Trail], key: fn(Trail) -> K) -> Map<K, Rank> {
-  var firsts = Map<K, Rank>()
-  for found in trails {
-    place = rank(model, found)
-    if firsts.get(key(found)) is some(first) and first <= place { continue }
-    firsts[key(found)] = place
+fn lowest_ranks<K: Key + Copy>(model: Model, trails: [Trail], key: fn(Trail) -> K) -> Map<K, Rank> {
+  claim every found in trails {
+    rank(model, found) returns _
+      and result.has(key(found))
+      and result[key(found)] <= rank(model, found)
   }
 
-  firsts
+  claim every common, first in result {
+    any found in trails { key(found) == common and rank(model, found) == first }
+  }
+
+  var lowest = Map<K, Rank>()
+  for at, found in trails {
+    invariant every done in trails[..at] {
+      rank(model, done) returns _
+        and lowest.has(key(done))
+        and lowest[key(done)] <= rank(model, done)
+    }
+
+    invariant every common, first in lowest {
+      any done in trails[..at] { key(done) == common and rank(model, done) == first }
+    }
+
+    place = rank(model, found)
+    if lowest.get(key(found)) is some(first) and first <= place { continue }
+    lowest[key(found)] = place
+  }
+
+  lowest
 }
 
 // Just the wanted trails are printed, in their order, and all the trails are spoken for.
@@ -66,16 +148,30 @@ spec fn is_spoken_for(found: Trail, printed: [Trail]) -> Bool {
 }
 
 spec fn is_wanted(model: Model, trails: [Trail], found: Trail) -> Bool {
+  opaque
+
   found.verdict is :withheld(_)
     or trails.count(other => other.verdict is :blamed(_)) <= 12
-    or (every other in trails {
-      if other.start == found.start and other.verdict == found.verdict {
-        rank(model, found) <= rank(model, other)
-      }
-    })
-    or every other in trails {
-      if other.result == found.result and other.verdict is :blamed(_) {
-        rank(model, found) <= rank(model, other)
-      }
+    or is_first_for_cause(model, trails, found)
+    or is_first_for_result(model, trails, found)
+}
+
+spec fn is_first_for_cause(model: Model, trails: [Trail], found: Trail) -> Bool {
+  opaque
+
+  every other in trails {
+    if other.start == found.start and other.verdict == found.verdict {
+      rank(model, found) <= rank(model, other)
     }
+  }
+}
+
+spec fn is_first_for_result(model: Model, trails: [Trail], found: Trail) -> Bool {
+  opaque
+
+  every other in trails {
+    if other.result == found.result and other.verdict is :blamed(_) {
+      rank(model, found) <= rank(model, other)
+    }
+  }
 }
