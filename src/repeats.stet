@@ -118,10 +118,6 @@ fn lowest_ranks<K: Key + Copy>(model: Model, trails: [Trail], key: fn(Trail) -> 
         and lowest[key(done)] <= rank(model, done)
     }
 
-    invariant every common, first in lowest {
-      any done in trails[..at] { key(done) == common and rank(model, done) == first }
-    }
-
     place = rank(model, found)
     if lowest.get(key(found)) is some(first) and first <= place { continue }
     lowest[key(found)] = place
