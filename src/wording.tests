@@ -112,7 +112,7 @@ test "hidden trouble isn't called innocent if the result is broken anyway" {
 
 test "nor is it cleared of a break that it may have caused" {
   formulas = "r = 100 / (65 - min(a, 65))"
-  expect not described(formulas, F64.nan()).contains("for another reason")
+  expect not described(formulas, each(F64.nan(), F64.infinity())).contains("for another reason")
 }
 
 test "a policy's id can't send the terminal commands" {
