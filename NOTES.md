@@ -1,9 +1,10 @@
 # Notes
 
 ## Open questions
-- **Does rule 8 reach a cause that had no guess as an operand?** It's taken not to, since such a step goes wrong whatever
-  the blank holds. So with a blank `age`, `if(age < 55, 1, exp(800))` still blames the overflow, as rule 3 asks, and
-  `1 / (65 - min(age, 65) + s)` still blames an underflowed `s`. The blank gets a trail too. Fill in 40, and neither breaks.
+- **Is "some policy's term" a term in the table, or any term that a policy could have?** It's taken to be one in the table.
+  So a model whose values only go round in a circle for some terms runs until a policy has one of them.
+- **Is a contradiction in one period a dispute about the whole series?** It's taken not to be, as rule 11 asks. It withholds
+  the blame for just the periods that used it, and each of those gets its own trail.
 
 ## Rules that must always hold
 1. Every result that comes out infinite or not a number gets a trail.
@@ -17,9 +18,13 @@
 9. However many trails are left out, each cause of a policy has a trail in its group, and each broken result has a trail
    that shows what broke it.
 10. Moving my formulas doesn't change which trails are printed.
+11. A projected policy has the same values and causes as if its term and results were written out by hand.
+12. No policy's term changes another policy's trails.
+13. Every broken period of a result is named in a printed trail.
 
 ## Other rules
 - An underflow that breaks nothing isn't reported.
+- A cause with no guess as an operand is still blamed, even if a guess let it through.
 - A contradiction at any step that a result used withholds all blame for that one result of that one policy.
 - Apart from guesses, damage is followed only through tiny values, 1, infinities and NaNs, and never through ordinary
   numbers. There's no second run in wider numbers.
@@ -46,7 +51,8 @@
 - Any infinity or NaN that a result depends on is reported, even one that `min`, `max` or a comparison was meant to drop.
 - A result with several causes has a trail for each, unless it's left out as a repeat, so a policy can be in several groups.
 - To choose between two causes in one formula, their expressions are compared in full, with each run of whitespace as one
-  space, as a group's heading shows them.
+  space, as a group's heading shows them. If those are the same, the earlier period comes first, and then the kind of cause
+  by the ASCII order of its label.
 - An expression that's written twice in one formula is one step, shown with the line where it first appears. In two
   formulas it's two steps, and so two causes.
 - A contradiction in a branch that wasn't taken is reported too, and gives exit code 3, but withholds no other verdict.
@@ -59,3 +65,20 @@
 - A number in the model or the table that would be read as infinity or as a false zero, such as 1e999, is refused.
 - A table with no policies is refused. Ids may repeat, since each trail gives the policy's line too.
 - A formula that's nested about 1,000 deep is refused, so that it can't overflow the stack.
+
+### Projections
+- The period's name can't also be an input's or a formula's. An end formula may read `t` and `x[t]`, for its own period.
+- A period is written just as `[0]`, `[term]`, `[t]`, `[t - 1]` or `[t + 1]`, and `sum` takes just a series' name.
+- A value depends on all that its formula reads, in either branch of an `if`. A circle with no series in it is refused
+  whatever the terms are.
+- A period of a series that isn't a result is only traced if a result used it.
+- A term that's a guess, but a whole number from 0 to 1,200, is projected, and the NaN behind it is hidden trouble. Neither
+  `t` nor `x[term]` becomes a guess.
+- If a bad term is a guess, the trails from the NaNs behind it aren't marked as hidden. Other trouble that's hidden behind a
+  bad term still gets its trail, which doesn't call the term innocent. Each of those trails shows the term in full.
+- A bad term does no damage to the formulas that use it, so they're judged as if there were no `project` line.
+- A contradiction behind the term withholds the blame for a bad term too.
+- A sum over a term of 0 is just period 0. Of the additions of one `sum` that go wrong in the same way, the first is the
+  earliest cause. A `sum` in a series' formula belongs to the period that it's worked out for.
+- A series' end formula and its `[t]` formula are two formulas, so the same expression in both is two causes.
+- In a group, a policy's trails come in the order that their results are first defined, and that includes the term.
