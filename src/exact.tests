@@ -33,7 +33,7 @@ fn misjudged(lines: [Line], meant: F64) -> List<Text> {
   written = model.read(samples.model_text(lines))
   var entries = Map<Text, Entry>(), values = Map<Text, Value>(), mistakes = List<Text>()
   for step, entry in tape.record(written, samples.input_values()).entries {
-    entries[written.steps[step].name] = entry
+    entries[written.site(step).name] = entry
   }
 
   for input in Input.all {

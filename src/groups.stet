@@ -1,8 +1,13 @@
 // Groups the trails that share a cause.
-import ./trail { Verdict }
+import ./model { Model }
+import ./trail { Trail, Verdict }
 
-// Two trails share a cause if the same thing went wrong at the same step.
-pub data Origin { step: Size, verdict: Verdict }
+// Two trails share a cause if the same thing went wrong at the same site in the model.
+pub data Origin { site: Size, verdict: Verdict }
+
+pub fn origin_of(model: Model, found: Trail) -> Origin {
+  Origin { site: model.steps[found.start].site, verdict: found.verdict }
+}
 
 // One trail in words. A policy is known by its line in the table, since ids may repeat.
 pub data Case { origin: Origin, policy_line: Size, text: Text }
@@ -33,7 +38,7 @@ pub fn by_origin(cases: [Case]) -> List<Group> {
   var groups =
     cases.group_by(case => case.origin).map((origin, members) => Group { origin, cases: members })
   groups.sort_by(group => {
-    (group.origin.verdict is :blamed(_), -group.policy_count(), group.origin.step)
+    (group.origin.verdict is :blamed(_), -group.policy_count(), group.origin.site)
   })
 
   groups

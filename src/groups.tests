@@ -1,7 +1,7 @@
 import ./audit { Contradiction }
 
-fn case_of(step: Size, verdict: Verdict, policy_line: Size) -> Case {
-  Case { origin: Origin { step, verdict }, policy_line, text: "" }
+fn case_of(site: Size, verdict: Verdict, policy_line: Size) -> Case {
+  Case { origin: Origin { site, verdict }, policy_line, text: "" }
 }
 
 test "a group has one step and one cause, and the largest comes after any contradiction" {

@@ -12,13 +12,18 @@ pub type Action =
   | apply(Operation, operands: List<Size>)
   | choose(condition: Size, if_true: Size, if_false: Size)
 
-// `name` is the input or the formula that the step belongs to. Its last step gives its value.
-pub data Step { action: Action, name: Text, is_last: Bool, span: Span }
+// Where the model's text asks for a step. `name` is the input or the formula that it belongs to.
+pub data Site { name: Text, span: Span }
+
+// `site` is a position in the model's sites. The last step of an input or a formula gives its
+// value.
+pub data Step { action: Action, site: Size, is_last: Bool }
 
 pub type Model {
   // The first steps read these, in this order.
   pub readonly inputs: List<Text>,
   pub readonly steps: List<Step>,
+  pub readonly sites: List<Site>,
   // The last step of each formula that no other formula uses.
   pub readonly results: List<Size>,
   text: Text,
@@ -29,10 +34,11 @@ pub fn read(source: Str) -> Model {
   if written.formulas.is_empty() { fail error_at(written, 0, "the model has no formulas") }
   check_names(written)
 
-  var steps = List<Step>(), last_steps = Map<Text, Size>()
+  var steps = List<Step>(), sites = List<Site>(), last_steps = Map<Text, Size>()
   for column, input in written.inputs {
     last_steps[input.text] = steps.size
-    steps.push(Step { action: :input(column), name: input.text, is_last: true, span: input.span })
+    steps.push(Step { action: :input(column), site: sites.size, is_last: true })
+    sites.push(Site { name: input.text, span: input.span })
   }
 
   needs = dependencies(written)
@@ -42,7 +48,8 @@ pub fn read(source: Str) -> Model {
     for at, node in formula.nodes {
       action = action_for(node.term, first, last_steps)
       is_last = at == formula.nodes.size - 1
-      steps.push(Step { action, name: formula.name.text, is_last, span: node.span })
+      steps.push(Step { action, site: sites.size, is_last })
+      sites.push(Site { name: formula.name.text, span: node.span })
     }
 
     last_steps[formula.name.text] = steps.size - 1
@@ -54,16 +61,23 @@ pub fn read(source: Str) -> Model {
     if not is_needed[position] { results.push(last_step(last_steps, formula.name.text)) }
   }
 
-  Model { inputs: written.inputs.map(input => input.text), steps, results, text: written.text }
+  Model {
+    inputs: written.inputs.map(input => input.text),
+    steps,
+    sites,
+    results,
+    text: written.text,
+  }
 }
 
-// What the model says for a step, on one line.
-pub fn Model.source(self, step: Size) -> Text {
-  span = @steps[step].span
-  @text[span.start..span.end].words().list().join(" ")
+pub fn Model.site(self, step: Size) -> read Site { @sites[@steps[step].site] }
+
+// What the model says there, on one line.
+pub fn Model.source(self, site: Site) -> Text {
+  @text[site.span.start..site.span.end].words().list().join(" ")
 }
 
-pub fn Model.line(self, step: Size) -> Int { scan.position(@text, @steps[step].span.start).line }
+pub fn Model.line(self, site: Site) -> Int { scan.position(@text, site.span.start).line }
 
 // Every name has to be defined exactly once.
 fn check_names(written: Notation) {

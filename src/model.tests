@@ -1,8 +1,9 @@
 // The names in the order that they're worked out, and then the results, or else the complaint.
 fn outline(text: Str) -> Text {
   model = read(text) catch e { return "line {e.line}: {e.message}" }
-  order = model.steps.filter(step => step.is_last).map(step => step.name).join(" ")
-  results = model.results.map(step => model.steps[step].name).join(" ")
+  order =
+    model.steps.filter(step => step.is_last).map(step => model.sites[step.site].name).join(" ")
+  results = model.results.map(step => model.site(step).name).join(" ")
   "{order} / {results}"
 }
 
@@ -31,12 +32,12 @@ test "a step's operands are positions in the whole model" {
 
 test "a step's source is put on one line, without comments" {
   model = read("\nx = 1 # first\n    + 2")
-  expect model.source(2) == "1 + 2" and model.line(2) == 2
+  expect model.source(model.site(2)) == "1 + 2" and model.line(model.site(2)) == 2
 }
 
 test "a long chain of formulas is ordered, even if it's written backward" {
   var text = ""
   for n in 0..20_000 { text.add("f{n} = f{n + 1}\n") }
   model = read(text + "input f20000")
-  expect model.results == [20_000] and model.steps[1].name == "f19999"
+  expect model.results == [20_000] and model.site(1).name == "f19999"
 }

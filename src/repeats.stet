@@ -92,9 +92,9 @@ fn rank(model: Model, found: Trail) -> Rank {
   target = found.result else panic("only a contradiction can lack a result")
   Rank {
     is_hidden: found.is_hidden,
-    result_name: model.steps[target].name,
-    cause_name: model.steps[found.start].name,
-    expression: model.source(found.start),
+    result_name: model.site(target).name,
+    cause_name: model.site(found.start).name,
+    expression: model.source(model.site(found.start)),
   }
 }
 

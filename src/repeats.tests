@@ -181,8 +181,8 @@ fn printed_for(formulas: Str) -> Text {
   written = model.read(formulas.replace(";", "\n"))
   worth_printing(written, trail.trace_all(tape.record(written, []), written.results))
     .map(found => {
-      target = found.result.map(step => written.steps[step].name) else "nothing"
-      "{written.source(found.start)} > {target}"
+      target = found.result.map(step => written.site(step).name) else "nothing"
+      "{written.source(written.site(found.start))} > {target}"
     })
     .join(", ")
 }
@@ -249,7 +249,8 @@ test "a report grows with causes plus results, and drops no cause, break or cont
   printed = trails.filter(found => {
     text = wording.describe(written, policy, run, found)
     findings.groups.any(group => {
-      group.origin.step == found.start and group.cases.any(case => case.text == text)
+      group.origin.site == written.steps[found.start].site
+        and group.cases.any(case => case.text == text)
     })
   })
 

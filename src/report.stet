@@ -3,7 +3,7 @@ part report_rules
 
 import unicode
 import ./audit { Contradiction }
-import ./groups { Case, Group, Origin }
+import ./groups { Case, Group, Origin, origin_of }
 import ./model { Model }
 import ./policies { Policy }
 import ./repeats
@@ -32,8 +32,7 @@ pub fn investigate(model: Model, policies: [Policy]) -> Report {
   claim every finding in result.findings {
     every found in finding.printed {
       any group in result.groups {
-        group.origin.step == found.start
-          and group.origin.verdict == found.verdict
+        group.origin == origin_of(model, found)
           and any case in group.cases { describes(case, model, finding.policy, finding.run, found) }
       }
     }
@@ -91,7 +90,7 @@ fn cases_for(model: Model, policy: Policy, run: Tape, trails: [Trail]) -> List<C
     and every at, case in result { describes(case, model, policy, run, trails[at]) }
 
   trails.map(found => Case {
-    origin: Origin { step: found.start, verdict: found.verdict },
+    origin: origin_of(model, found),
     policy_line: policy.line,
     text: wording.describe(model, policy, run, found),
   })
@@ -154,11 +153,12 @@ fn title(model: Model, origin: Origin) -> Text {
     :withheld(_) => "verdict withheld: contradiction"
   }
 
-  "{label} in {model.steps[origin.step].name}"
+  "{label} in {model.sites[origin.site].name}"
 }
 
 fn explanation(model: Model, origin: Origin) -> Text {
-  (line, source) = (model.line(origin.step), model.source(origin.step))
+  site = model.sites[origin.site]
+  (line, source) = (model.line(site), model.source(site))
   match origin.verdict {
     :blamed(cause) => "On line {line} of the model, {source} {cause.explanation}."
     :withheld(contradiction) => "On line {line} of the model, {source} {clash(contradiction)}.\n"

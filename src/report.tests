@@ -94,7 +94,8 @@ fn contents(written: Model, found: Report) -> List<Text> {
   found.groups
     .map(group => {
       trails = group.cases.map(case => case.text.lines().sorted().join("\n")).sorted()
-      "{title(written, group.origin)}: {written.source(group.origin.step)}\n" + trails.join("\n\n")
+      "{title(written, group.origin)}: {written.source(written.sites[group.origin.site])}\n"
+        + trails.join("\n\n")
     })
     .sorted()
 }
@@ -103,7 +104,7 @@ fn values(written: Model, policy: Policy) -> List<Text> {
   var named = List<Text>()
   for step, entry in tape.record(written, policy.inputs).entries {
     if written.steps[step].is_last {
-      named.push("{written.steps[step].name} = {entry.value.bits()}")
+      named.push("{written.site(step).name} = {entry.value.bits()}")
     }
   }
 

@@ -13,7 +13,8 @@ spec fn is_finding_for(finding: Finding, model: Model, policy: Policy) -> Bool {
 }
 
 spec fn describes(case: Case, model: Model, policy: Policy, run: Tape, found: Trail) -> Bool {
-  case.origin.step == found.start
+  found.start < model.steps.size
+    and case.origin.site == model.steps[found.start].site
     and case.origin.verdict == found.verdict
     and case.policy_line == policy.line
     and wording.describe(model, policy, run, found) returns _

@@ -15,7 +15,7 @@ fn summary(formulas: Str, a: F64) -> Text {
       :excused(_) => " excused"
     }
 
-    parts.push("{written.steps[at].name}={entry.value}{note}")
+    parts.push("{written.site(at).name}={entry.value}{note}")
   }
 
   parts.join(", ")

@@ -6,10 +6,10 @@ import ./samples
 import ./tape
 
 fn describe(written: Model, run: Tape, trail: Trail) -> Text {
-  name = written.steps[trail.start].name
+  name = written.site(trail.start).name
   carriers = carriers_of(run, trail)
     .filter(step => written.steps[step].is_last)
-    .map(step => written.steps[step].name)
+    .map(step => written.site(step).name)
     .filter(carrier => carrier != name)
   hidden = if trail.is_hidden { "hidden " } else { "" }
   verdict = match trail.verdict {
@@ -222,7 +222,7 @@ test "blame agrees with exact arithmetic" (moves: Moves) {
 
   written = model.read(text)
   for found in trace_all(tape.record(written, []), written.results) {
-    formula = written.steps[found.start].name[1..].to_int() else panic("a name is f and a number")
+    formula = written.site(found.start).name[1..].to_int() else panic("a name is f and a number")
     (answer, divisor) = (exact[formula], exact[operands[formula][1]])
     match found.verdict {
       :blamed(:overflow) => expect answer is :two_to(n) and n > 1023

@@ -41,7 +41,7 @@ fn ending(model: Model, tape: Tape, found: Trail) -> Text {
     ", though this trouble was hidden on the way"
   }
 
-  "{model.steps[step].name} = {rounded(value)}{note}"
+  "{model.site(step).name} = {rounded(value)}{note}"
 }
 
 fn inputs_behind(model: Model, tape: Tape, start: Size) -> Text {
@@ -116,8 +116,8 @@ fn row(model: Model, tape: Tape, found: Trail, step: Size) -> List<Text> {
 
   [
     role(model, found, step),
-    model.steps[step].name,
-    shortened(model.source(step)),
+    model.site(step).name,
+    shortened(model.source(model.site(step))),
     working + rounded(entry.value),
     notes.join(", "),
   ]
@@ -129,7 +129,7 @@ fn role(model: Model, found: Trail, step: Size) -> Str {
     return if is_blamed { "BLAMED" } else { "DISPUTED" }
   }
 
-  if model.steps[step].name == model.steps[found.start].name { return "then" }
+  if model.site(step).name == model.site(found.start).name { return "then" }
   if is_blamed { "carrier" } else { "used by" }
 }
 

@@ -165,9 +165,9 @@ test "a trail blames one formula, and names every other that it went through as 
   policy = Policy { id: "P1", line: 2, inputs: samples.input_values() }
   run = tape.record(written, policy.inputs)
   for found in trail.trace_all(run, written.results) {
-    blamed = written.steps[found.start].name
+    blamed = written.site(found.start).name
     carriers = trail.carriers_of(run, found)
-      .map(step => written.steps[step].name)
+      .map(step => written.site(step).name)
       .filter(name => name != blamed)
     var expected = ["BLAMED {blamed}"] + carriers.map(name => "carrier {name}")
     var shown = describe(written, policy, run, found)
