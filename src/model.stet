@@ -31,7 +31,11 @@ pub type Model {
 
 pub fn read(source: Str) -> Model {
   written = notation.parse(source)
-  if written.formulas.is_empty() { fail error_at(written, 0, "the model has no formulas") }
+  if written.formulas.is_empty() { fail written.error_at(0, "the model has no formulas") }
+  if written.project is some(line) {
+    fail written.error_at(line.period.span.start, "a projection can't be run yet")
+  }
+
   check_names(written)
 
   var steps = List<Step>(), sites = List<Site>(), last_steps = Map<Text, Size>()
@@ -87,7 +91,7 @@ fn check_names(written: Notation) {
   var defined = Set<Text>()
   for name in names {
     if defined.has(name.text) {
-      fail error_at(written, name.span.start, "{name.text} is defined twice")
+      fail written.error_at(name.span.start, "{name.text} is defined twice")
     }
 
     defined.add(name.text)
@@ -96,7 +100,7 @@ fn check_names(written: Notation) {
   for formula in written.formulas {
     for node in formula.nodes {
       if node.term is :name(name) and not defined.has(name) {
-        fail error_at(written, node.span.start, "{name} is neither an input nor a formula")
+        fail written.error_at(node.span.start, "{name} is neither an input nor a formula")
       }
     }
   }
@@ -118,7 +122,7 @@ fn in_order(written: Notation, needs: graph.Graph) -> List<u32> {
   needs.reverse_toposort() catch cycle {
     names = cycle.nodes.map(position => written.formulas[position].name)
     circle = (names + [names[0]]).map(name => name.text).join(" -> ")
-    fail error_at(written, names[0].span.start, "{names[0].text} depends on itself: {circle}")
+    fail written.error_at(names[0].span.start, "{names[0].text} depends on itself: {circle}")
   }
 }
 
@@ -126,6 +130,7 @@ fn in_order(written: Notation, needs: graph.Graph) -> List<u32> {
 fn action_for(term: notation.Term, first: Size, last_steps: Map<Text, Size>) -> Action {
   match term {
     :number(value) => :number(value)
+    :period | :element(_, _) | :sum(_) => panic("only a projection has these")
     :name(name) => :refer(last_step(last_steps, name))
     :apply(operation, operands) => :apply(operation, operands.map(operand => first + operand))
     :choose(condition, if_true, if_false) =>
@@ -135,8 +140,4 @@ fn action_for(term: notation.Term, first: Size, last_steps: Map<Text, Size>) -> 
 
 fn last_step(last_steps: Map<Text, Size>, name: Str) -> Size {
   last_steps.get(name) else panic("a name gets its steps before anything uses it")
-}
-
-fn error_at(written: Notation, offset: Size, message: Str) -> scan.ParseError {
-  scan.new(written.text).error_at(offset, message)
 }

@@ -3,10 +3,16 @@ import scan { Scanner }
 import ./arithmetic { Operation }
 import ./numbers
 
+// Which of a series' periods is meant: [0], [term], [t], [t - 1] or [t + 1].
+pub type Index = first | last | current | previous | next
+
 // An operand is the position of an earlier node in the same formula.
 pub type Term =
   | number(F64)
   | name(Text)
+  | period
+  | element(series: Text, Index)
+  | sum(series: Text)
   | apply(Operation, operands: List<Size>)
   | choose(condition: Size, if_true: Size, if_false: Size)
 
@@ -16,11 +22,18 @@ pub data Span { start: Size, end: Size }
 pub data Node { term: Term, span: Span }
 pub data Name { text: Text, span: Span }
 
-// The last node gives the formula's value.
-pub data Formula { name: Name, nodes: List<Node> }
+// The last node gives the formula's value. It has an index if it's one of a series' formulas.
+pub data Formula { name: Name, index: Index?, nodes: List<Node> }
+
+// project {period} to {term}
+pub data ProjectLine { period: Name, term: Name }
 
 // `text` is the model without its comments, on the same lines.
-pub data Notation { text: Text, inputs: List<Name>, formulas: List<Formula> }
+pub data Notation { text: Text, inputs: List<Name>, formulas: List<Formula>, project: ProjectLine? }
+
+pub fn Notation.error_at(self, offset: Size, message: Str) -> scan.ParseError {
+  scan.new(@text).error_at(offset, message)
+}
 
 const digits = ascii_set("0123456789")
 const name_bytes = ascii_set_where(c => c is 'a'..='z' | 'A'..='Z' | '0'..='9' | '_')
@@ -28,11 +41,22 @@ const number_bytes = ascii_set_where(c => c is 'a'..='z' | 'A'..='Z' | '0'..='9'
 
 pub fn parse(source: Str) -> Notation {
   text = source.trim_prefix("\u{feff}").lines().map(line => line.cut('#').0).join("\n")
-  var parser = Parser { input: scan.new(text) }, inputs = List<Name>(), formulas = List<Formula>()
+  project = find_project_line(text)
+  var parser = Parser { input: scan.new(text), project }
+  var inputs = List<Name>()
+  var formulas = List<Formula>()
   while parser.input.skip_to_token() is not none {
     if parser.input.eat_keyword("input", name_bytes) {
       inputs.push(parser.name())
       while parser.input.eat_token(",") { inputs.push(parser.name()) }
+    } else if parser.is_at_project_line() {
+      line = parser.project_line()
+      if line != project {
+        fail parser.input.error_at(
+          line.period.span.start,
+          "project {line.period.text} to {line.term.text} is a second project line",
+        )
+      }
     } else {
       formulas.push(parser.formula())
     }
@@ -40,24 +64,55 @@ pub fn parse(source: Str) -> Notation {
     parser.expect_line_end()
   }
 
-  Notation { text, inputs, formulas }
+  Notation { text, inputs, formulas, project }
+}
+
+// It's read first, since it may come after the formulas that use its names.
+fn find_project_line(text: Str) -> ProjectLine? {
+  var parser = Parser { input: scan.new(text), project: none }
+  while parser.input.skip_to_token() is not none {
+    if parser.is_at_project_line() { return parser.project_line() }
+    _ = parser.input.eat_until('\n')
+  }
+
+  none
 }
 
 // Each method that parses part of an expression adds its nodes, and returns the position of the
 // last.
 type Parser {
   input: Scanner,
+  project: ProjectLine?,
   nodes: List<Node> = [],
   // The position of each of those nodes, by its term in print, since a float can't be in a key.
   positions: Map<Text, Size> = Map(),
 }
 
+// A formula may be named project too, but then no name follows it on its line.
+fn Parser.is_at_project_line(self) -> Bool {
+  var ahead = copy @input
+  ahead.eat_keyword("project", name_bytes)
+    and ahead.eat_until('\n').trim_start().get(0) is some(byte)
+    and name_bytes.has(byte)
+}
+
+fn Parser.project_line(edit self) -> ProjectLine {
+  @input.expect_token("project")
+  period = @name()
+  if not @input.eat_keyword("to", name_bytes) {
+    fail @input.error("expected \"to\" and the term after project {period.text}")
+  }
+
+  ProjectLine { period, term: @name() }
+}
+
 fn Parser.formula(edit self) -> Formula {
   name = @name()
+  index: Index? = if @input.eat_token("[") { @index(name, [:current, :first, :last]) } else { none }
   @input.expect_token("=")
   _ = @sum() catch TooDeep(_) { fail @input.error("the formula is nested too deeply") }
   @positions.clear()
-  Formula { name, nodes: replace(edit @nodes, []) }
+  Formula { name, index, nodes: replace(edit @nodes, []) }
 }
 
 fn Parser.name(edit self) -> Name {
@@ -65,6 +120,34 @@ fn Parser.name(edit self) -> Name {
   text = @input.eat_while(name_bytes)
   if text.is_empty() or digits.has(text[0]) { fail @input.error_at(start, "expected a name") }
   Name { text, span: Span { start, end: @input.offset() } }
+}
+
+// Parses what follows a series' name and "[".
+fn Parser.index(edit self, series: Name, choices: [Index]) -> Index {
+  project = @project else fail @input.error_at(
+    series.span.start,
+    "{series.text} has a period, but the model has no project line",
+  )
+
+  inside = @input.eat_until(']').replace("-", " - ").replace("+", " + ")
+  spelling = inside.words().list().join(" ")
+  if @input.eat("]")
+      and choices.first_where(index => project.spelling(index) == spelling) is some(index) {
+    return index
+  }
+
+  known = choices.map(index => "[{project.spelling(index)}]").join(", ")
+  fail @input.error_at(series.span.start, "the period of {series.text} isn't one of {known}")
+}
+
+pub fn ProjectLine.spelling(self, index: Index) -> Text {
+  match index {
+    :first => "0"
+    :last => @term.text
+    :current => @period.text
+    :previous => "{@period.text} - 1"
+    :next => "{@period.text} + 1"
+  }
 }
 
 fn Parser.sum(edit self) -> Size {
@@ -117,10 +200,14 @@ fn Parser.atom(edit self) -> Size {
     some('0'..='9' | '.') => :number(@number())
     some('a'..='z' | 'A'..='Z' | '_') => {
       name = @name()
-      if not @input.eat_token("(") {
-        :name(name.text)
+      if @input.eat_token("[") {
+        :element(name.text, @index(name, Index.all))
+      } else if not @input.eat_token("(") {
+        if @project?.period.text == name.text { :period } else { :name(name.text) }
       } else if name.text == "if" {
         @choice()
+      } else if name.text == "sum" and @project is not none {
+        :sum(@summed_series())
       } else {
         @call(name)
       }
@@ -158,12 +245,30 @@ fn Parser.choice(edit self) -> Term {
   :choose(condition, if_true, if_false)
 }
 
+// Parses what follows "sum(".
+fn Parser.summed_series(edit self) -> Text {
+  start = @next_token_start()
+  series = @name() catch _ {
+    fail @input.error_at(start, "sum takes just the name of a series")
+  }
+
+  if not @input.eat_token(")") {
+    fail @input.error_at(start, "sum takes just the name of a series, as in sum({series.text})")
+  }
+
+  series.text
+}
+
 // Parses what follows a function's name and "(".
 fn Parser.call(edit self, name: Name) -> Term {
   functions = Operation.all.filter(operation => operation.form == :function)
   function = functions.first_where(operation => operation.symbol == name.text) else {
     known = functions.map(operation => operation.symbol).join(", ")
-    fail @input.error_at(name.span.start, "{name.text} isn't one of the functions: {known}, if")
+    special = if @project is none { "if" } else { "if, sum" }
+    fail @input.error_at(
+      name.span.start,
+      "{name.text} isn't one of the functions: {known}, {special}",
+    )
   }
 
   var operands: List<Size> = [@sum()]

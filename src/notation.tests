@@ -2,6 +2,9 @@ fn bracketed(nodes: [Node], at: Size) -> Text {
   (head, operands): (Text, List<Size>) = match nodes[at].term {
     :number(value) => return "{value}"
     :name(name) => return name
+    :period => return "period"
+    :element(series, index) => return "{series}.{index.name}"
+    :sum(series) => return "(sum {series})"
     :apply(operation, operands) => (operation.symbol, operands)
     :choose(condition, if_true, if_false) => ("if", [condition, if_true, if_false])
   }
@@ -39,6 +42,38 @@ test parsed {
   "x = log(a)"                  => "1:5: log isn't one of the functions: exp, ln, sqrt, abs, min, max, if"
 }
 
+fn projected(formula: Str) -> Text { parsed("{formula}\nproject k to n") }
+
+test projected {
+  "x[k] = a[0] + a[n] * a[k]"     => "(+ a.first (* a.last a.current))"
+  "x[ 0 ] = a[k-1] - a [ k + 1 ]" => "(- a.previous a.next)"
+  "x[n] = k / n + sum( a ) * sum" => "(+ (/ period n) (* (sum a) sum))"
+  "project[k] = project"          => "project"
+  "x[k + 1] = 1"                  => "1:1: the period of x isn't one of [k], [0], [n]"
+  "x = a[1]"                      => "1:5: the period of a isn't one of [0], [n], [k], [k - 1], [k + 1]"
+  "x = a[k - 2]"                  => "1:5: the period of a isn't one of [0], [n], [k], [k - 1], [k + 1]"
+  "x = a[n - 1]"                  => "1:5: the period of a isn't one of [0], [n], [k], [k - 1], [k + 1]"
+  "x = a[k"                       => "1:5: the period of a isn't one of [0], [n], [k], [k - 1], [k + 1]"
+  "x = sum(a[k])"                 => "1:9: sum takes just the name of a series, as in sum(a)"
+  "x = sum(2)"                    => "1:9: sum takes just the name of a series"
+  "x = log(a)"                    => "1:5: log isn't one of the functions: exp, ln, sqrt, abs, min, max, if, sum"
+  "project t to term"             => "2:9: project k to n is a second project line"
+  "project t until n"             => "1:11: expected \"to\" and the term after project t"
+}
+
+test "without a project line, project and sum are ordinary names" {
+  expect parsed("project = sum +\n  project\nsum = 1") == "(+ sum project)"
+  expect parsed("project\n  = 1") == "1"
+  expect parsed("x = sum(a)")
+    == "1:5: sum isn't one of the functions: exp, ln, sqrt, abs, min, max, if"
+  expect parsed("x[t] = 1") == "1:1: x has a period, but the model has no project line"
+}
+
+test "the project line may have any names" {
+  line = parse("x = 1\n  project to to project  # why not").project else panic("it has one")
+  expect line.period.text == "to" and line.term.text == "project"
+}
+
 test "inputs may be declared on several lines" {
   expect parse("input a, b\nx = a\ninput c").inputs.map(name => name.text) == ["a", "b", "c"]
 }
@@ -64,7 +99,10 @@ test "a long formula is read, and one that would overflow the stack is refused" 
 }
 
 test "damaged text is read or refused, and never panics" (position: u8, replacement: Char?) {
-  var chars = "input a, b # in\nx = if(a <= 1e-3, -b ^ 2, min(a, .5)) / (a + y)\ny = 2".char_list()
+  var chars = each(
+    "input a, b # in\nx = if(a <= 1e-3, -b ^ 2, min(a, .5)) / (a + y)\ny = 2",
+    "x[0] = sum(y)\nproject t to n\nx[t] = x[t - 1] * t + y[n]",
+  ).char_list()
   at = Int(position) % chars.size
   if replacement is some(char) { chars[at] = char } else { chars.truncate(at) }
   text = chars.map(char => "{char}").join("")
