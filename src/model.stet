@@ -2,7 +2,8 @@
 import graph
 import scan
 import ./arithmetic { Operation }
-import ./notation { Name, Notation, Span }
+import ./definitions
+import ./notation { Notation, Span }
 
 // An operand is the position of an earlier step.
 pub type Action =
@@ -32,11 +33,10 @@ pub type Model {
 pub fn read(source: Str) -> Model {
   written = notation.parse(source)
   if written.formulas.is_empty() { fail written.error_at(0, "the model has no formulas") }
+  _ = definitions.gather(written)
   if written.project is some(line) {
     fail written.error_at(line.period.span.start, "a projection can't be run yet")
   }
-
-  check_names(written)
 
   var steps = List<Step>(), sites = List<Site>(), last_steps = Map<Text, Size>()
   for column, input in written.inputs {
@@ -82,29 +82,6 @@ pub fn Model.source(self, site: Site) -> Text {
 }
 
 pub fn Model.line(self, site: Site) -> Int { scan.position(@text, site.span.start).line }
-
-// Every name has to be defined exactly once.
-fn check_names(written: Notation) {
-  var names: List<Name> = written.inputs + written.formulas.map(formula => formula.name)
-  names.sort_by(name => name.span.start)
-
-  var defined = Set<Text>()
-  for name in names {
-    if defined.has(name.text) {
-      fail written.error_at(name.span.start, "{name.text} is defined twice")
-    }
-
-    defined.add(name.text)
-  }
-
-  for formula in written.formulas {
-    for node in formula.nodes {
-      if node.term is :name(name) and not defined.has(name) {
-        fail written.error_at(node.span.start, "{name} is neither an input nor a formula")
-      }
-    }
-  }
-}
 
 // An edge leads from each formula to each formula that it uses.
 fn dependencies(written: Notation) -> graph.Graph {

@@ -16,6 +16,11 @@ pub type Term =
   | apply(Operation, operands: List<Size>)
   | choose(condition: Size, if_true: Size, if_false: Size)
 
+// The input or the formula that a term reads.
+pub fn Term.name_read(self) -> Str? {
+  if self is :name(name) | :element(name, _) | :sum(name) { name } else { none }
+}
+
 // Byte offsets in a Notation's text.
 pub data Span { start: Size, end: Size }
 
