@@ -7,19 +7,21 @@ pub data Definition { formula: Formula, end: Formula? = none }
 
 pub fn Definition.is_series(self) -> Bool { @formula.index is not none }
 
-pub fn Definition.formulas(self) -> List<Formula> {
-  if @end is some(end) { [@formula, end] } else { [@formula] }
+pub fn Definition.name(self) -> Str { @formula.name.text }
+
+pub fn Definition.nodes(self) -> List<Node> {
+  if @end is some(end) { @formula.nodes + end.nodes } else { @formula.nodes }
 }
 
 // The definitions keep the order of their formulas, leaving aside end formulas.
 pub fn gather(written: Notation) -> Map<Text, Definition> {
-  main_formulas = written.formulas.filter(formula => not is_end(formula))
+  main_formulas = written.formulas.filter(formula => not formula.is_end())
   var names: List<Name> = written.inputs + main_formulas.map(formula => formula.name)
   if written.project is some(line) { names.push(line.period) }
   defined = each_once(written, names)
 
   var definitions = Map.of(main_formulas, formula => (formula.name.text, Definition { formula }))
-  for end in written.formulas.filter(formula => is_end(formula)) {
+  for end in written.formulas.filter(formula => formula.is_end()) {
     (name, start) = (end.name.text, end.name.span.start)
     if not is_series(definitions, name) {
       fail written.error_at(start, "{name} has an end formula, but no [{period(written)}] formula")
@@ -54,8 +56,6 @@ pub fn gather(written: Notation) -> Map<Text, Definition> {
 
   definitions
 }
-
-fn is_end(formula: Formula) -> Bool { formula.index is some(:first | :last) }
 
 fn is_series(definitions: Map<Text, Definition>, name: Str) -> Bool {
   definitions.get(name) is some(definition) and definition.is_series()

@@ -8,8 +8,8 @@ fn gathered(formulas: Str) -> Text {
   definitions
     .map((name, definition) => {
       name
-        + definition.formulas()
-          .filter_map(formula => formula.index)
+        + [some(definition.formula), definition.end]
+          .filter_map(formula => formula?.index)
           .map(index => " {index.name}")
           .join("")
     })

@@ -41,6 +41,8 @@ fn run(options: Options) -> Report {
     fail CannotRun { message: "{options.model.path()}:{e.line}:{e.column}: {e.message}" }
   }
 
+  if formulas.projection is not none { fail CannotRun { message: "a projection can't be run yet" } }
+
   rows = policies.read(read_file(options.policies), formulas.inputs) catch policies.BadTable(e) {
     fail CannotRun { message: "{options.policies.path()}: {e.message}" }
   }

@@ -1,9 +1,12 @@
 // Puts a model's formulas in dependency order, as one list of steps that every policy goes through.
+// What depends on a series gets its steps later, once a policy's term is known.
+part periods, writer
+
 import graph
 import scan
 import ./arithmetic { Operation }
-import ./definitions
-import ./notation { Notation, Span }
+import ./definitions { Definition }
+import ./notation { Formula, Index, Notation, Span }
 
 // An operand is the position of an earlier step.
 pub type Action =
@@ -16,65 +19,99 @@ pub type Action =
 // Where the model's text asks for a step. `name` is the input or the formula that it belongs to.
 pub data Site { name: Text, span: Span }
 
-// `site` is a position in the model's sites. The last step of an input or a formula gives its
-// value.
-pub data Step { action: Action, site: Size, is_last: Bool }
+// `site` is a position in the model's sites, and is the same whatever the period or the term. The
+// last step of an input or a formula gives its value. Only the steps of a series have a period.
+pub data Step { action: Action, site: Size, is_last: Bool, period: Size? = none }
 
 pub type Model {
   // The first steps read these, in this order.
   pub readonly inputs: List<Text>,
   pub readonly steps: List<Step>,
   pub readonly sites: List<Site>,
-  // The last step of each formula that no other formula uses.
+  // The last step of each result that has its steps. A series has one for each period, in order.
   pub readonly results: List<Size>,
+  pub readonly projection: Projection?,
   text: Text,
 }
+
+pub type Projection {
+  // The period's name, and the step that gives the term.
+  pub readonly period: Text,
+  pub readonly term: Size,
+  // The series and all that depends on one. The rest already has its steps, which end at `values`.
+  templates: List<Template>,
+  values: Values,
+  results: List<Text>,
+}
+
+// A definition's nodes have a site each, in order, with those of an end formula last.
+data Template { definition: Definition, first_site: Size }
 
 pub fn read(source: Str) -> Model {
   written = notation.parse(source)
   if written.formulas.is_empty() { fail written.error_at(0, "the model has no formulas") }
-  _ = definitions.gather(written)
-  if written.project is some(line) {
-    fail written.error_at(line.period.span.start, "a projection can't be run yet")
-  }
+  defined = definitions.gather(written).values()
+  needs = dependencies(defined)
+  order = in_order(written, defined, needs)
+  series_behind = series_behind_each(defined, needs)
 
-  var steps = List<Step>(), sites = List<Site>(), last_steps = Map<Text, Size>()
+  var writer = Writer {}, sites = List<Site>()
   for column, input in written.inputs {
-    last_steps[input.text] = steps.size
-    steps.push(Step { action: :input(column), site: sites.size, is_last: true })
+    writer.add_input(input.text, column, sites.size)
     sites.push(Site { name: input.text, span: input.span })
   }
 
-  needs = dependencies(written)
-  for position in in_order(written, needs) {
-    formula = written.formulas[position]
-    first = steps.size
-    for at, node in formula.nodes {
-      action = action_for(node.term, first, last_steps)
-      is_last = at == formula.nodes.size - 1
-      steps.push(Step { action, site: sites.size, is_last })
-      sites.push(Site { name: formula.name.text, span: node.span })
-    }
-
-    last_steps[formula.name.text] = steps.size - 1
+  for position in order.filter(position => series_behind[position] is none) {
+    writer.add_formula(defined[position].formula, sites.size, none)
+    sites.append(sites_of(defined[position]))
   }
 
-  var is_needed = List.filled(written.formulas.size, false), results = List<Size>()
-  for position in needs.targets { is_needed[position] = true }
-  for position, formula in written.formulas {
-    if not is_needed[position] { results.push(last_step(last_steps, formula.name.text)) }
+  var templates = List<Template>()
+  for position in needs.strongly_connected_components().order {
+    if series_behind[position] is none { continue }
+    templates.push(Template { definition: defined[position], first_site: sites.size })
+    sites.append(sites_of(defined[position]))
+  }
+
+  results = result_names(written, defined, needs)
+  var projection: Projection? = none
+  if written.project is some(line) {
+    if defined.find_where(definition => definition.name() == line.term.text) is some(position)
+        and series_behind[position] is some(series) {
+      fail written.error_at(
+        line.term.span.start,
+        "{line.term.text} can't be the term, since {series} is a series",
+      )
+    }
+
+    term = writer.last_step(line.term.text, 0)
+    projection = Projection {
+      period: line.period.text,
+      term,
+      templates,
+      values: writer.values,
+      results,
+    }
   }
 
   Model {
     inputs: written.inputs.map(input => input.text),
-    steps,
+    results: writer.last_steps(results),
+    steps: take writer.steps,
     sites,
-    results,
+    projection,
     text: written.text,
   }
 }
 
 pub fn Model.site(self, step: Size) -> read Site { @sites[@steps[step].site] }
+
+// The name of the value that a step belongs to, as in alive[3].
+pub fn Model.label(self, step: Size) -> Text { label(@site(step).name, @steps[step].period) }
+
+fn label(name: Str, period: Size?) -> Text {
+  if period is some(number) { "{name}[{number}]" } else { name }
+}
 
 // What the model says there, on one line.
 pub fn Model.source(self, site: Site) -> Text {
@@ -83,38 +120,58 @@ pub fn Model.source(self, site: Site) -> Text {
 
 pub fn Model.line(self, site: Site) -> Int { scan.position(@text, site.span.start).line }
 
-// An edge leads from each formula to each formula that it uses.
-fn dependencies(written: Notation) -> graph.Graph {
-  var positions = Map<Text, Size>()
-  for position, formula in written.formulas { positions[formula.name.text] = position }
+fn sites_of(definition: Definition) -> List<Site> {
+  definition.nodes().map(node => Site { name: definition.name(), span: node.span })
+}
 
-  graph.Graph.of(written.formulas, (edges, formula) => {
-    for node in formula.nodes {
-      if node.term is :name(name) and positions.get(name) is some(position) { edges.add(position) }
+// An edge leads from each definition to each definition that it uses, in any period.
+fn dependencies(defined: [Definition]) -> graph.Graph {
+  var positions = Map<Text, Size>()
+  for position, definition in defined { positions[definition.name()] = position }
+
+  graph.Graph.of(defined, (edges, definition) => {
+    for node in definition.nodes() {
+      if node.term.name_read() is some(name) and positions.get(name) is some(position) {
+        edges.add(position)
+      }
     }
   })
 }
 
-fn in_order(written: Notation, needs: graph.Graph) -> List<u32> {
-  needs.reverse_toposort() catch cycle {
-    names = cycle.nodes.map(position => written.formulas[position].name)
+// A circle that goes through a series may not be one from period to period, so it's let be.
+fn in_order(written: Notation, defined: [Definition], needs: graph.Graph) -> List<u32> {
+  needs.filter_edges((user, _) => not defined[user].is_series()).reverse_toposort() catch cycle {
+    names = cycle.nodes.map(position => defined[position].formula.name)
     circle = (names + [names[0]]).map(name => name.text).join(" -> ")
     fail written.error_at(names[0].span.start, "{names[0].text} depends on itself: {circle}")
   }
 }
 
-// `first` is the position of the formula's first step.
-fn action_for(term: notation.Term, first: Size, last_steps: Map<Text, Size>) -> Action {
-  match term {
-    :number(value) => :number(value)
-    :period | :element(_, _) | :sum(_) => panic("only a projection has these")
-    :name(name) => :refer(last_step(last_steps, name))
-    :apply(operation, operands) => :apply(operation, operands.map(operand => first + operand))
-    :choose(condition, if_true, if_false) =>
-      :choose(first + condition, first + if_true, first + if_false)
-  }
+// For each definition, the name of a series that it is or that it depends on, if there is one.
+fn series_behind_each(defined: [Definition], needs: graph.Graph) -> List<Text?> {
+  series = List
+    .filled_by(defined.size, position => position)
+    .filter(position => defined[position].is_series())
+  needs.first_goal(series).map(goal => goal.map(at => copy defined[series[at]].name()))
 }
 
-fn last_step(last_steps: Map<Text, Size>, name: Str) -> Size {
-  last_steps.get(name) else panic("a name gets its steps before anything uses it")
+// The term, and each formula or circle that nothing else uses, in the order that they're defined.
+fn result_names(written: Notation, defined: [Definition], needs: graph.Graph) -> List<Text> {
+  circles = needs.strongly_connected_components()
+  var is_needed = List.filled(circles.count, false), results = Set<Text>()
+  for user, circle in circles.labels {
+    for used in needs.successors(user) {
+      if circles.labels[used] != circle { is_needed[circles.labels[used]] = true }
+    }
+  }
+
+  for position, definition in defined {
+    if not is_needed[circles.labels[position]] { results.add(definition.name()) }
+  }
+
+  if written.project is some(line) { results.add(line.term.text) }
+  names = (written.inputs + written.formulas.map(formula => formula.name)).sorted_by(
+    name => name.span.start
+  )
+  Set.of(names.map(name => name.text).filter(name => results.has(name))).keys()
 }

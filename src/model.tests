@@ -41,3 +41,51 @@ test "a long chain of formulas is ordered, even if it's written backward" {
   model = read(text + "input f20000")
   expect model.results == [20_000] and model.site(1).name == "f19999"
 }
+
+// The same for a projection that's written out for a term. Semicolons separate its formulas.
+fn projected(formulas: Str, term: Size) -> Text {
+  text = "input n\nproject t to n\n{formulas.replace("; ", "\n")}"
+  model = read(text).written_out(term) catch e { return "line {e.line}: {e.message}" }
+  values = List.filled_by(model.steps.size, step => step).filter(step => model.steps[step].is_last)
+  order = values.map(step => model.label(step)).join(" ")
+  "{order} / {model.results.map(step => model.label(step)).join(" ")}"
+}
+
+test projected {
+  "x[t] = t", 0                                     => "n x[0] / n x[0]"
+  "x[t] = x[t - 1]; x[0] = 1", 2                    => "n x[0] x[1] x[2] / n x[0] x[1] x[2]"
+  "x[t] = x[t + 1]; x[n] = 1; y = x[0]", 2          => "n x[2] x[1] x[0] y / n y"
+  "y[t] = x[t] / s; s = sum(x); x[t] = k; k = 2", 1 => "n k x[0] x[1] s y[0] y[1] / n y[0] y[1]"
+  "a[0] = 1; k = a[0]; a[t] = k", 1                 => "n a[0] k a[1] / n a[0] a[1] k"
+  "a[0] = 1; k = a[0]; a[t] = k; r = k", 1          => "n a[0] k a[1] r / n r"
+  "x[n] = 1; x[t] = x[t + 1] + x[n]", 0             => "n x[0] / n x[0]"
+}
+
+test "a value that depends on itself is refused, for just the terms where it does" {
+  crossed = "f[0] = 0; f[t] = r[t - 1]; r[n] = 0; r[t] = f[t + 1]"
+  expect projected(crossed, 0) == "n r[0] f[0] / n f[0] r[0]"
+  expect projected(crossed, 3)
+    == "line 6: r[0] depends on itself when the term is 3: r[0] -> f[1] -> r[0]"
+  expect projected("x[0] = x[n]; x[t] = t", 1) == "n x[1] x[0] / n x[0] x[1]"
+  expect projected("x[0] = x[n]; x[t] = t", 0)
+    == "line 3: x[0] depends on itself when the term is 0: x[0] -> x[0]"
+  expect projected("x[t] = s; s = sum(x)", 5)
+    == "line 4: s depends on itself when the term is 5: s -> x[1] -> s"
+  expect projected("x[0] = x[n]; x[t] = x[t - 1]", 99)
+    .ends_with(": x[0] -> x[99] -> x[98] -> x[97] -> ... -> x[3] -> x[2] -> x[1] -> x[0]")
+}
+
+test "until a projection is written out, it has just what depends on no series" {
+  start = "project t to n\nx[t] = k\nk = 1\n"
+  expect outline("{start}f = 2\nn = 3\ns = sum(x)") == "k f n / f n"
+  expect outline("{start}n = 3\na = b + x[0]\nb = a") == "line 5: a depends on itself: a -> b -> a"
+  expect outline("{start}n = m\nm = x[0]") == "line 1: n can't be the term, since x is a series"
+  expect outline("project t to x\nx[t] = 1") == "line 1: x can't be the term, since x is a series"
+}
+
+test "a step has the same site whatever the period or the term" {
+  model =
+    read("input n\nproject t to n\nx[t] = x[t - 1] / 2\nx[0] = 1 / 3").written_out(each(1, 2, 9))
+  sources = model.results[1..].map(step => model.source(model.site(step)))
+  expect sources == ["1 / 3"] + List<Text>.filled(sources.size - 1, "x[t - 1] / 2")
+}

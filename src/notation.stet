@@ -30,6 +30,8 @@ pub data Name { text: Text, span: Span }
 // The last node gives the formula's value. It has an index if it's one of a series' formulas.
 pub data Formula { name: Name, index: Index?, nodes: List<Node> }
 
+pub fn Formula.is_end(self) -> Bool { @index is some(:first | :last) }
+
 // project {period} to {term}
 pub data ProjectLine { period: Name, term: Name }
 

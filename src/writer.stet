@@ -1,0 +1,79 @@
+// Turns formulas into steps, one value at a time. What a formula reads has to be added first.
+part of model
+
+// The last step of each name, by period. A name that isn't a series has just one.
+type Values = Map<Text, List<Size?>>
+
+// `term` is the last period of each series.
+type Writer { steps: List<Step> = [], values: Values = Map(), term: Size = 0 }
+
+fn Writer.add_input(edit self, name: Str, column: Size, site: Size) {
+  @finish(name, @add(:input(column), site, none))
+}
+
+fn Writer.add_formula(edit self, formula: Formula, first_site: Size, period: Size?) {
+  var positions = List<Size>()
+  for at, node in formula.nodes {
+    site = first_site + at
+    action: Action = match node.term {
+      :number(value) => :number(value)
+      :period => :number(F64(period else panic("only a series reads the period")))
+      :name(name) => :refer(@last_step(name, 0))
+      :element(series, index) => :refer(@last_step(series, period_at(index, period, @term)))
+      :sum(series) => @last_addition(series, site, period)
+      :apply(operation, operands) => :apply(operation, operands.map(operand => positions[operand]))
+      :choose(condition, if_true, if_false) =>
+        :choose(positions[condition], positions[if_true], positions[if_false])
+    }
+
+    positions.push(@add(action, site, period))
+  }
+
+  @finish(formula.name.text, @steps.size - 1)
+}
+
+// Adds the steps of a sum, but for its last, which it returns.
+fn Writer.last_addition(edit self, series: Str, site: Size, period: Size?) -> Action {
+  var total = @last_step(series, 0)
+  if @term == 0 { return :refer(total) }
+  for next in 1..@term {
+    total = @add(:apply(:add, [total, @last_step(series, next)]), site, period)
+  }
+
+  :apply(:add, [total, @last_step(series, @term)])
+}
+
+fn Writer.add(edit self, take action: Action, site: Size, period: Size?) -> Size {
+  @steps.push(Step { action, site, is_last: false, period })
+  @steps.size - 1
+}
+
+// Makes a step the value of the name, in that step's period.
+fn Writer.finish(edit self, name: Str, step: Size) {
+  @steps[step].is_last = true
+  period = @steps[step].period else 0
+  edit periods = @values.get_or_insert(name, [])
+  if periods.size <= period { periods.grow_to(period + 1, none) }
+  periods[period] = step
+}
+
+fn Writer.last_step(self, name: Str, period: Size) -> Size {
+  @values[name][period] else panic("a value gets its steps before anything uses it")
+}
+
+// It leaves out the names that have no steps yet.
+fn Writer.last_steps(self, names: [Text]) -> List<Size> {
+  names.filter(name => @values.has(name)).flat_map(name => @values[name].filter_map(step => step))
+}
+
+// The period that an index means to a formula that's worked out for `period`.
+fn period_at(index: Index, period: Size?, term: Size) -> Size {
+  match (index, period) {
+    (:first, _) => 0
+    (:last, _) => term
+    (:current, some(now)) => now
+    (:previous, some(now)) => now - 1
+    (:next, some(now)) => now + 1
+    (_, none) => panic("only a series reads the period")
+  }
+}
