@@ -16,6 +16,7 @@ pub table Cause    | label: Str          | explanation: Str {
   rounded_to_one   | "rounding to 1"     | "is too close to 1 for a 64-bit float to tell them apart"
   division_by_zero | "division by zero"  | "is infinite, because an operand is exactly zero"
   invalid          | "invalid operation" | "has no answer for these operands"
+  bad_term         | "bad term"          | "isn't a whole number from 0 to 1,200"
 }
 
 // guesses.stet says what a guess is.
@@ -35,6 +36,7 @@ pub fn own_cause(operation: Operation, left: F64, right: F64, outcome: Outcome) 
     and (result != :underflow or outcome.flags.underflow)
     and (result != :rounded_to_one or outcome.value.abs() == 1.0)
     and result != :bad_input
+    and result != :bad_term
 
   // A 1 that has swallowed a small quantity isn't taken for a true one.
   claim if outcome.value == 1.0 and match operation {

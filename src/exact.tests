@@ -146,7 +146,7 @@ fn is_fitting(cause: Cause, nearest: F64) -> Bool {
     :underflow => nearest.abs() <= F64.smallest_normal()
     :rounded_to_one => nearest.abs() == 1.0
     // These are for a formula that has no true value.
-    :division_by_zero | :invalid | :bad_input => false
+    :division_by_zero | :invalid | :bad_input | :bad_term => false
   }
 }
 

@@ -8,6 +8,7 @@ import ./model { Model }
 import ./policies { Policy }
 import ./repeats
 import ./tape { Tape }
+import ./terms
 import ./trail { Trail }
 import ./wording
 
@@ -67,10 +68,11 @@ pub fn investigate(model: Model, policies: [Policy]) -> Report {
     invariant trails_left_out == count_left_out(findings)
 
     run = tape.record(model, policy.inputs)
-    trails = trail.trace_all(run, model.results)
+    trails = trails_for(model, run)
     printed = repeats.worth_printing(model, trails)
     findings = proof_only(findings + [Finding { policy, run, trails, printed }])
-    if model.results.any(step => not run.entries[step].value.is_finite()) {
+    if terms.bad_step(model, run) is not none
+        or model.results.any(step => not run.entries[step].value.is_finite()) {
       tally.broken += 1
     } else if trails.any(found => found.is_hidden) {
       tally.hidden += 1
@@ -83,6 +85,15 @@ pub fn investigate(model: Model, policies: [Policy]) -> Report {
   }
 
   Report { tally, groups: groups.by_origin(cases), trails_left_out, findings }
+}
+
+fn trails_for(model: Model, run: Tape) -> List<Trail> {
+  trails = trail.trace_all(run, model.results)
+  if terms.bad_step(model, run) is some(term) {
+    terms.with_blame(run, term, trails)
+  } else {
+    trails
+  }
 }
 
 fn cases_for(model: Model, policy: Policy, run: Tape, trails: [Trail]) -> List<Case> {

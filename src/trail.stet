@@ -63,6 +63,11 @@ pub fn used_by(tape: Tape, step: Size) -> List<Bool> {
   marks
 }
 
+// Marks these steps and all whose damage reaches one of them.
+pub fn damaging(tape: Tape, steps: [Size]) -> List<Bool> {
+  behind(tape, :damage, List.filled_by(tape.entries.size, step => steps.has(step)))
+}
+
 // Returns the later steps that passed the trouble along to the result, in order. A Trail doesn't
 // hold them, since a policy can have thousands of long trails that are never printed.
 pub fn carriers_of(tape: Tape, found: Trail) -> List<Size> {

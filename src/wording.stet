@@ -6,6 +6,7 @@ import ./audit { Flag }
 import ./model { Action, Model, Step }
 import ./policies { Policy }
 import ./tape { Entry, Tape }
+import ./terms
 import ./trail { Trail }
 
 const max_source_width = 44
@@ -31,17 +32,26 @@ pub fn policy_label(policy: Policy) -> Text {
 
 fn ending(model: Model, tape: Tape, found: Trail) -> Text {
   step = found.result else return "no result depends on this step"
-  value = tape.entries[step].value
   note = if not found.is_hidden {
     ""
-  } else if value.is_finite() {
+  } else if tape.entries[step].value.is_finite() and terms.bad_step(model, tape) != step {
     ", which looks innocent"
   } else {
     // It may still be why the result broke, by way of an ordinary number that it made wrong.
     ", though this trouble was hidden on the way"
   }
 
-  "{model.site(step).name} = {rounded(value)}{note}"
+  "{model.site(step).name} = {shown(model, tape, found, step)}{note}"
+}
+
+// A bad term is given in full on its own trails, since six digits could pass it off as whole.
+fn shown(model: Model, tape: Tape, found: Trail, step: Size) -> Text {
+  value = tape.entries[step].value
+  if found.result == step and terms.bad_step(model, tape) == step {
+    exact(value)
+  } else {
+    rounded(value)
+  }
 }
 
 fn inputs_behind(model: Model, tape: Tape, start: Size) -> Text {
@@ -55,6 +65,9 @@ fn inputs_behind(model: Model, tape: Tape, start: Size) -> Text {
 }
 
 fn carrier_rows(model: Model, tape: Tape, found: Trail) -> List<List<Text>> {
+  // The step that's blamed for a bad term is the result itself.
+  if found.verdict is :blamed(:bad_term) { return [] }
+
   carriers = trail.carriers_of(tape, found)
   excused = Set.of(trail.excused_among(tape, found, carriers))
   steps = carriers.filter(step => {
@@ -118,7 +131,7 @@ fn row(model: Model, tape: Tape, found: Trail, step: Size) -> List<Text> {
     role(model, found, step),
     model.site(step).name,
     shortened(model.source(model.site(step))),
-    working + rounded(entry.value),
+    working + shown(model, tape, found, step),
     notes.join(", "),
   ]
 }

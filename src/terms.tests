@@ -1,0 +1,128 @@
+import ./arithmetic { Arithmetic }
+import ./helpers { FaultyRoots, report_on }
+
+test as_term {
+  0.0                => 0
+  -0.0               => 0
+  1200.0             => 1200
+  1201.0             => none
+  -1.0               => none
+  -0.5               => none
+  5e-324             => none
+  1199.9999999999998 => none
+  1e300              => none
+  F64.infinity()     => none
+  F64.nan()          => none
+}
+
+test "a bad term breaks its policy, whose other results are still traced" {
+  formulas = """
+    input years, premium
+    months = 12 * years
+    project t to months
+    paid[t] = premium * t
+    fee = 100 / premium
+    """
+
+  rows = "id,years,premium\nP1,0,5\nP2,100,5\nP3,2.3333333,5\nP4,101,0\nP5,-1,5\nP6,,5\nP7,inf,5"
+  expect report_on(formulas, rows) == """
+    Checked 7 policies: 5 broken, 0 more with hidden trouble.
+
+    1.  bad term in months       3 policies
+    2.  bad input in years       2 policies
+    3.  division by zero in fee  1 policy
+
+    == 1. bad term in months
+    On line 2 of the model, 12 * years isn't a whole number from 0 to 1,200.
+
+      P3 (line 4): months = 27.999999600000002
+        inputs: years = 2.3333333
+        BLAMED  months  12 * years  12 * 2.33333 = 27.999999600000002
+
+      P4 (line 5): months = 1212
+        inputs: years = 101
+        BLAMED  months  12 * years  12 * 101 = 1212
+
+      P5 (line 6): months = -12
+        inputs: years = -1
+        BLAMED  months  12 * years  12 * (-1) = -12
+
+    == 2. bad input in years
+    On line 1 of the model, years is blank, infinite or not a number in the table.
+
+      P6 (line 7): months = NaN
+        inputs: years = NaN
+        BLAMED   years   years       NaN
+        carrier  months  12 * years  12 * NaN = NaN
+
+      P7 (line 8): months = Infinity
+        inputs: years = Infinity
+        BLAMED   years   years       Infinity
+        carrier  months  12 * years  12 * Infinity = Infinity
+
+    == 3. division by zero in fee
+    On line 5 of the model, 100 / premium is infinite, because an operand is exactly zero.
+
+      P4 (line 5): fee = Infinity
+        inputs: premium = 0
+        BLAMED  fee  100 / premium  100 / 0 = Infinity  divide-by-zero flag
+    """
+}
+
+// The report on one policy, where the term is n. Semicolons separate the formulas.
+fn report_for(formulas: Str, a: Str) -> Text {
+  report_on("input a\nproject t to n\nx[t] = t\n{formulas.replace("; ", "\n")}", "id,a\nP1,{a}")
+}
+
+// The first line of each of its trails.
+fn endings(formulas: Str, a: Str) -> Text {
+  report_for(formulas, a)
+    .lines()
+    .filter_map(line => line.strip_prefix("  P1 (line 2): "))
+    .join("; ")
+}
+
+test "a term that's an input is blamed itself" {
+  expect report_on("input n\nproject t to n\nx[t] = t", "id,n\nP1,2.0000001").ends_with("""
+    On line 1 of the model, n isn't a whole number from 0 to 1,200.
+
+      P1 (line 2): n = 2.0000001
+        inputs: n = 2.0000001
+        BLAMED  n  n  2.0000001
+    """)
+}
+
+test "a bad term that's a guess is put down to the NaN's source" {
+  expect report_for("n = min(a, 2.0000001)", "") == """
+    Checked 1 policy: 1 broken, 0 more with hidden trouble.
+
+    1.  bad input in a  1 policy
+
+    == 1. bad input in a
+    On line 1 of the model, a is blank, infinite or not a number in the table.
+
+      P1 (line 2): n = 2.0000001
+        inputs: a = NaN
+        BLAMED   a  a                  NaN
+        carrier  n  min(a, 2.0000001)  min(NaN, 2) = 2.0000001  hides it
+    """
+}
+
+test endings {
+  "n = min(a, 10)", ""                   => "n = 10, which looks innocent"
+  "n = min(a, 2.5)", "inf"               => "n = 2.5, though this trouble was hidden on the way; n = 2.5"
+  "n = min(a, 2) + min(1 / 0, 0.5)", ""  => "n = 2.5; n = 2.5, though this trouble was hidden on the way"
+  "n = min(a, 2.5); r = n", ""           => "n = 2.5; r = 2.5, which looks innocent"
+  "n = a; k = 1 / 0; r = k + x[0]", "-1" => "n = -1"
+}
+
+test "a bad term takes no blame from another cause, and gives none" {
+  expect report_for("n = exp(a); r = 1 / n", "-720")
+    .contains("1.  underflow in n  1 policy\n2.  bad term in n   1 policy\n\n")
+  expect report_for("n = a; r = 1 / (1 + n)", "-1").contains("2.  division by zero in r")
+}
+
+test "a contradiction behind a bad term withholds the blame" with Arithmetic = FaultyRoots {} {
+  text = report_for("n = sqrt(a) / 2", "49")
+  expect text.contains("1 broken") and text.contains("DISPUTED") and not text.contains("BLAMED")
+}
