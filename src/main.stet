@@ -24,6 +24,10 @@ fn read_file(file: cli.File) -> Text {
   io.read_text(file.path()) catch e { fail CannotRun { message: e.unquoted() } }
 }
 
+fn bad_model(options: Options, error: scan.ParseError) -> CannotRun {
+  CannotRun { message: "{options.model.path()}:{error.line}:{error.column}: {error.message}" }
+}
+
 fn run(options: Options) -> Report {
   // All that's printed is the report on the model and the table that were read.
   claim if succeeds {
@@ -38,16 +42,14 @@ fn run(options: Options) -> Report {
   }
 
   formulas = model.read(read_file(options.model)) catch scan.ParseError(e) {
-    fail CannotRun { message: "{options.model.path()}:{e.line}:{e.column}: {e.message}" }
+    fail bad_model(options, e)
   }
-
-  if formulas.projection is not none { fail CannotRun { message: "a projection can't be run yet" } }
 
   rows = policies.read(read_file(options.policies), formulas.inputs) catch policies.BadTable(e) {
     fail CannotRun { message: "{options.policies.path()}: {e.message}" }
   }
 
-  findings = report.investigate(formulas, rows)
+  findings = report.investigate(formulas, rows) catch e { fail bad_model(options, e) }
   io.with_stdout(print => print(findings.written(formulas))) catch e {
     fail CannotRun { message: "the report is incomplete: {e.unquoted()}" }
   }

@@ -10,6 +10,12 @@ fn disk_with_files() -> FakeDisk {
     disk.files["{name}.csv"] = concat(["id,a\nP1,{cell}"])
   }
 
+  disk.files["endless.model"] = copy "input a\nproject t to a\nalive[t] = alive[t - 1] * 0.99".bytes
+  disk.files["circle.model"] = concat([
+    "input a\nproject t to a\nfund[0] = 0\nfund[t] = reserve[t - 1]\n",
+    "reserve[a] = 0\nreserve[t] = fund[t + 1]",
+  ])
+
   disk.files["words.csv"] = copy "id,a\nP1,four".bytes
   disk
 }
@@ -34,6 +40,17 @@ test "the exit code says what was found" with Arithmetic = FaultyRoots {} {
 test "a file that can't be used is named, and no report is printed" {
   (formulas, table, message) = each(
     ("typo.model", "fine.csv", "typo.model:2:9: b is neither an input nor a formula"),
+    (
+      "endless.model",
+      "fine.csv",
+      "endless.model:3:12: alive can't read alive[t - 1], since it has no [0] formula",
+    ),
+    (
+      "circle.model",
+      "fine.csv",
+      "circle.model:6:1: reserve[0] depends on itself when the term is 4: "
+        + "reserve[0] -> fund[1] -> reserve[0]",
+    ),
     ("root.model", "words.csv", "words.csv: line 2: a: \"four\" isn't a number"),
     ("root.model", "absent.csv", "absent.csv: no such file or folder"),
   )

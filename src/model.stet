@@ -106,6 +106,14 @@ pub fn read(source: Str) -> Model {
 
 pub fn Model.site(self, step: Size) -> read Site { @sites[@steps[step].site] }
 
+// The result's step in each period, if the step is one of them. There are none if it isn't a
+// series.
+pub fn Model.periods_of(self, target: Size) -> List<Size> {
+  @results.filter(
+    step => @steps[step].period is not none and @site(step).name == @site(target).name
+  )
+}
+
 // The name of the value that a step belongs to, as in alive[3].
 pub fn Model.label(self, step: Size) -> Text { label(@site(step).name, @steps[step].period) }
 

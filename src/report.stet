@@ -23,56 +23,86 @@ pub data Report {
   findings: ProofOnly<List<Finding>>,
 }
 
+// It fails if a value depends on itself for some policy's term.
 pub fn investigate(model: Model, policies: [Policy]) -> Report {
+  claim succeeds or model.projection is not none
+
   // Each policy is run on its own inputs, and traced in full.
-  claim result.findings.size == policies.size
-    and every at, finding in result.findings { is_finding_for(finding, model, policies[at]) }
+  claim if succeeds {
+    result.findings.size == policies.size
+      and every at, finding in result.findings { is_finding_for(finding, model, policies[at]) }
+  }
 
   // Each trail that's worth printing is in the group of its cause, under its policy, and the groups
   // hold nothing else.
-  claim every finding in result.findings {
-    every found in finding.printed {
-      any group in result.groups {
-        group.origin == origin_of(model, found)
-          and any case in group.cases { describes(case, model, finding.policy, finding.run, found) }
+  claim if succeeds {
+    every finding in result.findings {
+      every found in finding.printed {
+        any group in result.groups {
+          any case in group.cases {
+            case.origin == group.origin
+              and describes(case, finding.model, finding.policy, finding.run, found)
+          }
+        }
       }
     }
   }
 
-  claim every group in result.groups {
-    group.cases.size > 0 and every case in group.cases {
-      case.origin == group.origin and was_found(case, model, result.findings)
+  claim if succeeds {
+    every group in result.groups {
+      group.cases.size > 0 and every case in group.cases {
+        case.origin == group.origin and was_found(case, result.findings)
+      }
     }
   }
 
-  claim every group in result.groups {
-    result.groups.count(other => other.origin == group.origin) == 1
+  claim if succeeds {
+    every group in result.groups {
+      result.groups.count(other => other.origin == group.origin) == 1
+    }
   }
 
-  claim result.tally.checked == policies.size and is_tally_of(result.tally, model, result.findings)
-  claim result.trails_left_out == count_left_out(result.findings)
+  claim if succeeds {
+    result.tally.checked == policies.size
+      and is_tally_of(result.tally, result.findings)
+      and result.trails_left_out == count_left_out(result.findings)
+  }
 
   var tally = Tally { checked: policies.size }, cases = List<Case>(), trails_left_out = 0
   var findings: ProofOnly<List<Finding>> = proof_only([])
+
+  // The model as it was last written out, and that term. Keeping one for every term would take too
+  // much memory.
+  var latest: (Size, Model)? = none
   for at, policy in policies {
     invariant findings.size == at
       and every done, finding in findings { is_finding_for(finding, model, policies[done]) }
     invariant every finding in findings {
       every found in finding.printed {
-        any case in cases { describes(case, model, finding.policy, finding.run, found) }
+        any case in cases {
+          describes(case, finding.model, finding.policy, finding.run, found)
+        }
       }
     }
 
-    invariant every case in cases { was_found(case, model, findings) }
-    invariant tally.checked == policies.size and is_tally_of(tally, model, findings)
+    invariant every case in cases { was_found(case, findings) }
+    invariant tally.checked == policies.size and is_tally_of(tally, findings)
     invariant trails_left_out == count_left_out(findings)
 
-    run = tape.record(model, policy.inputs)
-    trails = trails_for(model, run)
-    printed = repeats.worth_printing(model, trails)
-    findings = proof_only(findings + [Finding { policy, run, trails, printed }])
-    if terms.bad_step(model, run) is not none
-        or model.results.any(step => not run.entries[step].value.is_finite()) {
+    var run = tape.record(model, policy.inputs)
+    term = terms.term_of(model, run)
+    if term is some(periods) and latest?.0 != periods {
+      latest = (periods, model.written_out(periods))
+    }
+
+    own = if term is not none and latest is some((_, written)) { written } else { model }
+    run.resume(own, policy.inputs)
+
+    trails = trails_for(own, run)
+    printed = repeats.worth_printing(own, trails)
+    findings = proof_only(findings + [Finding { policy, model: own, run, trails, printed }])
+    if terms.bad_step(own, run) is not none
+        or own.results.any(step => not run.entries[step].value.is_finite()) {
       tally.broken += 1
     } else if trails.any(found => found.is_hidden) {
       tally.hidden += 1
@@ -80,7 +110,7 @@ pub fn investigate(model: Model, policies: [Policy]) -> Report {
 
     if trails.any(found => found.verdict is :withheld(_)) { tally.withheld += 1 }
 
-    cases.append(cases_for(model, policy, run, printed))
+    cases.append(cases_for(own, policy, run, printed))
     trails_left_out += trails.size - printed.size
   }
 

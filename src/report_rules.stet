@@ -1,7 +1,14 @@
 // The terms in which report.stet states its claims.
 part of report
 
-pub spec data Finding { policy: Policy, run: Tape, trails: List<Trail>, printed: List<Trail> }
+// `model` is written out for the policy's term, if that's a good one.
+pub spec data Finding {
+  policy: Policy,
+  model: Model,
+  run: Tape,
+  trails: List<Trail>,
+  printed: List<Trail>,
+}
 
 spec fn is_finding_for(finding: Finding, model: Model, policy: Policy) -> Bool {
   opaque
@@ -21,16 +28,18 @@ spec fn describes(case: Case, model: Model, policy: Policy, run: Tape, found: Tr
     and case.text == wording.describe(model, policy, run, found)
 }
 
-spec fn was_found(case: Case, model: Model, findings: [Finding]) -> Bool {
+spec fn was_found(case: Case, findings: [Finding]) -> Bool {
   any finding in findings {
-    any found in finding.printed { describes(case, model, finding.policy, finding.run, found) }
+    any found in finding.printed {
+      describes(case, finding.model, finding.policy, finding.run, found)
+    }
   }
 }
 
-spec fn is_tally_of(tally: Tally, model: Model, findings: [Finding]) -> Bool {
-  tally.broken == findings.count(finding => is_broken(finding, model))
+spec fn is_tally_of(tally: Tally, findings: [Finding]) -> Bool {
+  tally.broken == findings.count(finding => is_broken(finding))
     and tally.hidden == findings.count(
-      finding => not is_broken(finding, model) and finding.trails.any(found => found.is_hidden)
+      finding => not is_broken(finding) and finding.trails.any(found => found.is_hidden)
     )
     and tally.withheld
       == findings.count(finding => finding.trails.any(found => found.verdict is :withheld(_)))
@@ -40,8 +49,8 @@ spec fn count_left_out(findings: [Finding]) -> Int {
   findings.sum(finding => finding.trails.size - finding.printed.size)
 }
 
-spec fn is_broken(finding: Finding, model: Model) -> Bool {
-  any step in model.results {
+spec fn is_broken(finding: Finding) -> Bool {
+  any step in finding.model.results {
     step < finding.run.entries.size and not finding.run.entries[step].value.is_finite()
   }
 }

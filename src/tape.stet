@@ -77,8 +77,13 @@ pub fn record(model: Model, inputs: [F64]) -> Tape {
   }
 
   var tape = Tape {}
-  for step in model.steps { tape.add(step.action, inputs) }
+  tape.resume(model, inputs)
   tape
+}
+
+// Goes on through the steps that have no entry yet, once a projection has been written out.
+pub fn Tape.resume(edit self, model: Model, inputs: [F64]) {
+  for step in model.steps[@entries.size..] { @add(step.action, inputs) }
 }
 
 fn Tape.add(edit self, action: Action, inputs: [F64]) {

@@ -21,6 +21,7 @@ pub fn describe(model: Model, policy: Policy, tape: Tape, found: Trail) -> Text 
 
   rows = [row(model, tape, found, found.start)] + carrier_rows(model, tape, found)
   var text = "  {policy_label(policy)}: {ending(model, tape, found)}\n"
+  if broken_periods(model, tape, found) is some(periods) { text.add("    broken at: {periods}\n") }
   text.add("    inputs: {inputs_behind(model, tape, found.start)}\n")
   for line in unicode.format_table(rows, []).lines() { text.add("    {line.trim_end()}\n") }
   text
@@ -41,7 +42,7 @@ fn ending(model: Model, tape: Tape, found: Trail) -> Text {
     ", though this trouble was hidden on the way"
   }
 
-  "{model.site(step).name} = {shown(model, tape, found, step)}{note}"
+  "{model.label(step)} = {shown(model, tape, found, step)}{note}"
 }
 
 // A bad term is given in full on its own trails, since six digits could pass it off as whole.
@@ -54,8 +55,33 @@ fn shown(model: Model, tape: Tape, found: Trail, step: Size) -> Text {
   }
 }
 
+// Each period in which a result that's a series is infinite or NaN, as in "t = 0, 3-4".
+fn broken_periods(model: Model, tape: Tape, found: Trail) -> Text? {
+  projection = try model.projection
+  var runs = List<(Size, Size)>()
+  for period, step in model.periods_of(try found.result) {
+    if tape.entries[step].value.is_finite() { continue }
+    if edit runs.last() is some(run) and run.1 + 1 == period {
+      run.1 = period
+    } else {
+      runs.push((period, period))
+    }
+  }
+
+  if runs.is_empty() { return none }
+  parts = runs.map(((first, last)) => if first == last { "{first}" } else { "{first}-{last}" })
+  "{projection.period} = {parts.join(", ")}"
+}
+
+// A step in a series has the term behind it too, since its period might not have come otherwise.
 fn inputs_behind(model: Model, tape: Tape, start: Size) -> Text {
-  is_used = trail.used_by(tape, start)
+  var is_used = trail.used_by(tape, start)
+  if model.projection is some(projection) and model.steps[start].period is not none {
+    for step, is_behind_term in trail.used_by(tape, projection.term) {
+      if is_behind_term { is_used[step] = true }
+    }
+  }
+
   var parts = List<Text>()
   for step, name in model.inputs {
     if is_used[step] { parts.push("{name} = {exact(tape.entries[step].value)}") }
@@ -129,7 +155,7 @@ fn row(model: Model, tape: Tape, found: Trail, step: Size) -> List<Text> {
 
   [
     role(model, found, step),
-    model.site(step).name,
+    model.label(step),
     shortened(model.source(model.site(step))),
     working + shown(model, tape, found, step),
     notes.join(", "),
@@ -142,7 +168,7 @@ fn role(model: Model, found: Trail, step: Size) -> Str {
     return if is_blamed { "BLAMED" } else { "DISPUTED" }
   }
 
-  if model.site(step).name == model.site(found.start).name { return "then" }
+  if model.label(step) == model.label(found.start) { return "then" }
   if is_blamed { "carrier" } else { "used by" }
 }
 
