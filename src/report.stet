@@ -7,6 +7,7 @@ import ./groups { Case, Group, Origin, origin_of }
 import ./model { Model }
 import ./policies { Policy }
 import ./repeats
+import ./series
 import ./tape { Tape }
 import ./terms
 import ./trail { Trail }
@@ -118,6 +119,7 @@ pub fn investigate(model: Model, policies: [Policy]) -> Report {
 }
 
 fn trails_for(model: Model, run: Tape) -> List<Trail> {
+  if terms.term_of(model, run) is not none { return series.trace_all(model, run) }
   trails = trail.trace_all(run, model.results)
   if terms.bad_step(model, run) is some(term) {
     terms.with_blame(run, term, trails)

@@ -1,0 +1,52 @@
+// Chooses a projected policy's trails: one for each cause and result, whatever their periods.
+import ./groups { Origin, origin_of }
+import ./model { Model }
+import ./tape { Tape }
+import ./trail { Trail }
+
+pub fn trace_all(model: Model, tape: Tape) -> List<Trail> {
+  one_each(model, trail.trace_all(tape, model.results))
+}
+
+// Keeps the best blamed trail for each cause and result, and every contradiction.
+fn one_each(model: Model, trails: [Trail]) -> List<Trail> {
+  var best = Map<(Origin, Text), Trail>()
+  for found in trails {
+    if found.verdict is :withheld(_) { continue }
+    pair = (origin_of(model, found), copy model.site(target_of(found)).name)
+    if best.get(pair) is some(rival) and preference(model, rival) <= preference(model, found) {
+      continue
+    }
+
+    best[pair] = found
+  }
+
+  chosen = Set.of(best.values())
+  trails.filter(found => found.verdict is :withheld(_) or chosen.has(found))
+}
+
+// The lowest is best. In one period, only the additions of a sum differ by `start`.
+data Preference {
+  is_hidden: Bool,
+  distance: Int,
+  cause_period: Int,
+  start: Size,
+  result_period: Int,
+}
+
+Preference is Ordered
+
+fn preference(model: Model, found: Trail) -> Preference {
+  (from, to) = (model.steps[found.start].period, model.steps[target_of(found)].period)
+  Preference {
+    is_hidden: found.is_hidden,
+    distance: if from is some(first) and to is some(last) { (last - first).abs() } else { 0 },
+    cause_period: from else 0,
+    start: found.start,
+    result_period: to else 0,
+  }
+}
+
+fn target_of(found: Trail) -> Size {
+  found.result else panic("only a contradiction can lack a result")
+}
