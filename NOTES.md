@@ -51,8 +51,8 @@
 - Any infinity or NaN that a result depends on is reported, even one that `min`, `max` or a comparison was meant to drop.
 - A result with several causes has a trail for each, unless it's left out as a repeat, so a policy can be in several groups.
 - To choose between two causes in one formula, their expressions are compared in full, with each run of whitespace as one
-  space, as a group's heading shows them. If those are the same, the earlier period comes first, and then the kind of cause
-  by the ASCII order of its label.
+  space, as a group's heading shows them. If those are the same, the earlier period comes first, and then a sum's earlier
+  addition.
 - An expression that's written twice in one formula is one step, shown with the line where it first appears. In two
   formulas it's two steps, and so two causes.
 - A contradiction in a branch that wasn't taken is reported too, and gives exit code 3, but withholds no other verdict.

@@ -9,6 +9,9 @@ pub fn origin_of(model: Model, found: Trail) -> Origin {
   Origin { site: model.steps[found.start].site, verdict: found.verdict }
 }
 
+// A series is one result, whichever of its periods a trail leads to.
+pub fn result_name(model: Model, found: Trail) -> Text { model.site(found.target()).name }
+
 // One trail in words. A policy is known by its line in the table, since ids may repeat.
 pub data Case { origin: Origin, policy_line: Size, text: Text }
 

@@ -1,5 +1,6 @@
 // Chooses which of a policy's trails to print. There's one for each cause and each result that it
 // reaches, so where there are many of both, most of them repeat what others have said.
+import ./groups { origin_of, result_name }
 import ./model { Model }
 import ./trail { Trail }
 
@@ -12,8 +13,8 @@ pub fn worth_printing(model: Model, trails: [Trail]) -> List<Trail> {
   blamed = trails.filter(found => found.verdict is :blamed(_))
   if blamed.size <= max_in_full { return copy trails }
 
-  for_cause = firsts(model, blamed, found => (found.start, found.verdict))
-  for_result = firsts(model, blamed, found => found.result)
+  for_cause = firsts(model, blamed, found => origin_of(model, found))
+  for_result = firsts(model, blamed, found => result_name(model, found))
   prove every found in trails { blamed.has(found) == (found.verdict is :blamed(_)) }
   prove every found in blamed { trails.has(found) and found.verdict is :blamed(_) }
   prove every found in blamed {
@@ -81,20 +82,29 @@ fn firsts<K: Key + Copy>(model: Model, trails: [Trail], key: fn(Trail) -> K) -> 
   Set.of(trails.filter(found => rank(model, found) == lowest[key(found)]))
 }
 
-// The lowest comes first. One order serves both for a cause's trails and for a result's.
-data Rank { is_hidden: Bool, result_name: Text, cause_name: Text, expression: Text }
+// The lowest comes first. One order serves both for a cause's trails and for a result's. Only a
+// projection needs the last two, since there one expression can be several causes.
+data Rank {
+  is_hidden: Bool,
+  result_name: Text,
+  cause_name: Text,
+  expression: Text,
+  period: Int,
+  start: Size,
+}
 
 Rank is Ordered
 
 fn rank(model: Model, found: Trail) -> Rank {
   claim result.is_hidden == found.is_hidden
 
-  target = found.result else panic("only a contradiction can lack a result")
   Rank {
     is_hidden: found.is_hidden,
-    result_name: model.site(target).name,
+    result_name: result_name(model, found),
     cause_name: model.site(found.start).name,
     expression: model.source(model.site(found.start)),
+    period: model.steps[found.start].period else 0,
+    start: found.start,
   }
 }
 

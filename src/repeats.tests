@@ -271,3 +271,34 @@ test "a report grows with causes plus results, and drops no cause, break or cont
   expect (findings.written(written).lines().get(1) else "")
     == if left_out == 0 { "" } else { "Trails left out as repeats: {left_out}." }
 }
+
+// The count of trails left out, and then the result and the cause of each that's printed.
+fn projected(formulas: Str) -> Text {
+  report_on("input n\nproject t to n\n{formulas.replace("; ", "\n")}", "id,n\nP1,20")
+    .lines()
+    .filter_map(line => match line.words().list() {
+      ["Trails", "left", "out", _, _, count] => "{count}"
+      ["P1", _, _, target, ..] => "{target}"
+      ["BLAMED", cause, ..] => "from {cause},"
+      else => none
+    })
+    .join(" ")
+}
+
+// Series r1 to r{count}, which are c from their own number's period on.
+fn later_copies(count: Size) -> Text {
+  List.filled_by(count, at => "r{at + 1}[t] = if(t > {at}, c[t], 0)").join("; ")
+}
+
+test "a series counts as one result, and a step in any period as one cause" {
+  causes = "a[t] = 1 / 0; b[t] = 2 / 0; c[t] = a[t] + b[t]"
+  expect projected("{causes}; {later_copies(6)}").count("from") == 12
+  expect projected("{causes}; {later_copies(7)}")
+    == "6. r1[1] from a[1], r2[2] from a[2], r3[3] from a[3], r4[4] from a[4], "
+      + "r5[5] from a[5], r6[6] from a[6], r7[7] from a[7], r1[1] from b[1],"
+}
+
+test "of two causes with the same expression, the earlier is a result's first" {
+  text = projected("c[t] = (t - 15) / ((t - 15) * (t - 10)); {later_copies(7)}")
+  expect text.count("from c[10]") == 7 and text.count("from c[15]") == 1
+}

@@ -1,5 +1,5 @@
 // Chooses a projected policy's trails: one for each cause and result, whatever their periods.
-import ./groups { Origin, origin_of }
+import ./groups { Origin, origin_of, result_name }
 import ./model { Model }
 import ./tape { Tape }
 import ./trail { Trail }
@@ -13,7 +13,7 @@ fn one_each(model: Model, trails: [Trail]) -> List<Trail> {
   var best = Map<(Origin, Text), Trail>()
   for found in trails {
     if found.verdict is :withheld(_) { continue }
-    pair = (origin_of(model, found), copy model.site(target_of(found)).name)
+    pair = (origin_of(model, found), result_name(model, found))
     if best.get(pair) is some(rival) and preference(model, rival) <= preference(model, found) {
       continue
     }
@@ -37,7 +37,7 @@ data Preference {
 Preference is Ordered
 
 fn preference(model: Model, found: Trail) -> Preference {
-  (from, to) = (model.steps[found.start].period, model.steps[target_of(found)].period)
+  (from, to) = (model.steps[found.start].period, model.steps[found.target()].period)
   Preference {
     is_hidden: found.is_hidden,
     distance: if from is some(first) and to is some(last) { (last - first).abs() } else { 0 },
@@ -45,8 +45,4 @@ fn preference(model: Model, found: Trail) -> Preference {
     start: found.start,
     result_period: to else 0,
   }
-}
-
-fn target_of(found: Trail) -> Size {
-  found.result else panic("only a contradiction can lack a result")
 }

@@ -168,7 +168,7 @@ test "each series in a circle is a result" {
 fn chosen(formulas: Str) -> Text {
   written = model.read("n = 6\nproject t to n\n{formulas.replace("; ", "\n")}").written_out(6)
   trace_all(written, tape.record(written, []))
-    .map(found => "{written.label(found.start)} > {written.label(target_of(found))}")
+    .map(found => "{written.label(found.start)} > {written.label(found.target())}")
     .join(", ")
 }
 

@@ -16,6 +16,8 @@ pub data Trail {
   is_hidden: Bool = false,
 }
 
+pub fn Trail.target(self) -> Size { @result else panic("only a contradiction can lack a result") }
+
 // Returns all that there is to report about one policy.
 pub fn trace_all(tape: Tape, results: [Size]) -> List<Trail> {
   require every target in results { target < tape.entries.size }
