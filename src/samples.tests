@@ -120,3 +120,102 @@ fn random_sum(edit rng: random.Rng, terms: [Text], count: Size) -> Text {
 }
 
 pub fn input_values() -> List<F64> { Input.all.map(input => input.value) }
+
+// One formula of a projection. `index` is "t", "0" or "n", or empty if it isn't in a series.
+pub data Rule { name: Text, index: Text, expression: Text }
+
+// Formulas that each have one operation or one sum. They run forward and backward, and now and then
+// a value depends on itself.
+pub fn random_rules(edit rng: random.Rng) -> List<Rule> {
+  names = List.filled_by(8, at => if at > 1 and rng.below(4) == 0 { "k{at}" } else { "s{at}" })
+  var rules = List<Rule>()
+  for at, name in names {
+    if name.starts_with("k") {
+      rules.push(Rule { name, index: "", expression: random_expression(edit rng, names, at, []) })
+      continue
+    }
+
+    var indexes: List<Text> = ["t", "t", "t"]
+    if rng.below(3) > 0 {
+      (end, neighbor) = if rng.below(2) == 0 { ("0", "t - 1") } else { ("n", "t + 1") }
+      rules.push(Rule {
+        name,
+        index: end,
+        expression: random_expression(edit rng, names, at, indexes),
+      })
+
+      indexes.append([neighbor, neighbor, neighbor])
+    }
+
+    rules.push(Rule {
+      name,
+      index: "t",
+      expression: random_expression(edit rng, names, at, indexes),
+    })
+  }
+
+  rules
+}
+
+// It's for `names[at]`, which may read series at [0], at [n] and at `indexes`.
+fn random_expression(edit rng: random.Rng, names: [Text], at: Size, indexes: [Text]) -> Text {
+  earlier_series = names[..at].filter(name => name.starts_with("s"))
+  if rng.below(6) == 0 and rng.choice(earlier_series) is some(series) { return "sum({series})" }
+
+  operands = List.filled_by(4, _ => random_operand(edit rng, names, at, indexes))
+  common: List<Operation> = [
+    :divide,
+    :divide,
+    :multiply,
+    :multiply,
+    :subtract,
+    :min,
+    :less,
+    :greater,
+  ]
+  choices = common + Operation.all
+  line = Line {
+    name: "",
+    operation: choices[rng.below(choices.size)],
+    left: operands[0],
+    right: operands[1],
+    if_true: operands[2],
+    if_false: operands[3],
+  }
+
+  line.written().trim_prefix(" = ")
+}
+
+fn random_operand(edit rng: random.Rng, names: [Text], at: Size, indexes: [Text]) -> Text {
+  if rng.below(4) == 0 {
+    return if rng.below(6) == 0 { "1e308" } else { Input.all[rng.below(Input.all.size)].name }
+  }
+
+  if rng.below(5) == 0 and not indexes.is_empty() { return "(t)" }
+
+  choices = indexes + ["0", "n"]
+  index = choices[rng.below(choices.size)]
+  reach = if rng.below(50) == 0 {
+    names.size
+  } else if index.size > 1 {
+    min(at + 2, names.size)
+  } else {
+    at
+  }
+
+  name = rng.choice(names[..reach]) else return "1e308"
+  if name.starts_with("s") { "{name}[{index}]" } else { name }
+}
+
+// Its term is the input n, which comes after the others.
+pub fn projection_text(rules: [Rule]) -> Text {
+  lines = rules.map(rule => {
+    if rule.index == "" {
+      "{rule.name} = {rule.expression}"
+    } else {
+      "{rule.name}[{rule.index}] = {rule.expression}"
+    }
+  })
+
+  "{model_text([]).trim_end()}, n\nproject t to n\n{lines.join("\n")}"
+}
