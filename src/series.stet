@@ -5,7 +5,19 @@ import ./tape { Tape }
 import ./trail { Trail }
 
 pub fn trace_all(model: Model, tape: Tape) -> List<Trail> {
-  one_each(model, trail.trace_all(tape, model.results))
+  // A contradiction withholds the blame period by period, so each has to be traced by itself.
+  if tape.entries.any(entry => entry.contradiction is not none) {
+    return one_each(model, trail.trace_all(tape, model.results))
+  }
+
+  if tape.entries.all(entry => entry.value.is_finite()) { return [] }
+
+  var trails = List<Trail>()
+  for periods in model.results.chunks_by(step => model.site(step).name[..]) {
+    trails.append(trail.trace_together(tape, periods, found => preference(model, found)))
+  }
+
+  one_each(model, trails)
 }
 
 // Keeps the best blamed trail for each cause and result, and every contradiction.

@@ -1,6 +1,7 @@
 // Walks backward along a tape, from a result to the steps where its trouble began.
-part trail_rules
+part trail_rules, trail_together
 
+import bitset { BitSet }
 import ./audit { Contradiction }
 import ./blame { Cause }
 import ./tape { Entry, Tape, culprits_of, is_unexplained }

@@ -192,6 +192,19 @@ test "a result that no contradiction reaches keeps its verdict" with Arithmetic 
     == "contradiction in r, division_by_zero in a > s"
 }
 
+test "results that are traced together have the trails that they have one by one" (seed: u64) {
+  var rng = random.new(seed)
+  written = model.read(samples.tangled_model(edit rng))
+  run = tape.record(written, samples.input_values())
+  trails = trace_all(run, written.results)
+  for target in written.results {
+    together = trace_together(run, written.results, found => found.result != target)
+    expect together.filter(found => found.result == target)
+      == trails.filter(found => found.result == target)
+    expect together.all(found => trails.has(found))
+  }
+}
+
 // Products and quotients of powers of two have exact answers that are easy to work out with no
 // floats at all, so they give an independent view of where trouble really begins.
 type Exact = zero | two_to(Int) | undefined
