@@ -160,6 +160,8 @@ fn series_behind_each(defined: [Definition], needs: graph.Graph) -> List<Text?> 
   series = List
     .filled_by(defined.size, position => position)
     .filter(position => defined[position].is_series())
+
+  // allow(slow-guard): This runs once for a model.
   needs.first_goal(series).map(goal => goal.map(at => copy defined[series[at]].name()))
 }
 

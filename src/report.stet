@@ -7,9 +7,8 @@ import ./groups { Case, Group, Origin, origin_of }
 import ./model { Model }
 import ./policies { Policy }
 import ./repeats
-import ./series
 import ./tape { Tape }
-import ./terms
+import ./tracer { Traced, Tracer }
 import ./trail { Trail }
 import ./wording
 
@@ -42,7 +41,7 @@ pub fn investigate(model: Model, policies: [Policy]) -> Report {
         any group in result.groups {
           any case in group.cases {
             case.origin == group.origin
-              and describes(case, finding.model, finding.policy, finding.run, found)
+              and describes(case, finding.traced.model, finding.policy, finding.traced.run, found)
           }
         }
       }
@@ -72,16 +71,14 @@ pub fn investigate(model: Model, policies: [Policy]) -> Report {
   var tally = Tally { checked: policies.size }, cases = List<Case>(), trails_left_out = 0
   var findings: ProofOnly<List<Finding>> = proof_only([])
 
-  // The model as it was last written out, and that term. Keeping one for every term would take too
-  // much memory.
-  var latest: (Size, Model)? = none
+  var tracer = Tracer(model)
   for at, policy in policies {
     invariant findings.size == at
       and every done, finding in findings { is_finding_for(finding, model, policies[done]) }
     invariant every finding in findings {
       every found in finding.printed {
         any case in cases {
-          describes(case, finding.model, finding.policy, finding.run, found)
+          describes(case, finding.traced.model, finding.policy, finding.traced.run, found)
         }
       }
     }
@@ -90,20 +87,11 @@ pub fn investigate(model: Model, policies: [Policy]) -> Report {
     invariant tally.checked == policies.size and is_tally_of(tally, findings)
     invariant trails_left_out == count_left_out(findings)
 
-    var run = tape.record(model, policy.inputs)
-    term = terms.term_of(model, run)
-    if term is some(periods) and latest?.0 != periods {
-      latest = (periods, model.written_out(periods))
-    }
-
-    own = if term is not none and latest is some((_, written)) { written } else { model }
-    run.resume(own, policy.inputs)
-
-    trails = trails_for(own, run)
-    printed = repeats.worth_printing(own, trails)
-    findings = proof_only(findings + [Finding { policy, model: own, run, trails, printed }])
-    if terms.bad_step(own, run) is not none
-        or own.results.any(step => not run.entries[step].value.is_finite()) {
+    traced = tracer.trace(policy.inputs)
+    trails = traced.trails
+    printed = repeats.worth_printing(traced.model, trails)
+    findings = proof_only(findings + [Finding { policy, traced, printed }])
+    if traced.is_broken() {
       tally.broken += 1
     } else if trails.any(found => found.is_hidden) {
       tally.hidden += 1
@@ -111,21 +99,11 @@ pub fn investigate(model: Model, policies: [Policy]) -> Report {
 
     if trails.any(found => found.verdict is :withheld(_)) { tally.withheld += 1 }
 
-    cases.append(cases_for(own, policy, run, printed))
+    cases.append(cases_for(traced.model, policy, traced.run, printed))
     trails_left_out += trails.size - printed.size
   }
 
   Report { tally, groups: groups.by_origin(cases), trails_left_out, findings }
-}
-
-fn trails_for(model: Model, run: Tape) -> List<Trail> {
-  if terms.term_of(model, run) is not none { return series.trace_all(model, run) }
-  trails = trail.trace_all(run, model.results)
-  if terms.bad_step(model, run) is some(term) {
-    terms.with_blame(run, term, trails)
-  } else {
-    trails
-  }
 }
 
 fn cases_for(model: Model, policy: Policy, run: Tape, trails: [Trail]) -> List<Case> {

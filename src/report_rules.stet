@@ -1,22 +1,15 @@
 // The terms in which report.stet states its claims.
 part of report
 
-// `model` is written out for the policy's term, if that's a good one.
-pub spec data Finding {
-  policy: Policy,
-  model: Model,
-  run: Tape,
-  trails: List<Trail>,
-  printed: List<Trail>,
-}
+pub spec data Finding { policy: Policy, traced: Traced, printed: List<Trail> }
 
 spec fn is_finding_for(finding: Finding, model: Model, policy: Policy) -> Bool {
   opaque
 
   identical(finding.policy, policy)
-    and tape.is_run_of(finding.run, model, policy.inputs)
-    and trail.is_account_of(finding.trails, finding.run, model.results)
-    and repeats.is_digest_of(finding.printed, model, finding.trails)
+    and tape.is_run_of(finding.traced.run, model, policy.inputs)
+    and trail.is_account_of(finding.traced.trails, finding.traced.run, model.results)
+    and repeats.is_digest_of(finding.printed, model, finding.traced.trails)
 }
 
 spec fn describes(case: Case, model: Model, policy: Policy, run: Tape, found: Trail) -> Bool {
@@ -31,7 +24,7 @@ spec fn describes(case: Case, model: Model, policy: Policy, run: Tape, found: Tr
 spec fn was_found(case: Case, findings: [Finding]) -> Bool {
   any finding in findings {
     any found in finding.printed {
-      describes(case, finding.model, finding.policy, finding.run, found)
+      describes(case, finding.traced.model, finding.policy, finding.traced.run, found)
     }
   }
 }
@@ -39,18 +32,20 @@ spec fn was_found(case: Case, findings: [Finding]) -> Bool {
 spec fn is_tally_of(tally: Tally, findings: [Finding]) -> Bool {
   tally.broken == findings.count(finding => is_broken(finding))
     and tally.hidden == findings.count(
-      finding => not is_broken(finding) and finding.trails.any(found => found.is_hidden)
+      finding => not is_broken(finding) and finding.traced.trails.any(found => found.is_hidden)
     )
-    and tally.withheld
-      == findings.count(finding => finding.trails.any(found => found.verdict is :withheld(_)))
+    and tally.withheld == findings.count(
+      finding => finding.traced.trails.any(found => found.verdict is :withheld(_))
+    )
 }
 
 spec fn count_left_out(findings: [Finding]) -> Int {
-  findings.sum(finding => finding.trails.size - finding.printed.size)
+  findings.sum(finding => finding.traced.trails.size - finding.printed.size)
 }
 
 spec fn is_broken(finding: Finding) -> Bool {
-  any step in finding.model.results {
-    step < finding.run.entries.size and not finding.run.entries[step].value.is_finite()
+  any step in finding.traced.model.results {
+    step < finding.traced.run.entries.size
+      and not finding.traced.run.entries[step].value.is_finite()
   }
 }

@@ -76,14 +76,14 @@ pub fn record(model: Model, inputs: [F64]) -> Tape {
     was_answered(entry, model.steps[step].action, result.entries[..step])
   }
 
-  var tape = Tape {}
-  tape.resume(model, inputs)
-  tape
+  resume(Tape {}, model, inputs)
 }
 
 // Goes on through the steps that have no entry yet, once a projection has been written out.
-pub fn Tape.resume(edit self, model: Model, inputs: [F64]) {
-  for step in model.steps[@entries.size..] { @add(step.action, inputs) }
+pub fn resume(start: Tape, model: Model, inputs: [F64]) -> Tape {
+  var tape = copy start
+  for step in model.steps[start.entries.size..] { tape.add(step.action, inputs) }
+  tape
 }
 
 fn Tape.add(edit self, action: Action, inputs: [F64]) {
