@@ -9,6 +9,7 @@ import ./report
 import ./samples { Rule }
 import ./series
 import ./tape { Tape }
+import ./tracer { Tracer }
 import ./trail { Trail }
 
 fn projected(rules: [Rule], term: Size) -> Model {
@@ -145,16 +146,16 @@ test "a projection has the values, results and causes that it would if it were w
       continue
     }
 
-    written = projected(rules, term)
     inputs = random_inputs(edit rng, F64(term))
-    (run, plain_run) = (tape.record(written, inputs), tape.record(plain, inputs))
+    var tracer = Tracer(model.read(samples.projection_text(rules)))
+    traced = tracer.trace(inputs)
+    (written, run, plain_run) = (traced.model, traced.run, tape.record(plain, inputs))
     results = last_steps(plain).filter(step => is_result(rules, value_of(plain, step).name))
     expect values(written, run, last_steps(written)) == values(plain, plain_run, last_steps(plain))
     expect values(written, run, written.results) == values(plain, plain_run, results)
 
     expected = preferred(rules, term, plain, trail.trace_all(plain_run, results))
-    expect outlines(written, run, series.trace_all(written, run))
-      == outlines(plain, plain_run, expected)
+    expect outlines(written, run, traced.trails) == outlines(plain, plain_run, expected)
   }
 }
 

@@ -17,7 +17,7 @@ pub type Action =
   | choose(condition: Size, if_true: Size, if_false: Size)
 
 // Where the model's text asks for a step. `name` is the input or the formula that it belongs to.
-pub data Site { name: Text, span: Span }
+pub data Site { name: Text, span: Span, is_in_series: Bool = false }
 
 // `site` is a position in the model's sites, and is the same whatever the period or the term. The
 // last step of an input or a formula gives its value. Only the steps of a series have a period.
@@ -129,7 +129,11 @@ pub fn Model.source(self, site: Site) -> Text {
 pub fn Model.line(self, site: Site) -> Int { scan.position(@text, site.span.start).line }
 
 fn sites_of(definition: Definition) -> List<Site> {
-  definition.nodes().map(node => Site { name: definition.name(), span: node.span })
+  definition.nodes().map(node => Site {
+    name: definition.name(),
+    span: node.span,
+    is_in_series: definition.is_series(),
+  })
 }
 
 // An edge leads from each definition to each definition that it uses, in any period.

@@ -5,13 +5,14 @@ part of model
 const max_circle_shown = 8
 
 // Adds the steps that depend on a series, after those that the model has. It fails if a value
-// depends on itself for this term.
-pub fn Model.written_out(self, term: Size) -> Model {
+// depends on itself for this term. The sums at the sites in `unshared` are added up anew in each
+// period.
+pub fn Model.written_out(self, term: Size, unshared: [Size] = []) -> Model {
   projection = @projection else panic("only a projection has a term")
   grid = Grid(projection.templates, term)
   order = grid.dependencies().reverse_toposort() catch cycle { fail grid.complaint(@text, cycle) }
 
-  var writer = Writer { steps: @steps, values: projection.values, term }
+  var writer = Writer { steps: @steps, values: projection.values, term, unshared }
   for cell in order {
     (template, period) = (grid.template(cell), grid.period(cell))
     formula = grid.formula(cell) else continue
@@ -20,6 +21,11 @@ pub fn Model.written_out(self, term: Size) -> Model {
   }
 
   Model { ..self, results: writer.last_steps(projection.results), steps: take writer.steps }
+}
+
+// Whether the step is an addition that all the periods of a series share, so that it has no period.
+pub fn Model.is_shared(self, step: Size) -> Bool {
+  @steps[step].period is none and @site(step).is_in_series
 }
 
 // Numbers the values, as cells in a column for each template and a row for each period. One more

@@ -19,7 +19,12 @@ pub fn Tracer.new(take model: Model) -> Tracer { Tracer { model: Frozen.of(model
 // It fails if a value depends on itself for the policy's term.
 pub fn Tracer.trace(edit self, inputs: [F64]) -> Traced {
   run = tape.record(@model, inputs)
-  if terms.term_of(@model, run) is some(term) { return project(@written_out(term), run, inputs) }
+  if terms.term_of(@model, run) is some(term) {
+    traced = project(@written_out(term), run, inputs)
+    sums = traced.sums_in_trouble()
+    if sums.is_empty() { return traced }
+    return project(Frozen.of(@model.written_out(term, unshared: sums)), run, inputs)
+  }
 
   var trails = trail.trace_all(run, @model.results)
   if terms.bad_step(@model, run) is some(step) { trails = terms.with_blame(run, step, trails) }
@@ -37,6 +42,19 @@ fn Tracer.written_out(edit self, term: Size) -> Frozen<Model> {
 fn project(take written: Frozen<Model>, start: Tape, inputs: [F64]) -> Traced {
   run = tape.resume(start, written, inputs)
   Traced { trails: series.trace_all(written, run), model: written, run }
+}
+
+// The sites of the sums whose shared additions could get a row in a trail. A row has to name the
+// period that the trouble went through, so each period then needs additions of its own.
+fn Traced.sums_in_trouble(self) -> List<Size> {
+  if @trails.is_empty() { return [] }
+  var suspects = @trails.map(found => found.start)
+  for step, entry in @run.entries {
+    if entry.flags.overflow or entry.health is :excused(_) { suspects.push(step) }
+  }
+
+  Set.of(suspects.filter(step => @model.is_shared(step)).map(step => @model.steps[step].site))
+    .keys()
 }
 
 pub fn Traced.is_broken(self) -> Bool {

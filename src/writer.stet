@@ -4,8 +4,16 @@ part of model
 // The last step of each name, by period. A name that isn't a series has just one.
 type Values = Map<Text, List<Size?>>
 
-// `term` is the last period of each series.
-type Writer { steps: List<Step> = [], values: Values = Map(), term: Size = 0 }
+type Writer {
+  steps: List<Step> = [],
+  values: Values = Map(),
+  term: Size = 0,
+  // A sum in a series' formula comes to the same in every period, so its periods share all but the
+  // last addition, unless its site is among `unshared`. These are the totals that they share, by
+  // site.
+  subtotals: Map<Size, Size> = Map(),
+  unshared: List<Size> = [],
+}
 
 fn Writer.add_input(edit self, name: Str, column: Size, site: Size) {
   @finish(name, @add(:input(column), site, none))
@@ -34,13 +42,23 @@ fn Writer.add_formula(edit self, formula: Formula, first_site: Size, period: Siz
 
 // Adds the steps of a sum, but for its last, which it returns.
 fn Writer.last_addition(edit self, series: Str, site: Size, period: Size?) -> Action {
+  if @term == 0 { return :refer(@last_step(series, 0)) }
+  if period is none or @unshared.has(site) {
+    return :apply(:add, [@add_subtotal(series, site, period), @last_step(series, @term)])
+  }
+
+  if not @subtotals.has(site) { @subtotals[site] = @add_subtotal(series, site, none) }
+  :apply(:add, [@subtotals[site], @last_step(series, @term)])
+}
+
+// Adds up the periods before the last, and returns the step that has their total.
+fn Writer.add_subtotal(edit self, series: Str, site: Size, period: Size?) -> Size {
   var total = @last_step(series, 0)
-  if @term == 0 { return :refer(total) }
   for next in 1..@term {
     total = @add(:apply(:add, [total, @last_step(series, next)]), site, period)
   }
 
-  :apply(:add, [total, @last_step(series, @term)])
+  total
 }
 
 fn Writer.add(edit self, take action: Action, site: Size, period: Size?) -> Size {
