@@ -89,3 +89,8 @@ test "a step has the same site whatever the period or the term" {
   sources = model.results[1..].map(step => model.source(model.site(step)))
   expect sources == ["1 / 3"] + List<Text>.filled(sources.size - 1, "x[t - 1] / 2")
 }
+
+test "a period has a step for each operation, and none for a name or a number inside its formula" {
+  model = read("input n\nproject t to n\nx[0] = 1\nx[t] = x[t - 1] / 2 + n")
+  expect model.written_out(11).steps.size - model.written_out(1).steps.size == 2 * 10
+}

@@ -23,7 +23,7 @@ pub fn Model.written_out(self, term: Size, unshared: [Size] = []) -> Model {
   Model { ..self, results: writer.last_steps(projection.results), steps: take writer.steps }
 }
 
-// Whether the step is an addition that all the periods of a series share, so that it has no period.
+// Whether all the periods of a series share the step, so that it has no period.
 pub fn Model.is_shared(self, step: Size) -> Bool {
   @steps[step].period is none and @site(step).is_in_series
 }

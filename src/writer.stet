@@ -8,10 +8,9 @@ type Writer {
   steps: List<Step> = [],
   values: Values = Map(),
   term: Size = 0,
-  // A sum in a series' formula comes to the same in every period, so its periods share all but the
-  // last addition, unless its site is among `unshared`. These are the totals that they share, by
-  // site.
-  subtotals: Map<Size, Size> = Map(),
+  // What comes to the same in every period, by site. That's a number, or a sum without its last
+  // addition, unless the sum's site is among `unshared`.
+  shared: Map<Size, Size> = Map(),
   unshared: List<Size> = [],
 }
 
@@ -34,7 +33,13 @@ fn Writer.add_formula(edit self, formula: Formula, first_site: Size, period: Siz
         :choose(positions[condition], positions[if_true], positions[if_false])
     }
 
-    positions.push(@add(action, site, period))
+    // A name or a number inside a formula never gets a row, so a period needs no step for it.
+    is_inside_series = period is not none and at < formula.nodes.size - 1
+    positions.push(match action {
+      :refer(step) if is_inside_series => step
+      :number(_) if is_inside_series and node.term is :number(_) => @add_once(action, site)
+      else => @add(action, site, period)
+    })
   }
 
   @finish(formula.name.text, @steps.size - 1)
@@ -47,8 +52,8 @@ fn Writer.last_addition(edit self, series: Str, site: Size, period: Size?) -> Ac
     return :apply(:add, [@add_subtotal(series, site, period), @last_step(series, @term)])
   }
 
-  if not @subtotals.has(site) { @subtotals[site] = @add_subtotal(series, site, none) }
-  :apply(:add, [@subtotals[site], @last_step(series, @term)])
+  if not @shared.has(site) { @shared[site] = @add_subtotal(series, site, none) }
+  :apply(:add, [@shared[site], @last_step(series, @term)])
 }
 
 // Adds up the periods before the last, and returns the step that has their total.
@@ -59,6 +64,11 @@ fn Writer.add_subtotal(edit self, series: Str, site: Size, period: Size?) -> Siz
   }
 
   total
+}
+
+fn Writer.add_once(edit self, take action: Action, site: Size) -> Size {
+  if not @shared.has(site) { @shared[site] = @add(action, site, none) }
+  @shared[site]
 }
 
 fn Writer.add(edit self, take action: Action, site: Size, period: Size?) -> Size {
