@@ -23,6 +23,9 @@ examples=$(dirname "$0")/../examples
 expect_exit 1 "$PROGRAM" "$examples/reserves.model" "$examples/policies.csv"
 diff "$examples/report.txt" out
 
+expect_exit 1 "$PROGRAM" "$examples/endowment.model" "$examples/endowment.csv"
+diff "$examples/endowment_report.txt" out
+
 head -3 "$examples/policies.csv" > healthy.csv
 expect_exit 0 "$PROGRAM" "$examples/reserves.model" healthy.csv
 expect_text out 'Checked 2 policies, and found no trouble.'
