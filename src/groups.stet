@@ -6,11 +6,32 @@ import ./trail { Trail, Verdict }
 pub data Origin { site: Size, verdict: Verdict }
 
 pub fn origin_of(model: Model, found: Trail) -> Origin {
+  claim site_of(model, found) == result.site and result.verdict == found.verdict
+
   Origin { site: model.steps[found.start].site, verdict: found.verdict }
 }
 
 // A series is one result, whichever of its periods a trail leads to.
-pub fn result_name(model: Model, found: Trail) -> Text { model.site(found.target()).name }
+pub fn result_name(model: Model, found: Trail) -> Text {
+  claim name_of(model, found.result) == result
+
+  model.site(found.target()).name
+}
+
+pub spec fn site_of(model: Model, found: Trail) -> Size? { model.steps.get(found.start)?.site }
+
+pub spec fn name_of(model: Model, target: Size?) -> Text? {
+  step = try model.steps.get(try target)
+  model.sites.get(step.site)?.name
+}
+
+pub spec fn have_same_cause(model: Model, first: Trail, second: Trail) -> Bool {
+  site_of(model, first) == site_of(model, second) and first.verdict == second.verdict
+}
+
+pub spec fn have_same_result(model: Model, first: Trail, second: Trail) -> Bool {
+  name_of(model, first.result) == name_of(model, second.result)
+}
 
 // One trail in words. A policy is known by its line in the table, since ids may repeat.
 pub data Case { origin: Origin, policy_line: Size, text: Text }

@@ -31,6 +31,8 @@ pub type Model {
   // The last step of each result that has its steps. A series has one for each period, in order.
   pub readonly results: List<Size>,
   pub readonly projection: Projection?,
+  // The term that a projection has been written out for, if it has been.
+  pub readonly term: Size? = none,
   text: Text,
 }
 

@@ -8,11 +8,13 @@ const max_circle_shown = 8
 // depends on itself for this term. The sums at the sites in `unshared` are added up anew in each
 // period.
 pub fn Model.written_out(self, term: Size, unshared: [Size] = []) -> Model {
+  claim if succeeds { result.continues(self) and result.term == term }
+
   projection = @projection else panic("only a projection has a term")
   grid = Grid(projection.templates, term)
   order = grid.dependencies().reverse_toposort() catch cycle { fail grid.complaint(@text, cycle) }
 
-  var writer = Writer { steps: @steps, values: projection.values, term, unshared }
+  var writer = Writer { first_step: @steps.size, values: projection.values, term, unshared }
   for cell in order {
     (template, period) = (grid.template(cell), grid.period(cell))
     formula = grid.formula(cell) else continue
@@ -20,7 +22,19 @@ pub fn Model.written_out(self, term: Size, unshared: [Size] = []) -> Model {
     writer.add_formula(formula, template.first_site + sites_before, period)
   }
 
-  Model { ..self, results: writer.last_steps(projection.results), steps: take writer.steps }
+  Model {
+    ..self,
+    term,
+    results: writer.last_steps(projection.results),
+    steps: @steps + writer.steps,
+  }
+}
+
+pub spec fn Model.continues(self, start: Model) -> Bool {
+  @inputs == start.inputs
+    and identical(@projection, start.projection)
+    and @steps.size >= start.steps.size
+    and every at, step in start.steps { identical(@steps[at], step) }
 }
 
 // Whether all the periods of a series share the step, so that it has no period.

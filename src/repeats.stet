@@ -1,6 +1,6 @@
 // Chooses which of a policy's trails to print. There's one for each cause and each result that it
 // reaches, so where there are many of both, most of them repeat what others have said.
-import ./groups { origin_of, result_name }
+import ./groups { have_same_cause, have_same_result, origin_of, result_name }
 import ./model { Model }
 import ./trail { Trail }
 
@@ -46,20 +46,20 @@ pub fn worth_printing(model: Model, trails: [Trail]) -> List<Trail> {
 
   prove every found in blamed {
     any other in blamed {
-      for_cause.has(other) and other.start == found.start and other.verdict == found.verdict
+      for_cause.has(other) and have_same_cause(model, other, found)
     }
   }
 
   prove every found in blamed {
     any other in blamed {
       for_result.has(other)
-        and other.result == found.result
+        and have_same_result(model, other, found)
         and (found.is_hidden or not other.is_hidden)
     }
   }
 
-  prove every found in blamed { is_spoken_for(found, printed) }
-  prove every found in trails { is_spoken_for(found, printed) }
+  prove every found in blamed { is_spoken_for(model, found, printed) }
+  prove every found in trails { is_spoken_for(model, found, printed) }
   printed
 }
 
@@ -139,18 +139,15 @@ fn lowest_ranks<K: Key + Copy>(model: Model, trails: [Trail], key: fn(Trail) -> 
 // Just the wanted trails are printed, in their order, and all the trails are spoken for.
 pub spec fn is_digest_of(printed: [Trail], model: Model, trails: [Trail]) -> Bool {
   printed == trails.filter(found => is_wanted(model, trails, found))
-    and every found in trails { is_spoken_for(found, printed) }
+    and every found in trails { is_spoken_for(model, found, printed) }
 }
 
 // Its cause has a trail, and so has its result. If it shows what broke that result, so does that
 // trail.
-spec fn is_spoken_for(found: Trail, printed: [Trail]) -> Bool {
-  (any other in printed {
-    other.start == found.start and other.verdict == found.verdict
-  })
-    and any other in printed {
-      other.result == found.result and (found.is_hidden or not other.is_hidden)
-    }
+spec fn is_spoken_for(model: Model, found: Trail, printed: [Trail]) -> Bool {
+  (any other in printed { have_same_cause(model, other, found) }) and any other in printed {
+    have_same_result(model, other, found) and (found.is_hidden or not other.is_hidden)
+  }
 }
 
 spec fn is_wanted(model: Model, trails: [Trail], found: Trail) -> Bool {
@@ -166,9 +163,7 @@ spec fn is_first_for_cause(model: Model, trails: [Trail], found: Trail) -> Bool 
   opaque
 
   every other in trails {
-    if other.start == found.start and other.verdict == found.verdict {
-      rank(model, found) <= rank(model, other)
-    }
+    if have_same_cause(model, other, found) { rank(model, found) <= rank(model, other) }
   }
 }
 
@@ -176,7 +171,7 @@ spec fn is_first_for_result(model: Model, trails: [Trail], found: Trail) -> Bool
   opaque
 
   every other in trails {
-    if other.result == found.result and other.verdict is :blamed(_) {
+    if have_same_result(model, other, found) and other.verdict is :blamed(_) {
       rank(model, found) <= rank(model, other)
     }
   }

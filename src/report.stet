@@ -8,6 +8,7 @@ import ./model { Model }
 import ./policies { Policy }
 import ./repeats
 import ./tape { Tape }
+import ./terms
 import ./tracer { Traced, Tracer }
 import ./trail { Trail }
 import ./wording
@@ -71,8 +72,9 @@ pub fn investigate(model: Model, policies: [Policy]) -> Report {
   var tally = Tally { checked: policies.size }, cases = List<Case>(), trails_left_out = 0
   var findings: ProofOnly<List<Finding>> = proof_only([])
 
-  var tracer = Tracer(model)
+  var runner = Tracer(model)
   for at, policy in policies {
+    invariant identical(runner.model, model)
     invariant findings.size == at
       and every done, finding in findings { is_finding_for(finding, model, policies[done]) }
     invariant every finding in findings {
@@ -87,7 +89,7 @@ pub fn investigate(model: Model, policies: [Policy]) -> Report {
     invariant tally.checked == policies.size and is_tally_of(tally, findings)
     invariant trails_left_out == count_left_out(findings)
 
-    traced = tracer.trace(policy.inputs)
+    traced = runner.trace(policy.inputs)
     trails = traced.trails
     printed = repeats.worth_printing(traced.model, trails)
     findings = proof_only(findings + [Finding { policy, traced, printed }])

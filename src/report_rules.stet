@@ -7,9 +7,8 @@ spec fn is_finding_for(finding: Finding, model: Model, policy: Policy) -> Bool {
   opaque
 
   identical(finding.policy, policy)
-    and tape.is_run_of(finding.traced.run, model, policy.inputs)
-    and trail.is_account_of(finding.traced.trails, finding.traced.run, model.results)
-    and repeats.is_digest_of(finding.printed, model, finding.traced.trails)
+    and tracer.is_trace_of(finding.traced, model, policy.inputs)
+    and repeats.is_digest_of(finding.printed, finding.traced.model, finding.traced.trails)
 }
 
 spec fn describes(case: Case, model: Model, policy: Policy, run: Tape, found: Trail) -> Bool {
@@ -44,8 +43,9 @@ spec fn count_left_out(findings: [Finding]) -> Int {
 }
 
 spec fn is_broken(finding: Finding) -> Bool {
-  any step in finding.traced.model.results {
-    step < finding.traced.run.entries.size
-      and not finding.traced.run.entries[step].value.is_finite()
-  }
+  (model, entries) = (finding.traced.model, finding.traced.run.entries)
+  (any step in model.results { step < entries.size and not entries[step].value.is_finite() })
+    or (model.projection is some(projection)
+      and projection.term < entries.size
+      and not terms.is_good(entries[projection.term].value))
 }

@@ -1,29 +1,127 @@
 // Chooses a projected policy's trails: one for each cause and result, whatever their periods.
-import ./groups { Origin, origin_of, result_name }
+part series_rules
+
+import ./groups {
+  Origin, have_same_cause, have_same_result, name_of, origin_of, result_name, site_of,
+}
 import ./model { Model }
 import ./tape { Tape }
-import ./trail { Trail }
+import ./trail { Trail, is_due }
 
 pub fn trace_all(model: Model, tape: Tape) -> List<Trail> {
+  require every target in model.results { target < tape.entries.size }
+
+  claim is_choice_for(result, model, tape)
+  claim shows_each_break(result, model, tape) by { choice_shows_each_break(result, model, tape) }
+
+  one_each(model, candidates(model, tape))
+}
+
+// Finds trails that include the best for each cause and result.
+fn candidates(model: Model, tape: Tape) -> List<Trail> {
+  require every target in model.results { target < tape.entries.size }
+
+  claim trail.is_honest(result, tape, model.results)
+  claim every due: Trail {
+    if is_due(tape, model.results, due) { has_match(result, model, due) }
+  }
+
   // A contradiction withholds the blame period by period, so each has to be traced by itself.
   if tape.entries.any(entry => entry.contradiction is not none) {
-    return one_each(model, trail.trace_all(tape, model.results))
+    every_trail = trail.trace_all(tape, model.results)
+    proof trail.account_has_all_due(every_trail, tape, model.results)
+    return every_trail
   }
 
   if tape.entries.all(entry => entry.value.is_finite()) { return [] }
 
   var trails = List<Trail>()
-  for periods in model.results.chunks_by(step => model.site(step).name[..]) {
-    trails.append(trail.trace_together(tape, periods, found => preference(model, found)))
+  by_name = model.results.group_by(step => copy model.site(step).name)
+  prove every name, periods in by_name {
+    every step in periods { model.results.has(step) and name_of(model, step) == name }
   }
 
-  one_each(model, trails)
+  results = by_name.values()
+  prove every target in model.results {
+    any periods in results { periods.has(target) }
+  }
+
+  prove every periods in results { are_periods(periods, model) }
+  for at, periods in results {
+    invariant every found in trails { is_due(tape, model.results, found) }
+    invariant every due: Trail {
+      if is_due(tape, model.results, due)
+          and due.result is some(target)
+          and any done in results[..at] { done.has(target) } {
+        has_match(trails, model, due)
+      }
+    }
+
+    trails.append(best_from_each_step(model, tape, periods))
+  }
+
+  proof trail.due_is_honest(trails, tape, model.results)
+  trails
+}
+
+fn best_from_each_step(model: Model, tape: Tape, periods: [Size]) -> List<Trail> {
+  require tape.entries.size == model.steps.size
+  require every target in periods { target < tape.entries.size }
+  proved require are_periods(periods, model)
+  proved require every entry in tape.entries { entry.contradiction is none }
+
+  claim every found in result { is_due(tape, model.results, found) }
+  claim every due: Trail {
+    if is_due(tape, model.results, due) and due.result is some(target) and periods.has(target) {
+      has_match(result, model, due)
+    }
+  }
+
+  trails = trail.trace_together(tape, periods, found => preference(model, found))
+  prove every due: Trail {
+    if is_due(tape, model.results, due) and due.result is some(target) and periods.has(target) {
+      is_due(tape, periods, due)
+    }
+  }
+
+  prove every found in trails {
+    every due: Trail {
+      if is_due(tape, periods, due) and found.start == due.start { are_rivals(model, found, due) }
+    }
+  }
+
+  prove every due: Trail {
+    if is_due(tape, periods, due) {
+      any found in trails {
+        found.start == due.start and standing(model, found) <= standing(model, due)
+      }
+    }
+  }
+
+  trails
 }
 
 // Keeps the best blamed trail for each cause and result, and every contradiction.
 fn one_each(model: Model, trails: [Trail]) -> List<Trail> {
+  claim every found in result { trails.has(found) }
+  claim every found in trails {
+    if found.verdict is :withheld(_) { result.has(found) } else { has_match(result, model, found) }
+  }
+
+  claim has_no_rivals(result, model)
+
   var best = Map<(Origin, Text), Trail>()
-  for found in trails {
+  for at, found in trails {
+    invariant every pair, kept in best {
+      trails.has(kept) and kept.verdict is :blamed(_) and is_pair_of(pair, model, kept)
+    }
+
+    invariant every done in trails[..at] {
+      done.verdict is :withheld(_) or any pair, kept in best {
+        is_pair_of(pair, model, done) and standing(model, kept) <= standing(model, done)
+      }
+    }
+
     if found.verdict is :withheld(_) { continue }
     pair = (origin_of(model, found), result_name(model, found))
     if best.get(pair) is some(rival) and preference(model, rival) <= preference(model, found) {
@@ -34,6 +132,18 @@ fn one_each(model: Model, trails: [Trail]) -> List<Trail> {
   }
 
   chosen = Set.of(best.values())
+  prove every found in trails {
+    if chosen.has(found) {
+      any _, kept in best { kept == found }
+    }
+  }
+
+  prove every pair, kept in best {
+    every other, rival in best {
+      if are_rivals(model, kept, rival) { pair == other and kept == rival }
+    }
+  }
+
   trails.filter(found => found.verdict is :withheld(_) or chosen.has(found))
 }
 
@@ -49,6 +159,8 @@ data Preference {
 Preference is Ordered
 
 fn preference(model: Model, found: Trail) -> Preference {
+  claim result == standing(model, found)
+
   (from, to) = (model.steps[found.start].period, model.steps[found.target()].period)
   Preference {
     is_hidden: found.is_hidden,

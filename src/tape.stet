@@ -33,6 +33,7 @@ pub type Tape { pub readonly entries: List<Entry> = [] }
   claim every step, entry in @entries {
     every nan in entry.nans {
       nan <= step
+        and @entries[nan].value.is_nan()
         and @entries[nan].health is not :sound
         and (nan == step or is_handed(entry.operands, nan, @entries))
     }
@@ -81,8 +82,17 @@ pub fn record(model: Model, inputs: [F64]) -> Tape {
 
 // Goes on through the steps that have no entry yet, once a projection has been written out.
 pub fn resume(start: Tape, model: Model, inputs: [F64]) -> Tape {
+  proved require is_start_of_run(start, model, inputs)
+
+  claim is_run_of(result, model, inputs)
+  claim identical(result.entries[..start.entries.size], start.entries[..])
+  claim every step, entry in result.entries {
+    step < start.entries.size
+      or was_answered(entry, model.steps[step].action, result.entries[..step])
+  }
+
   var tape = copy start
-  for step in model.steps[start.entries.size..] { tape.add(step.action, inputs) }
+  for step in start.entries.size..model.steps.size { tape.add(model.steps[step].action, inputs) }
   tape
 }
 

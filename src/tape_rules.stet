@@ -2,7 +2,11 @@
 part of tape
 
 pub spec fn is_run_of(tape: Tape, model: Model, inputs: [F64]) -> Bool {
-  tape.entries.size == model.steps.size and every step, entry in tape.entries {
+  tape.entries.size == model.steps.size and is_start_of_run(tape, model, inputs)
+}
+
+pub spec fn is_start_of_run(tape: Tape, model: Model, inputs: [F64]) -> Bool {
+  tape.entries.size <= model.steps.size and every step, entry in tape.entries {
     is_record_of(entry, model.steps[step].action, tape.entries[..step], inputs)
   }
 }

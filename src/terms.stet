@@ -17,16 +17,22 @@ pub fn bad_step(model: Model, tape: Tape) -> Size? {
   if term_of(model, tape) is none { projection.term } else { none }
 }
 
+pub spec fn is_good(term: F64) -> Bool { 0.0 <= term <= 1200.0 and term == term.floor() }
+
 fn as_term(value: F64) -> Size? {
-  if value != value.floor() { return none }
-  value.to_int(0, max_term)
+  claim (result is not none) == is_good(value)
+
+  if value < 0.0 or value > F64(max_term) or value != value.floor() { return none }
+  Size(value.to_int() else panic("it's a small whole number"))
 }
 
 // Takes the trails that the policy would have anyway, and sees that one shows what broke its term.
 pub fn with_blame(tape: Tape, term: Size, take trails: List<Trail>) -> List<Trail> {
+  claim is_amended(result, old trails, tape, term)
+
   entry = tape.entries[term]
-  is_disputed = trails.any(found => found.result == term and found.verdict is :withheld(_))
-  if is_disputed or not entry.value.is_finite() { return trails }
+  is_withheld = trails.any(found => found.result == term and found.verdict is :withheld(_))
+  if is_withheld or not entry.value.is_finite() { return trails }
   if not entry.is_guess() {
     return trails + [Trail { start: term, verdict: :blamed(:bad_term), result: term }]
   }
@@ -40,4 +46,40 @@ pub fn with_blame(tape: Tape, term: Size, take trails: List<Trail>) -> List<Trai
       found
     }
   })
+}
+
+// A bad term that's finite gets one more trail, or if it's a guess, those from its NaNs are no
+// longer hidden. Nothing else changes.
+pub spec fn is_amended(trails: [Trail], usual: [Trail], tape: Tape, term: Size) -> Bool {
+  if term >= tape.entries.size { return false }
+  entry = tape.entries[term]
+  if not entry.value.is_finite()
+      or any found in usual { found.result == term and found.verdict is :withheld(_) } {
+    trails == usual
+  } else if entry.nans.size == 0 {
+    trails == usual + [Trail { start: term, verdict: :blamed(:bad_term), result: term }]
+  } else {
+    trails.size == usual.size and every at, found in usual {
+      is_source = found.result == term and trail.damages_one_of(tape, found.start, entry.nans)
+      trails[at] == Trail { ..found, is_hidden: found.is_hidden and not is_source }
+    }
+  }
+}
+
+// Whatever made a term bad, a trail that isn't hidden leads to it.
+pub proof fn bad_term_is_shown(
+  trails: [Trail],
+  usual: [Trail],
+  tape: Tape,
+  term: Size,
+  results: [Size],
+) {
+  require trail.is_account_of(usual, tape, results),
+    is_amended(trails, usual, tape, term),
+    results.has(term)
+  claim any found in trails { found.result == term and not found.is_hidden }
+
+  trail.account_has_all_due(usual, tape, results)
+  trail.broken_result_is_due(tape, results, term)
+  trail.guess_is_due(tape, results, term)
 }

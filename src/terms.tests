@@ -15,6 +15,10 @@ test as_term {
   F64.nan()          => none
 }
 
+test "each good term is itself" {
+  for term in 0..=1200 { expect as_term(F64(term)) == term }
+}
+
 test "a bad term breaks its policy, whose other results are still traced" {
   formulas = """
     input years, premium

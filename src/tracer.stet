@@ -10,14 +10,19 @@ pub data Traced { model: Frozen<Model>, run: Tape, trails: List<Trail> }
 
 pub type Tracer {
   pub readonly model: Frozen<Model>,
-  // The last term that the model was written out for. Keeping them all would take too much memory.
-  latest: (Size, Frozen<Model>)? = none,
+  // The model as it was last written out. Keeping one for each term would take too much memory.
+  latest: Frozen<Model>? = none,
 }
+  claim if @latest is some(written) { written.continues(@model) }
 
 pub fn Tracer.new(take model: Model) -> Tracer { Tracer { model: Frozen.of(model) } }
 
 // It fails if a value depends on itself for the policy's term.
 pub fn Tracer.trace(edit self, inputs: [F64]) -> Traced {
+  claim identical(@model, old @model)
+  claim succeeds or @model.projection is not none
+  claim if succeeds { is_trace_of(result, @model, inputs) }
+
   run = tape.record(@model, inputs)
   if terms.term_of(@model, run) is some(term) {
     traced = project(@written_out(term), run, inputs)
@@ -26,20 +31,34 @@ pub fn Tracer.trace(edit self, inputs: [F64]) -> Traced {
     return project(Frozen.of(@model.written_out(term, unshared: sums)), run, inputs)
   }
 
-  var trails = trail.trace_all(run, @model.results)
-  if terms.bad_step(@model, run) is some(step) { trails = terms.with_blame(run, step, trails) }
+  usual = trail.trace_all(run, @model.results)
+  trails = if terms.bad_step(@model, run) is some(step) {
+    terms.with_blame(run, step, usual)
+  } else {
+    usual
+  }
+
   Traced { model: @model, run, trails }
 }
 
 fn Tracer.written_out(edit self, term: Size) -> Frozen<Model> {
-  if @latest is some((last_term, written)) and last_term == term { return written }
+  claim identical(@model, old @model)
+  claim if succeeds { result.continues(@model) and result.term == term }
+
+  if @latest is some(written) and written.term == term { return written }
   written = Frozen.of(@model.written_out(term))
-  @latest = (term, written)
+  @latest = written
   written
 }
 
 // `start` has the steps that depend on no series.
 fn project(take written: Frozen<Model>, start: Tape, inputs: [F64]) -> Traced {
+  proved require tape.is_start_of_run(start, written, inputs)
+
+  claim identical(result.model, old written)
+  claim identical(result.run.entries[..start.entries.size], start.entries[..])
+  claim is_projected(result, inputs)
+
   run = tape.resume(start, written, inputs)
   Traced { trails: series.trace_all(written, run), model: written, run }
 }
@@ -60,4 +79,36 @@ fn Traced.sums_in_trouble(self) -> List<Size> {
 pub fn Traced.is_broken(self) -> Bool {
   terms.bad_step(@model, @run) is not none
     or @model.results.any(step => not @run.entries[step].value.is_finite())
+}
+
+// The policy was run on its own inputs and over its own term, and traced in full.
+pub spec fn is_trace_of(traced: Traced, model: Model, inputs: [F64]) -> Bool {
+  opaque
+
+  (run, results) = (traced.run, model.results)
+  if model.projection is some(projection) and projection.term >= run.entries.size { return false }
+  if terms.term_of(model, run) is some(term) {
+    return traced.model.continues(model)
+      and traced.model.term == term
+      and is_projected(traced, inputs)
+  }
+
+  identical(traced.model, model)
+    and tape.is_run_of(run, model, inputs)
+    and if model.projection is some(projection) {
+      any usual: List<Trail> {
+        trail.is_account_of(usual, run, results)
+          and terms.is_amended(traced.trails, usual, run, projection.term)
+      }
+    } else {
+      trail.is_account_of(traced.trails, run, results)
+    }
+}
+
+spec fn is_projected(traced: Traced, inputs: [F64]) -> Bool {
+  opaque
+
+  tape.is_run_of(traced.run, traced.model, inputs)
+    and series.is_choice_for(traced.trails, traced.model, traced.run)
+    and series.shows_each_break(traced.trails, traced.model, traced.run)
 }

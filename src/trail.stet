@@ -28,6 +28,7 @@ pub fn trace_all(tape: Tape, results: [Size]) -> List<Trail> {
   claim every target in results { finds_each_origin(tape, target, result) }
   claim every found in result { is_true_to_harm(tape, found) }
   claim tells_each_contradiction(tape, result)
+  claim every found in result { is_about(results, found) }
   claim is_account_of(result, tape, results)
 
   var trails = List<Trail>()
@@ -68,6 +69,9 @@ pub fn used_by(tape: Tape, step: Size) -> List<Bool> {
 
 // Marks these steps and all whose damage reaches one of them.
 pub fn damaging(tape: Tape, steps: [Size]) -> List<Bool> {
+  claim result.size == tape.entries.size
+    and every step in 0..result.size { result[step] == damages_one_of(tape, step, steps) }
+
   behind(tape, :damage, List.filled_by(tape.entries.size, step => steps.has(step)))
 }
 
@@ -111,6 +115,9 @@ fn trace_result(tape: Tape, target: Size) -> List<Trail> {
   claim every found in result { is_fair(tape, found) }
   claim finds_each_origin(tape, target, result)
   claim every found in result { is_true_to_harm(tape, found) }
+  claim every found in result {
+    found.result == target and (found.verdict is :blamed(_) or not found.is_hidden)
+  }
 
   is_used = used_by(tape, target)
   disputes = disputed_trails(tape, target, is_used)

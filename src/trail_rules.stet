@@ -8,8 +8,45 @@ pub spec fn is_account_of(trails: [Trail], tape: Tape, results: [Size]) -> Bool 
   (every target in results {
     misses_nothing(tape, target, trails) and finds_each_origin(tape, target, trails)
   })
-    and (every found in trails { is_fair(tape, found) and is_true_to_harm(tape, found) })
+    and (every found in trails {
+      is_fair(tape, found) and is_true_to_harm(tape, found) and is_about(results, found)
+    })
     and tells_each_contradiction(tape, trails)
+}
+
+// A trail leads to one of the results, if to any, and only a blamed one can be hidden.
+spec fn is_about(results: [Size], found: Trail) -> Bool {
+  (found.verdict is :blamed(_) or not found.is_hidden)
+    and if found.result is some(target) { results.has(target) }
+}
+
+pub spec fn damages_one_of(tape: Tape, step: Size, others: [Size]) -> Bool {
+  any other in others {
+    other < tape.entries.size and leads_to(tape, :damage, step, other)
+  }
+}
+
+// What can be said of any choice among the trails. Each blamed one is due, and no contradiction is
+// lost or made up.
+pub spec fn is_honest(trails: [Trail], tape: Tape, results: [Size]) -> Bool {
+  (every found in trails {
+    is_fair(tape, found)
+      and is_about(results, found)
+      and (found.verdict is :withheld(_) or is_due(tape, results, found))
+  })
+    and tells_each_contradiction(tape, trails)
+    and every target in results {
+      every step, entry in tape.entries {
+        if entry.contradiction is not none and depends_on(tape, target, step) {
+          any found in trails {
+            found.start == step
+              and found.result == target
+              and found.verdict is :withheld(_)
+              and not found.is_hidden
+          }
+        }
+      }
+    }
 }
 
 // The user hears of every contradiction, even one that no result depends on.
@@ -28,7 +65,7 @@ spec fn depends_on(tape: Tape, target: Size, step: Size) -> Bool {
   }
 }
 
-spec fn is_disputed(tape: Tape, target: Size) -> Bool {
+pub spec fn is_disputed(tape: Tape, target: Size) -> Bool {
   any step, entry in tape.entries {
     depends_on(tape, target, step) and entry.contradiction is not none
   }
@@ -122,6 +159,23 @@ spec fn is_true_to_harm(tape: Tape, found: Trail) -> Bool {
           == (tape.entries[target].value.is_finite()
             or not leads_to(tape, :damage, found.start, target))
     }
+}
+
+// It's a blamed trail that one of the targets should have, whether or not it's then chosen.
+pub spec fn is_due(tape: Tape, targets: [Size], found: Trail) -> Bool {
+  opaque
+
+  found.result is some(target)
+    and targets.has(target)
+    and target < tape.entries.size
+    and found.start < tape.entries.size
+    and found.verdict is :blamed(cause)
+    and tape.entries[found.start].health == :began(cause)
+    and not is_disputed(tape, target)
+    and does_harm(tape, target, found.start)
+    and found.is_hidden
+      == (tape.entries[target].value.is_finite()
+        or not leads_to(tape, :damage, found.start, target))
 }
 
 // These are exactly the steps that passed the trail's trouble along, in order.
@@ -291,5 +345,165 @@ proof fn seeds_come_by_a_link(tape: Tape, link: Link, seeds: [Bool], step: Size)
         or any operand in links(tape.entries[step], link) { leads_to(tape, link, seed, operand) })
   } by {
     last_link(tape, link, seed, step)
+  }
+}
+
+// A step that did harm to a target is one that the target depends on.
+proof fn harm_is_used(tape: Tape, target: Size, step: Size, broken: Size) {
+  require step < tape.entries.size, broken < tape.entries.size
+  decreases tape.entries.size - step
+  claim if leads_to(tape, :damage, step, broken) and depends_on(tape, target, broken) {
+    depends_on(tape, target, step)
+  }
+
+  prove every user in step + 1..tape.entries.size {
+    if leads_to(tape, :damage, user, broken) and depends_on(tape, target, broken) {
+      depends_on(tape, target, user)
+    }
+  } by {
+    harm_is_used(tape, target, user, broken)
+  }
+
+  prove every user, entry in tape.entries {
+    if depends_on(tape, target, user) and entry.nans.has(step) { depends_on(tape, target, step) }
+  } by {
+    guess_depends_on_nan(tape, target, user, step)
+  }
+}
+
+proof fn guess_depends_on_nan(tape: Tape, target: Size, guess: Size, nan: Size) {
+  require guess < tape.entries.size
+  decreases guess
+  claim if depends_on(tape, target, guess) and tape.entries[guess].nans.has(nan) {
+    depends_on(tape, target, nan)
+  }
+
+  if tape.entries[guess].operands.first_where(operand => tape.entries[operand].nans.has(nan))
+      is some(operand) {
+    guess_depends_on_nan(tape, target, operand, nan)
+  }
+}
+
+// Whatever damaged a step began somewhere.
+proof fn damage_began(tape: Tape, step: Size, later: Size) {
+  require step < tape.entries.size, tape.entries[step].health is not :sound
+  require leads_to(tape, :damage, step, later)
+  decreases step
+  claim any start in 0..=step {
+    tape.entries[start].health is :began(_) and leads_to(tape, :damage, start, later)
+  }
+
+  if tape.entries[step].health is :carried(culprits) | :excused(culprits) {
+    damage_began(tape, culprits[0], later)
+  }
+}
+
+// Unless a target is in dispute, each break that it depends on has a trail that's due.
+proof fn break_is_due(tape: Tape, targets: [Size], target: Size, step: Size) {
+  require targets.has(target), target < tape.entries.size, not is_disputed(tape, target)
+  require step < tape.entries.size,
+    depends_on(tape, target, step),
+    not tape.entries[step].value.is_finite()
+  claim any due: Trail {
+    is_due(tape, targets, due)
+      and due.result == target
+      and leads_to(tape, :damage, due.start, step)
+      and (step != target or not due.is_hidden)
+  }
+
+  unexplained_means_disputed(tape, target, step)
+  damage_began(tape, step, step)
+  prove every start, entry in tape.entries {
+    if entry.health is :began(cause) and leads_to(tape, :damage, start, step) {
+      is_hidden =
+        tape.entries[target].value.is_finite() or not leads_to(tape, :damage, start, target)
+      is_due(tape, targets, Trail { start, verdict: :blamed(cause), result: target, is_hidden })
+    }
+  }
+}
+
+// A full account has every trail that's due, and no other blame.
+pub proof fn account_has_all_due(trails: [Trail], tape: Tape, results: [Size]) {
+  require is_account_of(trails, tape, results)
+  claim is_honest(trails, tape, results)
+  claim every due: Trail {
+    if is_due(tape, results, due) { trails.has(due) }
+  }
+
+  prove every found in trails {
+    found.verdict is :withheld(_) or is_due(tape, results, found)
+  }
+
+  prove every target in results {
+    every step in 0..tape.entries.size {
+      every broken in 0..tape.entries.size {
+        if leads_to(tape, :damage, step, broken) and depends_on(tape, target, broken) {
+          depends_on(tape, target, step)
+        }
+      }
+    }
+  } by {
+    harm_is_used(tape, target, step, broken)
+  }
+}
+
+// A broken result has a trail that isn't hidden, unless it's in dispute.
+pub proof fn broken_result_is_due(tape: Tape, results: [Size], target: Size) {
+  require results.has(target), target < tape.entries.size
+  claim if not tape.entries[target].value.is_finite() and not is_disputed(tape, target) {
+    any due: Trail {
+      is_due(tape, results, due) and due.result == target and not due.is_hidden
+    }
+  }
+
+  if not tape.entries[target].value.is_finite() and not is_disputed(tape, target) {
+    break_is_due(tape, results, target, target)
+  }
+}
+
+// A result that's a guess has a trail from the source of a NaN behind it, unless it's in dispute.
+pub proof fn guess_is_due(tape: Tape, results: [Size], target: Size) {
+  require results.has(target), target < tape.entries.size
+  claim if tape.entries[target].nans.size > 0 and not is_disputed(tape, target) {
+    any due: Trail {
+      is_due(tape, results, due)
+        and due.result == target
+        and damages_one_of(tape, due.start, tape.entries[target].nans)
+    }
+  }
+
+  if tape.entries[target].nans.first() is some(nan) and not is_disputed(tape, target) {
+    guess_depends_on_nan(tape, target, target, nan)
+    break_is_due(tape, results, target, nan)
+  }
+}
+
+// With no contradiction, any trails that are due will do.
+pub proof fn due_is_honest(trails: [Trail], tape: Tape, results: [Size]) {
+  require every entry in tape.entries { entry.contradiction is none }
+  require every found in trails { is_due(tape, results, found) }
+  claim is_honest(trails, tape, results)
+
+  prove every found in trails { is_fair(tape, found) } by { due_is_fair(tape, results, found) }
+}
+
+proof fn due_is_fair(tape: Tape, results: [Size], found: Trail) {
+  require is_due(tape, results, found)
+  claim is_fair(tape, found)
+
+  if found.result is some(target) {
+    prove every broken in 0..tape.entries.size {
+      if leads_to(tape, :damage, found.start, broken) and depends_on(tape, target, broken) {
+        depends_on(tape, target, found.start)
+      }
+    } by {
+      harm_is_used(tape, target, found.start, broken)
+    }
+
+    prove every operand in tape.entries[found.start].operands {
+      not is_unexplained(tape.entries[operand])
+    } by {
+      unexplained_means_disputed(tape, target, operand)
+    }
   }
 }

@@ -9,14 +9,26 @@ pub fn trace_together<K: Ordered>(
   targets: [Size],
   rank: fn(Trail) -> K,
 ) -> List<Trail> {
-  // For each step, these hold positions in `targets`.
-  own = places(tape, targets)
-  users = behind_each(tape, :operand, own)
-  harmed = behind_each(tape, :damage, where_broken(tape, users))
-  broken = behind_each(tape, :damage, where_broken(tape, own))
+  require every target in targets { target < tape.entries.size }
+  proved require every entry in tape.entries { entry.contradiction is none }
 
+  claim every found in result { is_due(tape, targets, found) }
+  claim every due: Trail {
+    if is_due(tape, targets, due) {
+      any found in result { found.start == due.start and rank(found) <= rank(due) }
+    }
+  }
+
+  (harmed, broken) = (harmed_by_each(tape, targets), broken_by_each(tape, targets))
   var trails = List<Trail>()
   for start, entry in tape.entries {
+    invariant every found in trails { is_due(tape, targets, found) }
+    invariant every due: Trail {
+      if is_due(tape, targets, due) and due.start < start {
+        any found in trails { found.start == due.start and rank(found) <= rank(due) }
+      }
+    }
+
     :began(cause) = entry.health else continue
     choices = harmed[start].list().map(at => Trail {
       start,
@@ -25,14 +37,62 @@ pub fn trace_together<K: Ordered>(
       is_hidden: not broken[start].has(at),
     })
 
+    prove every found in choices { is_due(tape, targets, found) and found.start == start }
+    prove every due: Trail {
+      if is_due(tape, targets, due) and due.start == start { choices.has(due) }
+    }
+
     if choices.min_by(rank) is some(best) { trails.push(best) }
   }
 
   trails
 }
 
+// For each step, the positions of the targets that depend on a break which its damage reaches.
+fn harmed_by_each(tape: Tape, targets: [Size]) -> List<BitSet> {
+  require every target in targets { target < tape.entries.size }
+
+  claim result.size == tape.entries.size
+  claim every step, set in result {
+    every at: Size {
+      set.has(at) == (at < targets.size and does_harm(tape, targets[at], step))
+    }
+  }
+
+  users = behind_each(tape, :operand, places(tape, targets))
+  prove every step, set in users {
+    every at: Size {
+      set.has(at) == (at < targets.size and depends_on(tape, targets[at], step))
+    }
+  } by {
+    dependencies_lead_there(tape, step)
+  }
+
+  behind_each(tape, :damage, where_broken(tape, users))
+}
+
+// For each step, the positions of the targets that its damage broke.
+fn broken_by_each(tape: Tape, targets: [Size]) -> List<BitSet> {
+  require every target in targets { target < tape.entries.size }
+
+  claim result.size == tape.entries.size
+  claim every step, set in result {
+    every at, target in targets {
+      set.has(at)
+        == (not tape.entries[target].value.is_finite() and leads_to(tape, :damage, step, target))
+    }
+  }
+
+  behind_each(tape, :damage, where_broken(tape, places(tape, targets)))
+}
+
 // For each step, the positions that it has in `targets`.
 fn places(tape: Tape, targets: [Size]) -> List<BitSet> {
+  claim result.size == tape.entries.size
+  claim every step, set in result {
+    every at: Size { set.has(at) == (at < targets.size and targets[at] == step) }
+  }
+
   var sets = List.filled(tape.entries.size, BitSet.new())
   for at, target in targets { sets[target].add(at) }
   sets
@@ -40,6 +100,13 @@ fn places(tape: Tape, targets: [Size]) -> List<BitSet> {
 
 // Empties the set of each step whose value is finite.
 fn where_broken(tape: Tape, sets: [BitSet]) -> List<BitSet> {
+  claim result.size == sets.size
+  claim every step, set in result {
+    every at: Size {
+      set.has(at) == (sets[step].has(at) and not tape.entries[step].value.is_finite())
+    }
+  }
+
   List.filled_by(sets.size, step => if tape.entries[step].value.is_finite() {
     BitSet.new()
   } else {
@@ -49,12 +116,94 @@ fn where_broken(tape: Tape, sets: [BitSet]) -> List<BitSet> {
 
 // Adds to each step's set those of all the steps that it leads to.
 fn behind_each(tape: Tape, link: Link, seeds: [BitSet]) -> List<BitSet> {
+  require seeds.size == tape.entries.size
+
+  claim result.size == seeds.size
+  claim every step in 0..seeds.size {
+    every at: Size {
+      result[step].has(at)
+        == any seed in 0..seeds.size { seeds[seed].has(at) and leads_to(tape, link, step, seed) }
+    }
+  } by {
+    sets_lead_to_seeds(tape, link, seeds, result, step)
+  }
+
   var sets = copy seeds
   for step in reverse 0..tape.entries.size {
-    for operand in links(tape.entries[step], link) {
+    invariant every other in 0..seeds.size {
+      every at: Size {
+        sets[other].has(at)
+          == (seeds[other].has(at) or has_user_with(tape, link, sets, other, at, step))
+      }
+    }
+
+    operands = links(tape.entries[step], link)
+    spec before = sets
+    for done, operand in operands {
+      invariant every other in 0..seeds.size {
+        every at: Size {
+          sets[other].has(at)
+            == (before[other].has(at) or (operands[..done].has(other) and before[step].has(at)))
+        }
+      }
+
       sets.edit_two(operand, step, (earlier, later) => earlier.add_all(later))
     }
   }
 
   sets
+}
+
+// Only the users at `from` or later count.
+spec fn has_user_with(
+  tape: Tape,
+  link: Link,
+  sets: [BitSet],
+  step: Size,
+  at: Size,
+  from: Int,
+) -> Bool {
+  any user in 0..tape.entries.size {
+    from <= user < sets.size and sets[user].has(at) and links(tape.entries[user], link).has(step)
+  }
+}
+
+proof fn sets_lead_to_seeds(tape: Tape, link: Link, seeds: [BitSet], sets: [BitSet], step: Size) {
+  require sets.size == tape.entries.size, seeds.size == sets.size, 0 <= step < sets.size
+  require every other in 0..sets.size {
+    every at: Size {
+      sets[other].has(at) == (seeds[other].has(at) or has_user_with(tape, link, sets, other, at, 0))
+    }
+  }
+
+  decreases sets.size - step
+  claim every at: Size {
+    sets[step].has(at)
+      == any seed in 0..seeds.size { seeds[seed].has(at) and leads_to(tape, link, step, seed) }
+  }
+
+  prove every user in step + 1..sets.size {
+    every at: Size {
+      sets[user].has(at)
+        == any seed in 0..seeds.size { seeds[seed].has(at) and leads_to(tape, link, user, seed) }
+    }
+  } by {
+    sets_lead_to_seeds(tape, link, seeds, sets, user)
+  }
+}
+
+proof fn dependencies_lead_there(tape: Tape, step: Size) {
+  require step < tape.entries.size
+  decreases tape.entries.size - step
+  claim every target: Size {
+    depends_on(tape, target, step) == leads_to(tape, :operand, step, target)
+  }
+
+  prove every user in step + 1..tape.entries.size {
+    every target: Size {
+      depends_on(tape, target, user) == leads_to(tape, :operand, user, target)
+    }
+  } by {
+    dependencies_lead_there(tape, user)
+  }
 }

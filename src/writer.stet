@@ -5,6 +5,8 @@ part of model
 type Values = Map<Text, List<Size?>>
 
 type Writer {
+  // Its steps come after this many others.
+  first_step: Size = 0,
   steps: List<Step> = [],
   values: Values = Map(),
   term: Size = 0,
@@ -15,7 +17,8 @@ type Writer {
 }
 
 fn Writer.add_input(edit self, name: Str, column: Size, site: Size) {
-  @finish(name, @add(:input(column), site, none))
+  _ = @add(:input(column), site, none)
+  @finish(name, none)
 }
 
 fn Writer.add_formula(edit self, formula: Formula, first_site: Size, period: Size?) {
@@ -42,7 +45,7 @@ fn Writer.add_formula(edit self, formula: Formula, first_site: Size, period: Siz
     })
   }
 
-  @finish(formula.name.text, @steps.size - 1)
+  @finish(formula.name.text, period)
 }
 
 // Adds the steps of a sum, but for its last, which it returns.
@@ -73,16 +76,16 @@ fn Writer.add_once(edit self, take action: Action, site: Size) -> Size {
 
 fn Writer.add(edit self, take action: Action, site: Size, period: Size?) -> Size {
   @steps.push(Step { action, site, is_last: false, period })
-  @steps.size - 1
+  @first_step + @steps.size - 1
 }
 
-// Makes a step the value of the name, in that step's period.
-fn Writer.finish(edit self, name: Str, step: Size) {
-  @steps[step].is_last = true
-  period = @steps[step].period else 0
+// Makes the latest step the name's value.
+fn Writer.finish(edit self, name: Str, period: Size?) {
+  @steps[@steps.size - 1].is_last = true
+  at = period else 0
   edit periods = @values.get_or_insert(name, [])
-  if periods.size <= period { periods.grow_to(period + 1, none) }
-  periods[period] = step
+  if periods.size <= at { periods.grow_to(at + 1, none) }
+  periods[at] = @first_step + @steps.size - 1
 }
 
 fn Writer.last_step(self, name: Str, period: Size) -> Size {
