@@ -98,6 +98,9 @@ Rank is Ordered
 fn rank(model: Model, found: Trail) -> Rank {
   claim result.is_hidden == found.is_hidden
 
+  // A trail that has a rank has both of its keys too.
+  claim origin_of(model, found) returns _ and result_name(model, found) returns _
+
   Rank {
     is_hidden: found.is_hidden,
     result_name: result_name(model, found),
