@@ -12,10 +12,11 @@ pub fn origin_of(model: Model, found: Trail) -> Origin {
 }
 
 // A series is one result, whichever of its periods a trail leads to.
-pub fn result_name(model: Model, found: Trail) -> Text {
+pub fn result_name(model: Model, found: Trail) -> Text? {
   claim name_of(model, found.result) == result
 
-  model.site(found.target()).name
+  target = try found.result
+  model.sites.get(try model.steps.get(target)?.site)?.name
 }
 
 pub spec fn site_of(model: Model, found: Trail) -> Size? { model.steps.get(found.start)?.site }

@@ -1,6 +1,6 @@
 // Chooses which of a policy's trails to print. There's one for each cause and each result that it
 // reaches, so where there are many of both, most of them repeat what others have said.
-import ./groups { have_same_cause, have_same_result, origin_of, result_name }
+import ./groups { have_same_cause, have_same_result, result_name }
 import ./model { Model }
 import ./trail { Trail }
 
@@ -13,7 +13,8 @@ pub fn worth_printing(model: Model, trails: [Trail]) -> List<Trail> {
   blamed = trails.filter(found => found.verdict is :blamed(_))
   if blamed.size <= max_in_full { return copy trails }
 
-  for_cause = firsts(model, blamed, found => origin_of(model, found))
+  // The proof of `firsts` needs keys that can't panic.
+  for_cause = firsts(model, blamed, found => (model.steps.get(found.start)?.site, found.verdict))
   for_result = firsts(model, blamed, found => result_name(model, found))
   prove every found in trails { blamed.has(found) == (found.verdict is :blamed(_)) }
   prove every found in blamed { trails.has(found) and found.verdict is :blamed(_) }
@@ -98,12 +99,9 @@ Rank is Ordered
 fn rank(model: Model, found: Trail) -> Rank {
   claim result.is_hidden == found.is_hidden
 
-  // A trail that has a rank has both of its keys too.
-  claim origin_of(model, found) returns _ and result_name(model, found) returns _
-
   Rank {
     is_hidden: found.is_hidden,
-    result_name: result_name(model, found),
+    result_name: model.site(found.target()).name,
     cause_name: model.site(found.start).name,
     expression: model.source(model.site(found.start)),
     period: model.steps[found.start].period else 0,

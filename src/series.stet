@@ -110,7 +110,7 @@ fn one_each(model: Model, trails: [Trail]) -> List<Trail> {
 
   claim has_no_rivals(result, model)
 
-  var best = Map<(Origin, Text), Trail>()
+  var best = Map<(Origin, Text?), Trail>()
   for at, found in trails {
     invariant every pair, kept in best {
       trails.has(kept) and kept.verdict is :blamed(_) and is_pair_of(pair, model, kept)

@@ -25,7 +25,7 @@ spec fn are_rivals(model: Model, first: Trail, second: Trail) -> Bool {
   have_same_cause(model, first, second) and have_same_result(model, first, second)
 }
 
-spec fn is_pair_of(pair: (Origin, Text), model: Model, found: Trail) -> Bool {
+spec fn is_pair_of(pair: (Origin, Text?), model: Model, found: Trail) -> Bool {
   site_of(model, found) == pair.0.site
     and found.verdict == pair.0.verdict
     and name_of(model, found.result) == pair.1
