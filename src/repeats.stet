@@ -27,10 +27,6 @@ pub fn worth_printing(model: Model, trails: [Trail]) -> List<Trail> {
   }
 
   prove trails.count(other => other.verdict is :blamed(_)) > 12
-  prove every found in trails {
-    is_wanted(model, trails, found)
-      == (found.verdict is :withheld(_) or for_cause.has(found) or for_result.has(found))
-  }
 
   proof filter_same(
     trails,

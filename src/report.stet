@@ -74,6 +74,7 @@ pub fn investigate(model: Model, policies: [Policy]) -> Report {
 
   var runner = Tracer(model)
   for at, policy in policies {
+    // Each of the claims above holds of the policies so far.
     invariant identical(runner.model, model)
     invariant findings.size == at
       and every done, finding in findings { is_finding_for(finding, model, policies[done]) }

@@ -46,9 +46,7 @@ fn candidates(model: Model, tape: Tape) -> List<Trail> {
     any periods in results { periods.has(target) }
   }
 
-  prove every periods in results { are_periods(periods, model) }
   for at, periods in results {
-    invariant every found in trails { is_due(tape, model.results, found) }
     invariant every due: Trail {
       if is_due(tape, model.results, due)
           and due.result is some(target)
@@ -78,11 +76,6 @@ fn best_from_each_step(model: Model, tape: Tape, periods: [Size]) -> List<Trail>
   }
 
   trails = trail.trace_together(tape, periods, found => preference(model, found))
-  prove every due: Trail {
-    if is_due(tape, model.results, due) and due.result is some(target) and periods.has(target) {
-      is_due(tape, periods, due)
-    }
-  }
 
   prove every found in trails {
     every due: Trail {

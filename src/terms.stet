@@ -80,6 +80,8 @@ pub proof fn bad_term_is_shown(
   claim any found in trails { found.result == term and not found.is_hidden }
 
   trail.account_has_all_due(usual, tape, results)
+
+  // A term that's broken or a guess had a trail already. Any other is given one.
   trail.broken_result_is_due(tape, results, term)
   trail.guess_is_due(tape, results, term)
 }

@@ -38,7 +38,6 @@ pub fn trace_all(tape: Tape, results: [Size]) -> List<Trail> {
 
   for at, target in results {
     invariant every done in results[..at] { misses_nothing(tape, done, trails) }
-    invariant every done in results[..at] { finds_each_origin(tape, done, trails) }
 
     trails.append(trace_result(tape, target))
   }

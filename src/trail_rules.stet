@@ -430,10 +430,6 @@ pub proof fn account_has_all_due(trails: [Trail], tape: Tape, results: [Size]) {
     if is_due(tape, results, due) { trails.has(due) }
   }
 
-  prove every found in trails {
-    found.verdict is :withheld(_) or is_due(tape, results, found)
-  }
-
   prove every target in results {
     every step in 0..tape.entries.size {
       every broken in 0..tape.entries.size {

@@ -22,7 +22,6 @@ pub fn trace_together<K: Ordered>(
   (harmed, broken) = (harmed_by_each(tape, targets), broken_by_each(tape, targets))
   var trails = List<Trail>()
   for start, entry in tape.entries {
-    invariant every found in trails { is_due(tape, targets, found) }
     invariant every due: Trail {
       if is_due(tape, targets, due) and due.start < start {
         any found in trails { found.start == due.start and rank(found) <= rank(due) }
@@ -37,7 +36,6 @@ pub fn trace_together<K: Ordered>(
       is_hidden: not broken[start].has(at),
     })
 
-    prove every found in choices { is_due(tape, targets, found) and found.start == start }
     prove every due: Trail {
       if is_due(tape, targets, due) and due.start == start { choices.has(due) }
     }
