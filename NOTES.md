@@ -24,8 +24,8 @@
 
 ## Other rules
 - An underflow that breaks nothing isn't reported.
-- A cause with no guess as an operand is still blamed, even if a guess let it through.
-- A contradiction at any step that a result used withholds all blame for that one result of that one policy.
+- A contradiction at any step that a result used withholds all blame for that one result of that one policy. In a series,
+  that's one period.
 - Apart from guesses, damage is followed only through tiny values, 1, infinities and NaNs, and never through ordinary
   numbers. There's no second run in wider numbers.
 - A tie with a false value is always in doubt.

@@ -43,14 +43,15 @@ printed:
 
 A trail that isn't marked as hidden comes first. After that they go by the ASCII order of the result's name, or of the name
 of the cause's formula or input and then its expression. Contradictions are always printed. If any trails were left out, the
-line after the tally counts them.
+line after the tally counts them. In a projection, this applies once the periods have been cut down to one trail.
 
 ### Running it
 
 It exits with 0 if it finds no trouble, 1 if it finds some, 2 if it can't run, and 3 if it withholds a verdict. Building
 needs a C compiler, and the program needs the folder main.foreign beside it. The example model takes about a third of a
 second for 5,000 policies. One with formulas for each of 480 months takes about 40 seconds for 3,000. If every one of
-240 months underflows for eleven policies, the report has under 4 MB, and takes about a second and 20 MB of memory.
+240 months underflows for eleven policies, the report has under 4 MB, and takes about a second and 20 MB of memory. A
+projection takes about as long as the same model written out by hand, since nearly all the time goes on calling C.
 
 ## The model
 
@@ -66,6 +67,43 @@ second for 5,000 policies. One with formulas for each of 480 months takes about 
 The policy table is CSV with a header row. Its first column identifies the policy, and it has a column for each input.
 A cell there holds a number, `inf` or `nan`, and a blank one counts as `nan`.
 
+### Projections
+
+    input age, term, fund
+    project t to term               # one such line, anywhere, with any two names
+    q[t] = min(1, (age + t) / 100)
+    alive[0] = 1
+    alive[t] = alive[t - 1] * (1 - q[t - 1])
+    share[t] = fund / alive[t]
+
+[examples/endowment.model](examples/endowment.model) has a reserve that runs backward from maturity. On
+examples/endowment.csv it gives [examples/endowment_report.txt](examples/endowment_report.txt).
+
+- The term is an input, or a formula that depends on no series.
+- `x[t] = ...` defines a *series*, with a value for each period from 0 to the policy's own term. It may have one end
+  formula, `x[0]` or `x[term]`, which gives that period instead.
+- Any formula may read `x[0]`, `x[term]` and `sum(x)`, which adds from period 0 upward. A series may also read `t` and
+  `x[t]`. A `[t]` formula may read `x[t - 1]` if its own series has a `[0]` formula, and `x[t + 1]` if it has a `[term]` one.
+- Anything else is refused, and so is a model in which a value depends on itself for the term of some policy in the table.
+- A series that no other formula uses is a result. So is each formula in a circle that nothing outside it uses, and so is
+  the term.
+- Unless its term is a whole number from 0 to 1,200, a policy counts as broken, and only its results that depend on no
+  series are traced. If that term is infinite, NaN or a guess, whatever made it so is blamed. Otherwise its last step is
+  blamed for a *bad term*.
+
+The same step going wrong in the same way is one cause, whatever the period or the term, and so are the additions of one
+`sum`. A policy gets one blamed trail for each cause and result, with a series as one result. That's one that isn't hidden
+if there is one, and then the one with the fewest periods between cause and result (none unless both are in series), the
+earliest cause and the earliest result:
+
+    P1 (line 2): share[3] = Infinity
+      broken at: t = 3-5
+      inputs: age = 98, term = 5, fund = 10
+      BLAMED  share[3]  fund / alive[t]  10 / 0 = Infinity  divide-by-zero flag
+
+`broken at` lists every period in which the result is infinite or NaN, for any cause. A trail that begins in a series
+lists the inputs behind the term too.
+
 ## Limits
 
 - An underflow that breaks nothing isn't reported, since tiny probabilities underflow all the time.
@@ -73,6 +111,8 @@ A cell there holds a number, `inf` or `nan`, and a blank one counts as `nan`.
   with it. The policy's other results keep their verdicts.
 - A second cause may show only once the blank is filled in. With a blank `age`, `sqrt(-1 - min(age, 65))` blames only the
   blank, though no real age would mend it.
+- A cause with no guess as an operand is still blamed, even if a guess let it through. With a blank `age`,
+  `if(age < 55, 1, exp(800))` blames the overflow as well as the blank, though an age of 40 would break nothing.
 - Apart from guesses, damage isn't followed through ordinary numbers, and there's no second run in wider numbers, so blame
   can land too late.
   With an underflowed `s`, each of these blames its last step and doesn't mention `s`: `1 / (if(s > 0, 7, 3) - 3)`,
@@ -80,11 +120,14 @@ A cell there holds a number, `inf` or `nan`, and a blank one counts as `nan`.
   `1 / 0 ^ if(s > 0, 0, 1)`, since a false 1 is taken to be close to 1. A test such as `s * 1e300 > 1e-100` is believed.
 - A tie with a false value is always in doubt, since the tracer doesn't know which way the value is off. So
   `1 / if(s >= 0, 0, 1)` blames `s` and not the division, though the zero is a true one.
+- A `sum` in a series' formula is added up once, unless one of its own additions goes wrong. Then it's added up again for
+  each period, which at a term of 1,200 takes about 4 seconds and 700 MB for that policy. Giving it a formula of its own,
+  as in `total = sum(x)`, avoids that.
 
 ## How far to trust it
 
 All that's proved holds whatever the C routine answers. It begins with the model's list of steps and the table's rows,
-once they've been read, and it ends with the printed trails. It covers runs that finish, and doesn't rule out a crash.
+once they've been read and any projection has been written out for a term, and it ends with the printed trails. It covers runs that finish, and doesn't rule out a crash.
 
 **Proved**
 - *The record.* Each policy is run on its own inputs. Each step has the operands that the model gives it, the value and
@@ -102,23 +145,34 @@ once they've been read, and it ends with the printed trails. It covers runs that
   have been, its damage is put down to just the NaNs behind its operands, and what's said below of damage covers that.
 - *Trails.* A result that's infinite or not a number gets a trail. So does one that looks innocent but depends on such a
   step. Unless the result is in dispute, each step that began damage which reaches that break gets its own trail, even
-  if all that it made was a false zero. Some of those may then be left out as repeats.
-- *Blame.* No other step is blamed. If a step is blamed for an infinity or a NaN, its operands were finite. A cause that's
+  if all that it made was a false zero. Some of those may then be left out as repeats. In a projection, read each period
+  of a series as a result here, before one trail is chosen.
+- *Blame.* No other step is blamed, but for a bad term. If a step is blamed for an infinity or a NaN, its operands were finite. A cause that's
   named for a flag is only given if that flag was raised.
 - *Carriers* are exactly the steps that took the damage toward a break, or took what broke toward the result, whether or
-  not it was hidden by then. A blamed trail is marked as hidden unless its damage broke the result itself.
+  not it was hidden by then. A blamed trail is marked as hidden unless its damage broke the result itself,
+  or made a guess of a bad term.
 - *Contradictions.* Each one that's found gets a trail, and nothing is blamed for a result that depends on it.
+- *Terms.* A policy is projected just when its term is a whole number from 0 to 1,200, and on steps that were written out
+  for its own term. Otherwise it counts as broken, and its term is blamed by the rule above, with no other trail changed.
+- *Periods.* For each cause and result that any period calls for, a projected policy has a trail, and no period would give
+  a better one by the order above. It has no different one for them, and no blame that tracing each period alone wouldn't
+  give. A series that's broken in any period keeps a trail that isn't marked as hidden.
 - *Repeats.* The trails that are kept are just those that the rule above names, in the order that they had. However many
   are left out, each cause of a policy keeps a trail, each broken result keeps one that isn't marked as hidden, and every
   contradiction is kept. Which name or expression comes first is only tested.
 - *The report.* Each trail that's kept is printed under the heading of its cause, and begins with its own policy's id and
-  line. Two trails are in one group exactly when they have the same step and the same cause, and a group holds nothing
+  line. Two trails are in one group exactly when they have the same cause at the same place in the model, and a group holds nothing
   else. The tally counts the policies that are broken, have hidden trouble or have a verdict withheld, and the total of
   trails left out is exact.
 
 **Only tested**
 - Reading the model and the table, and turning the formulas into steps, so that one cause is one step. On generated
   models, shuffling the formulas changes no value, trail or group, nor which trails are printed.
+- Writing a projection out, including which formulas are results, that the term is one, and what's refused. Generated
+  projections are compared with the same models written out by hand, for their values, results, causes, carriers and
+  circles. On those, each policy has the same trails alone as in a table of mixed terms, and the `broken at` lines name
+  just the broken periods. That a good term is read as the right number is tried on all 1,201.
 - The C routine, including that it clears the flags, and the rest of the flag check: underflows, the other operations,
   and that an honest flag is accepted. These are tried at the edges of the range, with each flag flipped in turn.
 - That the listed cases are the right ones, so that a value is called false just when it is. Every operation, and `if`

@@ -52,6 +52,7 @@ fn projected(formulas: Str, term: Size) -> Text {
 }
 
 test projected {
+  "x = 1", 3                                        => "n x / n x"
   "x[t] = t", 0                                     => "n x[0] / n x[0]"
   "x[t] = x[t - 1]; x[0] = 1", 2                    => "n x[0] x[1] x[2] / n x[0] x[1] x[2]"
   "x[t] = x[t + 1]; x[n] = 1; y = x[0]", 2          => "n x[2] x[1] x[0] y / n y"
