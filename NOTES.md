@@ -1,10 +1,11 @@
 # Notes
 
 ## Open questions
-- **Is "some policy's term" a term in the table, or any term that a policy could have?** It's taken to be one in the table.
-  So a model whose values only go round in a circle for some terms runs until a policy has one of them.
-- **Is a contradiction in one period a dispute about the whole series?** It's taken not to be, as rule 11 asks. It withholds
-  the blame for just the periods that used it, and each of those gets its own trail.
+- **Is a false zero or a false 1 still false once it's rounded?** It's taken to be judged as a test in an `if` would be, so
+  `floor` and `ceil` keep it false and `round` doesn't. With an underflowed `s`, `1 / ceil(s)` and `1 / floor(s)` blame `s`,
+  and `1 / round(s)` blames the division.
+- **Should a trail show every digit of a number that's being rounded?** It shows six, as it does for `abs`. So the floor of
+  2.9999999 is shown as `floor(3) = 2`.
 
 ## Rules that must always hold
 1. Every result that comes out infinite or not a number gets a trail.
@@ -21,11 +22,13 @@
 11. A projected policy has the same values and causes as if its term and results were written out by hand.
 12. No policy's term changes another policy's trails.
 13. Every broken period of a result is named in a printed trail.
+14. For a finite `x`, `floor`, `round` and `ceil` each give a whole number, and `floor(x) <= round(x) <= ceil(x)`.
+15. Having those three functions changes no report on a model that calls none of them.
 
 ## Other rules
 - An underflow that breaks nothing isn't reported.
 - A contradiction at any step that a result used withholds all blame for that one result of that one policy. In a series,
-  that's one period.
+  that's just the periods that used it, and each of those gets its own trail.
 - Apart from guesses, damage is followed only through tiny values, 1, infinities and NaNs, and never through ordinary
   numbers. There's no second run in wider numbers.
 - A tie with a false value is always in doubt.
@@ -39,6 +42,8 @@
 - A power of -1 is false if its exponent is.
 - If `min` or `max` has a tie between a false value and a true one, it's taken to have chosen the false one.
   If it drops a NaN in favor of 0 or 1, that 0 or 1 is false.
+- `floor` or `ceil` of a false zero or a false 1 is false, since that's a tie with the point where its answer jumps. `round`
+  of one is true. So is any of the three on a number that underflowed but didn't reach zero. A guess stays a guess.
 - The test in an `if` is in doubt if it has a NaN, or a tie with a false value, as `s > 0` does when `s` underflowed. If the
   `if` then gives 0, 1, an infinity or a NaN, that's followed back through the test, unless the other branch truly has
   the same value. A branch that's a guess never truly has it.
