@@ -19,6 +19,9 @@ static double apply(Operation operation, double left, double right) {
     case Operation_abs: return fabs(left);
     case Operation_min: return fmin(left, right);
     case Operation_max: return fmax(left, right);
+    case Operation_floor: return floor(left);
+    case Operation_ceil: return ceil(left);
+    case Operation_round: return round(left);
     // Unlike < and its kin, these macros raise no flag for a NaN that began somewhere else.
     case Operation_at_most: return islessequal(left, right);
     case Operation_at_least: return isgreaterequal(left, right);

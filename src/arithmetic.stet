@@ -18,6 +18,9 @@ pub table Operation | symbol: Str | form: Form  | operand_count: Int {
   abs               | "abs"       | :function   | 1
   min               | "min"       | :function   | 2
   max               | "max"       | :function   | 2
+  floor             | "floor"     | :function   | 1
+  ceil              | "ceil"      | :function   | 1
+  round             | "round"     | :function   | 1
   at_most           | "<="        | :comparison | 2
   at_least          | ">="        | :comparison | 2
   less              | "<"         | :comparison | 2

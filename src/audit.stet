@@ -141,7 +141,8 @@ fn Call.underflow_demand(self, value: F64) -> Demand {
     :power if value == 0.0 => false
     // C lets pow raise the flag even for an exact answer, such as 2 ^ -1074.
     :power => return :either
-    // A tiny sum or difference is always exact, and nothing else makes a value tiny.
+    // A tiny sum or difference is always exact, and so is a zero that's left when a fraction is
+    // dropped. Nothing else makes a value tiny.
     else => true
   }
 
@@ -170,7 +171,7 @@ fn Call.own_value(self) -> F64 {
     :ln => @left.ln()
     :sqrt => @left.sqrt()
     // These never raise a flag, so any ordinary value will do.
-    :negate | :abs | :min | :max => 1.0
+    :negate | :abs | :min | :max | :floor | :ceil | :round => 1.0
     :at_most | :at_least | :less | :greater | :equal | :unequal => 1.0
   }
 }

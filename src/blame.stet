@@ -153,6 +153,7 @@ fn Suspect.explains_tiny(self, result: F64) -> Bool {
     :exp => not @value.is_finite()
     // These ignore a NaN, so nobody knows whether the zero would have been chosen.
     :min | :max => @value == result or @value.is_nan()
+    :floor | :ceil | :round => @decides_rounding(result)
     :at_most | :at_least | :less | :greater | :equal | :unequal => @decides_comparison()
   }
 }
@@ -170,6 +171,7 @@ fn Suspect.explains_one(self, result: F64) -> Bool {
     :power if @other.value == -1.0 => true
     :power => is_tiny(@value) and (@other.is_damaged or @other.value != 1.0)
     :min | :max => @value == result or @value.is_nan()
+    :floor | :ceil | :round => @decides_rounding(result)
     :ln => false
     :at_most | :at_least | :less | :greater | :equal | :unequal => @decides_comparison()
   }
@@ -177,3 +179,7 @@ fn Suspect.explains_one(self, result: F64) -> Bool {
 
 // Rounding keeps numbers in order, but it can make them tie. A NaN might have been anything.
 fn Suspect.decides_comparison(self) -> Bool { @value == @other.value or @value.is_nan() }
+
+// `floor` and `ceil` jump at each whole number, so a false 0 or 1 may belong on the other side.
+// `round` only jumps at the halves, which a false value is taken to be nowhere near.
+fn Suspect.decides_rounding(self, result: F64) -> Bool { @operation != :round and @value == result }

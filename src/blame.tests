@@ -99,4 +99,18 @@ test culprit {
   :ln, "1!"                 => "left"
   :multiply, "1! 0"         => "sound"
   :divide, "1! 0"           => "division_by_zero"
+  :floor, "0.5"             => "sound"
+  :floor, "1.5"             => "sound"
+  :ceil, "1e-320"           => "sound"
+  :round, "-0.9"            => "sound"
+  :floor, "nan"             => "left"
+  :round, "-inf"            => "left"
+  :ceil, "0!"               => "left"
+  :floor, "0!"              => "left"
+  :floor, "1!"              => "left"
+  :ceil, "-1!"              => "left"
+  :round, "0!"              => "sound"
+  :round, "1!"              => "sound"
+  :floor, "1e-320!"         => "sound"
+  :ceil, "1e-320!"          => "sound"
 }

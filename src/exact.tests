@@ -171,9 +171,17 @@ fn Call.is_choice(self) -> Bool { @operation.form == :comparison or @operation i
 fn Call.is_tie(self) -> Bool { @left.entry.value == @right.entry.value }
 fn Call.is_faithful(self) -> Bool { @left.is_faithful() and @right.is_faithful() }
 
+fn Call.is_rounding(self) -> Bool { @operation is :floor | :ceil | :round }
+
+// `floor` and `ceil` choose between two whole numbers, and an operand that's whole is their tie.
+fn Call.is_at_jump(self) -> Bool {
+  @operation is :floor | :ceil and @left.entry.value % 1.0 == 0.0
+}
+
 fn Call.has_to_be_followed(self, false_value: F64) -> Bool {
   if false_value != 0.0 and false_value.abs() != 1.0 { return false }
   if @is_choice() { return @is_faithful() or @is_tie() }
+  if @is_rounding() { return @is_faithful() or @is_at_jump() }
 
   // A true zero to the power of a false 1 is a true zero, unless that 1 is nowhere near the truth.
   is_power_of_zero = @operation == :power and @left.entry.value == 0.0 and not @left.is_damaged()
@@ -190,6 +198,7 @@ fn Call.has_to_be_followed(self, false_value: F64) -> Bool {
 fn Call.may_be_true_by_chance(self) -> Bool {
   if not @is_faithful() { return true }
   if @is_choice() { return @is_tie() or @has_operand(value => value.is_nan()) }
+  if @is_rounding() { return @is_at_jump() }
   @operation is :add | :subtract
     or (@operation == :power and @left.entry.value == -1.0 and not @right.entry.value.is_finite())
     or (@operation.operand_count == 2 and @left.is_damaged() and @right.is_damaged())

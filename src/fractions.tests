@@ -1,7 +1,7 @@
 // Arithmetic that can't overflow, underflow or round to 1, for tests to judge the tracer by.
 //
-// The four basic operations are exact. Powers, roots, exp and ln have about nine good digits, but
-// they give exactly 0 or 1 only when that's the true answer.
+// The four basic operations are exact, and so is rounding. Powers, roots, exp and ln have about
+// nine good digits, but they give exactly 0 or 1 only when that's the true answer.
 import big { Integer }
 import ./arithmetic { Operation }
 
@@ -43,6 +43,9 @@ pub fn answer(operation: Operation, left: Fraction, right: Fraction) -> Fraction
     :abs => left.abs()
     :min => if left.compare(right) < 0 { left } else { right }
     :max => if left.compare(right) > 0 { left } else { right }
+    :floor => left.floor()
+    :ceil => left.negated().floor().negated()
+    :round => left.abs().plus(of(0.5)).floor().times(of(F64(left.top.sign())))
     :at_most => one_if(left.compare(right) <= 0)
     :at_least => one_if(left.compare(right) >= 0)
     :less => one_if(left.compare(right) < 0)
@@ -77,6 +80,11 @@ fn Fraction.times(self, other: Fraction) -> Fraction {
 
 fn Fraction.times_two_to(self, exponent: Int) -> Fraction {
   Fraction { top: @top.shl(max(exponent, 0)), bottom: @bottom.shl(max(-exponent, 0)) }
+}
+
+fn Fraction.floor(self) -> Fraction {
+  whole = @top.div_rem_floor(@bottom) else panic("the bottom isn't zero")
+  Fraction { top: whole.quotient, bottom: Integer.from_int(1) }
 }
 
 fn Fraction.inverse(self) -> Fraction {

@@ -39,7 +39,7 @@ test parsed {
   "x = 1e999"                   => "1:5: 1e999 is too large for a 64-bit float"
   "x = min(a)"                  => "1:5: min takes 2 arguments"
   "x = if(a, b, c)"             => "1:9: expected a comparison, such as > or =="
-  "x = log(a)"                  => "1:5: log isn't one of the functions: exp, ln, sqrt, abs, min, max, if"
+  "x = log(a)"                  => "1:5: log isn't one of the functions: exp, ln, sqrt, abs, min, max, floor, ceil, round, if"
 }
 
 fn projected(formula: Str) -> Text { parsed("{formula}\nproject k to n") }
@@ -56,7 +56,7 @@ test projected {
   "x = a[k"                       => "1:5: the period of a isn't one of [0], [n], [k], [k - 1], [k + 1]"
   "x = sum(a[k])"                 => "1:9: sum takes just the name of a series, as in sum(a)"
   "x = sum(2)"                    => "1:9: sum takes just the name of a series"
-  "x = log(a)"                    => "1:5: log isn't one of the functions: exp, ln, sqrt, abs, min, max, if, sum"
+  "x = log(a)"                    => "1:5: log isn't one of the functions: exp, ln, sqrt, abs, min, max, floor, ceil, round, if, sum"
   "project t to term"             => "2:9: project k to n is a second project line"
   "project t until n"             => "1:11: expected \"to\" and the term after project t"
 }
@@ -65,7 +65,7 @@ test "without a project line, project and sum are ordinary names" {
   expect parsed("project = sum +\n  project\nsum = 1") == "(+ sum project)"
   expect parsed("project\n  = 1") == "1"
   expect parsed("x = sum(a)")
-    == "1:5: sum isn't one of the functions: exp, ln, sqrt, abs, min, max, if"
+    == "1:5: sum isn't one of the functions: exp, ln, sqrt, abs, min, max, floor, ceil, round, if"
   expect parsed("x[t] = 1") == "1:1: x has a period, but the model has no project line"
 }
 
