@@ -16,6 +16,7 @@ fn disk_with_files() -> FakeDisk {
     "reserve[a] = 0\nreserve[t] = fund[t + 1]",
   ])
 
+  disk.files["cents.model"] = copy "input a\npaid = round(a, 2)".bytes
   disk.files["words.csv"] = copy "id,a\nP1,four".bytes
   disk
 }
@@ -51,6 +52,7 @@ test "a file that can't be used is named, and no report is printed" {
       "circle.model:6:1: reserve[0] depends on itself when the term is 4: "
         + "reserve[0] -> fund[1] -> reserve[0]",
     ),
+    ("cents.model", "fine.csv", "cents.model:2:8: round takes 1 argument"),
     ("root.model", "words.csv", "words.csv: line 2: a: \"four\" isn't a number"),
     ("root.model", "absent.csv", "absent.csv: no such file or folder"),
   )

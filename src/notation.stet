@@ -278,9 +278,14 @@ fn Parser.call(edit self, name: Name) -> Term {
     )
   }
 
-  var operands: List<Size> = [@sum()]
-  while @input.eat_token(",") { operands.push(@sum()) }
-  @input.expect_token(")")
+  // Empty brackets are a wrong count for these three, and a missing expression for the others.
+  var operands = List<Size>()
+  if function is not :floor | :ceil | :round or not @input.eat_token(")") {
+    operands.push(@sum())
+    while @input.eat_token(",") { operands.push(@sum()) }
+    @input.expect_token(")")
+  }
+
   if operands.size != function.operand_count {
     wanted = function.operand_count.with_noun("argument")
     fail @input.error_at(name.span.start, "{name.text} takes {wanted}")

@@ -37,9 +37,23 @@ test parsed {
   "input a,"                    => "1:9: expected a name"
   "x = 2y"                      => "1:5: 2y isn't a number"
   "x = 1e999"                   => "1:5: 1e999 is too large for a 64-bit float"
+  "x = abs()"                   => "1:9: expected a number, a name or ("
   "x = min(a)"                  => "1:5: min takes 2 arguments"
   "x = if(a, b, c)"             => "1:9: expected a comparison, such as > or =="
   "x = log(a)"                  => "1:5: log isn't one of the functions: exp, ln, sqrt, abs, min, max, floor, ceil, round, if"
+}
+
+test "a function that rounds takes one argument, and is named if it's given any other number" {
+  name = each("floor", "ceil", "round")
+  arguments = each("", " ", "a, 2", "a, 2, 3")
+  expect parsed("x = {name}({arguments})") == "1:5: {name} takes 1 argument"
+}
+
+test "its name is still free for an input, a formula, a series or the period" {
+  name = each("floor", "ceil", "round")
+  expect parsed("input {name}\n{name} = {name}({name})") == "({name} {name})"
+  expect projected("{name}[k] = {name}({name}[0])") == "({name} {name}.first)"
+  expect parsed("project {name} to n\nx[{name}] = {name}({name})") == "({name} period)"
 }
 
 fn projected(formula: Str) -> Text { parsed("{formula}\nproject k to n") }
