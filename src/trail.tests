@@ -96,6 +96,33 @@ test "a power of -1 is in doubt if its exponent is" {
     == "underflow in s > w > r"
 }
 
+test "a false zero or a false 1 is followed through floor and ceil" {
+  whole = each("floor", "ceil")
+  expect traced("s = exp(-800); w = {whole}(s); r = 1 / w") == "underflow in s > w > r"
+  expect traced("b = exp(800); w = {whole}(1 / b); r = 1 / w") == "overflow in b > w > r"
+  expect traced("q = 1 - 1e-20; w = {whole}(q); r = 1 / (1 - w)") == "rounded_to_one in q > w > r"
+}
+
+test "a zero that rounding would have given anyway is a true one" {
+  zero = each("round(exp(-800))", "1 - round(1 - 1e-20)", "floor(exp(-720))", "ceil(exp(-720)) - 1")
+  expect traced("w = {zero}; r = 1 / w") == "division_by_zero in r"
+}
+
+test "an overflow is reported even if rounding gives a true zero after it" {
+  expect traced("b = exp(800); r = round(1 / b)") == "hidden overflow in b > r"
+}
+
+// The zero should have been 7. README.md has that among its limits.
+test "round takes a false value to be close to the truth" {
+  expect traced("s = exp(-800); w = round(if(s > 0, 7, 0)); r = 1 / w") == "division_by_zero in r"
+}
+
+test "a guess that's rounded is still a guess" {
+  (whole, stand_in) = (each("floor", "ceil", "round"), each("0", "1", "65"))
+  expect traced("n = 0 / 0; g = {whole}(min(n, {stand_in})); r = 1 / ({stand_in} - g)")
+    == "invalid in n > g > r"
+}
+
 test "a step that goes wrong on a guess leaves the blame to the NaN's source" {
   step = each(
     "1 / (65 - g)",
