@@ -56,6 +56,15 @@ pub fn contradiction(
     due.is_finite() or result is not none
   }
 
+  // Rounding never has a flag accepted, and is never disputed for a finite answer that has none.
+  claim if operation is :floor | :ceil | :round {
+    if outcome.flags != Flags {} {
+      result is not none
+    } else {
+      result is none or not outcome.value.is_finite()
+    }
+  }
+
   // Repeating a lone operand lets the rules below look at both.
   call = Call { operation, left, right: if operation.operand_count == 1 { left } else { right } }
   if call.wrong_flag(outcome.value, outcome.flags) is some(flag) {

@@ -48,6 +48,9 @@ pub fn own_cause(operation: Operation, left: F64, right: F64, outcome: Outcome) 
     result is not none
   }
 
+  // Dropping a fraction is no cause, even if it leaves a 1.
+  claim if operation is :floor | :ceil | :round and outcome.flags == Flags {} { result is none }
+
   flags = outcome.flags
   if flags.invalid { return :invalid }
   if flags.divide_by_zero { return :division_by_zero }
@@ -87,6 +90,9 @@ pub fn passes_damage(operation: Operation, operands: [Operand], side: Size, valu
 
   // A true zero is never made out to be false, and never excused for the division that it breaks.
   claim if step.is_beyond_doubt() { not result }
+
+  // Nor is a whole number that rounding would have given anyway.
+  claim if step.rounds_the_same() { not result }
 
   if not operands[side].is_damaged { return false }
   suspect = Suspect {

@@ -10,7 +10,12 @@ spec fn Step.has_true_zero(self) -> Bool { @other.value == 0.0 and not @other.is
 
 // What becomes of the damage, if the operand has any.
 spec fn Step.has_to_pass_damage(self) -> Bool {
-  @breaks_on_zero() or @keeps_zero() or @makes_zero() or @makes_one() or @is_undecided()
+  @breaks_on_zero()
+    or @keeps_zero()
+    or @makes_zero()
+    or @makes_one()
+    or @is_undecided()
+    or @is_at_jump()
 }
 
 // 1 / 0, ln(0), 0 ^ -2 and 0 * inf
@@ -65,6 +70,20 @@ spec fn Step.is_undecided(self) -> Bool {
   (@operation is :min | :max or @operation.form == :comparison)
     and (@value == 0.0 or @value.abs() == 1.0)
     and (@operand == rival or @operand.is_nan())
+}
+
+// floor(0), ceil(0), floor(1) and ceil(-1)
+spec fn Step.is_at_jump(self) -> Bool {
+  @operation is :floor | :ceil and @value == @operand and (@value == 0.0 or @value.abs() == 1.0)
+}
+
+// round(0), round(1), floor(1e-320) and ceil(1e-320)
+spec fn Step.rounds_the_same(self) -> Bool {
+  @operand.is_finite() and @value.is_finite() and match @operation {
+    :round => true
+    :floor | :ceil => @value != @operand
+    else => false
+  }
 }
 
 // The value would be the same whatever this operand should have been.
