@@ -60,8 +60,12 @@ projection takes about as long as the same model written out by hand, since near
     survival = exp(-0.00003 * 1.1 ^ age)
 
 - The operators are `+ - * / ^`. As in mathematics, `-a ^ 2` is `-(a ^ 2)`, and `a ^ b ^ c` is `a ^ (b ^ c)`.
-- The functions are `exp`, `ln`, `sqrt`, `abs`, `min`, `max` and `if(a < b, then, otherwise)`, whose test is one of
-  `< <= > >= == !=`. Trouble in the branch that isn't taken doesn't count.
+- The functions are `exp`, `ln`, `sqrt`, `abs`, `min`, `max`, `floor`, `ceil`, `round` and `if(a < b, then, otherwise)`,
+  whose test is one of `< <= > >= == !=`. Trouble in the branch that isn't taken doesn't count. An input or a formula may
+  have a function's name.
+- `floor(x)` rounds down to a whole number, `ceil(x)` rounds up, and `round(x)` gives the nearest, with a half going away
+  from zero. Each takes just one argument. A whole number, an infinity or a NaN comes back as it was, and a zero has the
+  sign of `x`, so `ceil(-0.5)` is -0. Dropping a fraction raises no flag, and isn't a cause of trouble.
 - The results are the formulas that no other formula uses. To make a result of another, add `shown = survival`.
 
 The policy table is CSV with a header row. Its first column identifies the policy, and it has a column for each input.
@@ -79,7 +83,8 @@ A cell there holds a number, `inf` or `nan`, and a blank one counts as `nan`.
 [examples/endowment.model](examples/endowment.model) has a reserve that runs backward from maturity. On
 examples/endowment.csv it gives [examples/endowment_report.txt](examples/endowment_report.txt).
 
-- The term is an input, or a formula that depends on no series.
+- The term is an input, or a formula that depends on no series. It isn't rounded unless the model says so, as in
+  `years = ceil(maturity_age - age)`.
 - `x[t] = ...` defines a *series*, with a value for each period from 0 to the policy's own term. It may have one end
   formula, `x[0]` or `x[term]`, which gives that period instead.
 - Any formula may read `x[0]`, `x[term]` and `sum(x)`, which adds from period 0 upward. A series may also read `t` and
@@ -117,9 +122,13 @@ lists the inputs behind the term too.
   can land too late.
   With an underflowed `s`, each of these blames its last step and doesn't mention `s`: `1 / (if(s > 0, 7, 3) - 3)`,
   `sqrt(if(s > 0, 1, -1))`, `1 / (1000 - 1000 * (1 - s))` and `1 / (ln(s) - ln(0.9 * s))`. So does
-  `1 / 0 ^ if(s > 0, 0, 1)`, since a false 1 is taken to be close to 1. A test such as `s * 1e300 > 1e-100` is believed.
+  `1 / 0 ^ if(s > 0, 0, 1)`, since a false 1 is taken to be close to 1, and `1 / round(if(s > 0, 7, 0))`, since a false
+  zero is taken to be close to zero. A test such as `s * 1e300 > 1e-100` is believed.
 - A tie with a false value is always in doubt, since the tracer doesn't know which way the value is off. So
-  `1 / if(s >= 0, 0, 1)` blames `s` and not the division, though the zero is a true one.
+  `1 / if(s >= 0, 0, 1)` blames `s` and not the division, though the zero is a true one. So does `1 / floor(s)`.
+- Rounding works on the float, and not on the decimal that it stands for. `64.01 - 44.01` is 20.000000000000007, so its
+  `ceil` is 21, and a trail's six digits show that as `ceil(20) = 21`. For ages with two decimals,
+  `ceil(round((maturity_age - age) * 100) / 100)` gives 20.
 - A `sum` in a series' formula is added up once, unless one of its own additions goes wrong. Then it's added up again for
   each period, which at a term of 1,200 takes about 4 seconds and 700 MB for that policy. Giving it a formula of its own,
   as in `total = sum(x)`, avoids that.
@@ -134,12 +143,14 @@ once they've been read and any projection has been written out for a term, and i
   flags that C returned for that operation on those operands, and the outcome of the flag check on just those.
 - *The flag check* never accepts a flag beside a value that rules it out, or an infinity or a NaN that came from finite
   operands with no flag. For `+ - * /`, it accepts a right answer that has no flag and is neither tiny nor broken, and it
-  catches an answer with no flag where finite operands should have given an infinity or a NaN.
+  catches an answer with no flag where finite operands should have given an infinity or a NaN. For `floor`, `ceil` and
+  `round`, it accepts no flag at all, and accepts any finite answer that has none.
 - *False values.* A false zero or a false 1 passes its damage on in each case that src/blame_rules.stet lists, such as a
   product, `1 - x`, a tie in `max` or in a comparison, and a division by it. An `if` that gives 0, 1 or a broken value
   passes on the damage in its test, unless the other branch truly has that value too. A step whose value is explained
   by such damage isn't blamed. Multiplying by a true zero never gives a false one, and a finite numerator is never at
-  fault for a division by a true zero.
+  fault for a division by a true zero. `floor` and `ceil` pass on a false zero or a false 1 that they leave as it was.
+  If they change a finite number, its damage isn't passed on to their finite answer, and with `round` it never is.
 - *Guesses.* Each step's record says which NaNs its value stands in for, by the rule above and the cases of settling that
   NOTES.md lists. A step that has a guess as an operand is never blamed, unless it divides by a true zero. If it would
   have been, its damage is put down to just the NaNs behind its operands, and what's said below of damage covers that.
@@ -148,7 +159,8 @@ once they've been read and any projection has been written out for a term, and i
   if all that it made was a false zero. Some of those may then be left out as repeats. In a projection, read each period
   of a series as a result here, before one trail is chosen.
 - *Blame.* No other step is blamed, but for a bad term. If a step is blamed for an infinity or a NaN, its operands were finite. A cause that's
-  named for a flag is only given if that flag was raised.
+  named for a flag is only given if that flag was raised. A `floor`, `ceil` or `round` that raised no flag is blamed for
+  nothing but a bad term.
 - *Carriers* are exactly the steps that took the damage toward a break, or took what broke toward the result, whether or
   not it was hidden by then. A blamed trail is marked as hidden unless its damage broke the result itself,
   or made a guess of a bad term.
@@ -175,6 +187,8 @@ once they've been read and any projection has been written out for a term, and i
   just the broken periods. That a good term is read as the right number is tried on all 1,201.
 - The C routine, including that it clears the flags, and the rest of the flag check: underflows, the other operations,
   and that an honest flag is accepted. These are tried at the edges of the range, with each flag flipped in turn.
+- The values of `floor`, `ceil` and `round`, which come from C. On numbers of every size, and on each side of whole numbers
+  and halves, they're whole, in order, of the right sign and the same as in fractions.
 - That the listed cases are the right ones, so that a value is called false just when it is. Every operation, and `if`
   with every test, is compared with arithmetic in fractions, on all pairs of 23 awkward values and on generated models.
   That lets off what floats can't show: how a tie should have gone, an error that cancels out, whether an overflow was
