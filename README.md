@@ -135,48 +135,56 @@ lists the inputs behind the term too.
 
 ## How far to trust it
 
-All that's proved holds whatever the C routine answers. It begins with the model's list of steps and the table's rows,
-once they've been read and any projection has been written out for a term, and it ends with the printed trails. It covers runs that finish, and doesn't rule out a crash.
+The proofs hold whatever the C routine answers. They cover runs that finish, and don't rule out a crash. They begin once
+the model has been turned into steps, with any projection written out for its term, and the table has been read. They end
+with which trails are printed, and under which cause. What a printed trail says after its policy's id and line is only
+tested.
+
+Some words that are used below:
+- A value is *broken* if it's infinite or NaN.
+- A *false zero* is zero only because of an underflow or an infinity, and a *false 1* has lost a small quantity, as
+  `1 + 1e-18` has. What's worked out from them can be false too. Any other zero or 1 is *true*.
+- *Damage* is what a broken or false value passes on to the steps that use it.
+- Each period of a series counts as a result of its own, until *Periods* below chooses among their trails.
 
 **Proved**
-- *The record.* Each policy is run on its own inputs. Each step has the operands that the model gives it, the value and
-  flags that C returned for that operation on those operands, and the outcome of the flag check on just those.
-- *The flag check* never accepts a flag beside a value that rules it out, or an infinity or a NaN that came from finite
-  operands with no flag. For `+ - * /`, it accepts a right answer that has no flag and is neither tiny nor broken, and it
-  catches an answer with no flag where finite operands should have given an infinity or a NaN. For `floor`, `ceil` and
-  `round`, it accepts no flag at all, and accepts any finite answer that has none.
+- *The record.* Each policy is run on its own inputs. Each step gets the operands that the model gives it, and is judged by
+  the value and flags that C returned for just that operation.
+- *The flag check* disputes a flag that the value rules out, and a broken value that came from finite operands with no flag.
+  - For `+ - * /` with no flag, it accepts a right answer that isn't zero, tiny or broken. It disputes any answer where
+    finite operands should have given a broken one.
+  - For `floor`, `ceil` and `round`, it disputes every flag, and accepts any finite answer that has none.
 - *False values.* A false zero or a false 1 passes its damage on in each case that src/blame_rules.stet lists, such as a
-  product, `1 - x`, a tie in `max` or in a comparison, and a division by it. An `if` that gives 0, 1 or a broken value
-  passes on the damage in its test, unless the other branch truly has that value too. A step whose value is explained
-  by such damage isn't blamed. Multiplying by a true zero never gives a false one, and a finite numerator is never at
-  fault for a division by a true zero. `floor` and `ceil` pass on a false zero or a false 1 that they leave as it was.
-  If they change a finite number, its damage isn't passed on to their finite answer, and with `round` it never is.
-- *Guesses.* Each step's record says which NaNs its value stands in for, by the rule above and the cases of settling that
-  NOTES.md lists. A step that has a guess as an operand is never blamed, unless it divides by a true zero. If it would
-  have been, its damage is put down to just the NaNs behind its operands, and what's said below of damage covers that.
-- *Trails.* A result that's infinite or not a number gets a trail. So does one that looks innocent but depends on such a
-  step. Unless the result is in dispute, each step that began damage which reaches that break gets its own trail, even
-  if all that it made was a false zero. Some of those may then be left out as repeats. In a projection, read each period
-  of a series as a result here, before one trail is chosen.
-- *Blame.* No other step is blamed, but for a bad term. If a step is blamed for an infinity or a NaN, its operands were finite. A cause that's
-  named for a flag is only given if that flag was raised. A `floor`, `ceil` or `round` that raised no flag is blamed for
-  nothing but a bad term.
-- *Carriers* are exactly the steps that took the damage toward a break, or took what broke toward the result, whether or
-  not it was hidden by then. A blamed trail is marked as hidden unless its damage broke the result itself,
-  or made a guess of a bad term.
+  product, `1 - x`, a tie in `max` or in a comparison, and a division by it. A step that such damage explains isn't blamed.
+  - An `if` that gives 0, 1 or a broken value passes on the damage in its test, unless the other branch truly has that
+    value too.
+  - A true zero times a false value is a true zero. A finite numerator is never at fault for a division by a true zero.
+  - A false zero or a false 1 stays false if `floor` or `ceil` leaves it as it was. A finite number that they change, or
+    that goes through `round`, passes no damage on to a finite answer.
+- *Guesses.* A step that has a guess as an operand is never blamed, unless it divides by a true zero. Any blame that it
+  would have had goes to the sources of the NaNs behind its operands. A value is a guess just when the rules under Guesses
+  and in NOTES.md say so, but following a NaN through a power, as in `1.1 ^ age` with a blank `age`, is only tested.
+- *Trails.* A broken result gets a trail, and so does one that looks innocent but depends on a broken step. Each step that
+  began the damage behind that break gets its own trail, even if all that it made was a false zero, unless the result
+  depends on a contradiction. Some of those trails may then be left out, as *Periods* and *Repeats* say.
+- *Blame* goes to no other step, but for a bad term. A step that's blamed for a broken value had finite operands. A cause
+  that's named for a flag is only given if that flag was raised. A `floor`, `ceil` or `round` that raised no flag is blamed
+  for nothing but a bad term.
+- *Carriers* are exactly the steps that took the damage toward a break, or took what broke toward the result, even if it
+  was hidden by then. A blamed trail is marked as hidden just when its cause neither broke the result nor made it a bad
+  term.
 - *Contradictions.* Each one that's found gets a trail, and nothing is blamed for a result that depends on it.
-- *Terms.* A policy is projected just when its term is a whole number from 0 to 1,200, and on steps that were written out
-  for its own term. Otherwise it counts as broken, and its term is blamed by the rule above, with no other trail changed.
-- *Periods.* For each cause and result that any period calls for, a projected policy has a trail, and no period would give
-  a better one by the order above. It has no different one for them, and no blame that tracing each period alone wouldn't
-  give. A series that's broken in any period keeps a trail that isn't marked as hidden.
-- *Repeats.* The trails that are kept are just those that the rule above names, in the order that they had. However many
-  are left out, each cause of a policy keeps a trail, each broken result keeps one that isn't marked as hidden, and every
-  contradiction is kept. Which name or expression comes first is only tested.
+- *Terms.* A policy is projected just when its term is a whole number from 0 to 1,200. Otherwise it counts as broken, its
+  term is blamed as Projections says, and its other trails stay as they were.
+- *Periods.* A projected policy gets one trail for each cause and result that any period calls for, and it's the best by
+  the order under Projections. Nothing is blamed that tracing each period alone wouldn't blame. A series that's broken in
+  any period keeps a trail that isn't marked as hidden.
+- *Repeats.* However many trails are left out, each cause of a policy keeps one, each broken result keeps one that isn't
+  marked as hidden, and every contradiction is kept. Those that are kept are just the ones that Repeats names, in the
+  order that they had. Which name or expression comes first is only tested.
 - *The report.* Each trail that's kept is printed under the heading of its cause, and begins with its own policy's id and
-  line. Two trails are in one group exactly when they have the same cause at the same place in the model, and a group holds nothing
-  else. The tally counts the policies that are broken, have hidden trouble or have a verdict withheld, and the total of
-  trails left out is exact.
+  line. Two trails are in one group exactly when they have the same cause at the same place in the model, and a group
+  holds nothing else. The tally's counts of policies are exact, and so is the total of trails left out.
 
 **Only tested**
 - Reading the model and the table, and turning the formulas into steps, so that one cause is one step. On generated
@@ -184,21 +192,20 @@ once they've been read and any projection has been written out for a term, and i
 - Writing a projection out, including which formulas are results, that the term is one, and what's refused. Generated
   projections are compared with the same models written out by hand, for their values, results, causes, carriers and
   circles. On those, each policy has the same trails alone as in a table of mixed terms, and the `broken at` lines name
-  just the broken periods. That a good term is read as the right number is tried on all 1,201.
+  just the broken periods.
+- That a policy is projected over the right number of periods. Reading the term is tried on all 1,201 good ones.
 - The C routine, including that it clears the flags, and the rest of the flag check: underflows, the other operations,
   and that an honest flag is accepted. These are tried at the edges of the range, with each flag flipped in turn.
 - The values of `floor`, `ceil` and `round`, which come from C. On numbers of every size, and on each side of whole numbers
   and halves, they're whole, in order, of the right sign and the same as in fractions.
-- That the listed cases are the right ones, so that a value is called false just when it is. Every operation, and `if`
-  with every test, is compared with arithmetic in fractions, on all pairs of 23 awkward values and on generated models.
-  That lets off what floats can't show: how a tie should have gone, an error that cancels out, whether an overflow was
-  even, a false value that's far from its true size, and other rounding. The limits above and
-  [NOTES.md](NOTES.md) say what the tracer does with those.
+- That a value is called false just when it is. Every operation, and `if` with every test, is compared with arithmetic in
+  fractions, on all pairs of 23 awkward values and on generated models. The comparison skips what floats can't show: how
+  a tie should have gone, an error that cancels out, whether a number that overflowed was even, a false value that's far
+  from its true size, and other rounding. The limits above and [NOTES.md](NOTES.md) say what the tracer does with those.
 - That the rule on guesses does its job. On generated models, whatever is blamed beside a blank still goes wrong when the
-  blank is filled in six ways. That lets off a value which turns a settled zero's sign, or makes a NaN of it.
-- The words of a trail after its policy, including which carriers get a row and how a long trail is cut, and the words
-  of a heading. The order of the groups, their counts of policies, how the tally and the total left out are printed, and
-  the exit codes.
+  blank is filled in six ways. The test skips a filling that changes the sign of a settled zero, or makes a NaN of it.
+- The words of a heading and of a trail, including its BLAMED row, which carriers get a row and how a long trail is cut.
+  The order of the groups, their counts of policies, how the tally and the total left out are printed, and the exit codes.
 - A contradiction is only tested with a stand-in for C, since the real routine doesn't give any.
 
 **Checked at run time:** every flag that C reports, and that a step's operands come before it. A step that broke that
