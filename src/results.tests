@@ -1,0 +1,114 @@
+// Which formulas are results, in models that read a series at one of its ends.
+import ./helpers { report_on }
+
+test "asking for one period of a series doesn't hide the rest" {
+  formulas = """
+    input age, term, fund
+    project t to term
+    q[t] = min(1, (age + t) / 100)
+    alive[0] = 1
+    alive[t] = alive[t - 1] * (1 - q[t - 1])
+    share[t] = fund / alive[t]
+    opening = share[0]
+    """
+
+  rows = "id,age,term,fund\nP1,98,5,10\nP2,40,3,10\nP3,99,2,20\nP4,99,1,20"
+  expect report_on(formulas, rows) == """
+    Checked 4 policies: 2 broken, 0 more with hidden trouble.
+
+    1.  division by zero in share  2 policies
+
+    == 1. division by zero in share
+    On line 6 of the model, fund / alive[t] is infinite, because an operand is exactly zero.
+
+      P1 (line 2): share[3] = Infinity
+        broken at: t = 3-5
+        inputs: age = 98, term = 5, fund = 10
+        BLAMED  share[3]  fund / alive[t]  10 / 0 = Infinity  divide-by-zero flag
+
+      P3 (line 4): share[2] = Infinity
+        broken at: t = 2
+        inputs: age = 99, term = 2, fund = 20
+        BLAMED  share[2]  fund / alive[t]  20 / 0 = Infinity  divide-by-zero flag
+    """
+}
+
+test "a circle that's read only at an end keeps its results" {
+  formulas = """
+    input rate, term
+    project t to term
+    alive[0] = 100
+    alive[t] = alive[t - 1] - deaths[t - 1]
+    deaths[t] = alive[t] * rate
+    opening = alive[0]
+    """
+
+  rows = "id,rate,term\nP1,0.1,3\nP2,,3"
+  expect report_on(formulas, rows) == """
+    Checked 2 policies: 1 broken, 0 more with hidden trouble.
+
+    1.  bad input in rate  1 policy
+
+    == 1. bad input in rate
+    On line 1 of the model, rate is blank, infinite or not a number in the table.
+
+      P2 (line 3): alive[1] = NaN
+        broken at: t = 1-3
+        inputs: rate = NaN
+        BLAMED   rate       rate                          NaN
+        carrier  deaths[0]  alive[t] * rate               100 * NaN = NaN
+        carrier  alive[1]   alive[t - 1] - deaths[t - 1]  100 - NaN = NaN
+
+      P2 (line 3): deaths[0] = NaN
+        broken at: t = 0-3
+        inputs: rate = NaN
+        BLAMED   rate       rate             NaN
+        carrier  deaths[0]  alive[t] * rate  100 * NaN = NaN
+    """
+}
+
+test "a sum uses a series, and a read of its last period doesn't" {
+  formulas = """
+    input fund, term
+    project t to term
+    draw[t] = fund / (2 - t)
+    closing = draw[term] * 2
+    fee[t] = 6 / (3 - t)
+    total = sum(fee)
+    first = fee[0]
+    """
+
+  rows = "id,fund,term\nP1,10,2\nP2,20,3\nP3,30,1"
+  expect report_on(formulas, rows) == """
+    Checked 3 policies: 2 broken, 0 more with hidden trouble.
+
+    1.  division by zero in draw  2 policies
+    2.  division by zero in fee   1 policy
+
+    == 1. division by zero in draw
+    On line 3 of the model, fund / (2 - t) is infinite, because an operand is exactly zero.
+
+      P1 (line 2): draw[2] = Infinity
+        broken at: t = 2
+        inputs: fund = 10, term = 2
+        BLAMED  draw[2]  fund / (2 - t)  10 / 0 = Infinity  divide-by-zero flag
+
+      P1 (line 2): closing = Infinity
+        inputs: fund = 10, term = 2
+        BLAMED   draw[2]  fund / (2 - t)  10 / 0 = Infinity        divide-by-zero flag
+        carrier  closing  draw[term] * 2  Infinity * 2 = Infinity
+
+      P2 (line 3): draw[2] = Infinity
+        broken at: t = 2
+        inputs: fund = 20, term = 3
+        BLAMED  draw[2]  fund / (2 - t)  20 / 0 = Infinity  divide-by-zero flag
+
+    == 2. division by zero in fee
+    On line 5 of the model, 6 / (3 - t) is infinite, because an operand is exactly zero.
+
+      P2 (line 3): total = Infinity
+        inputs: term = 3
+        BLAMED   fee[3]  6 / (3 - t)  6 / 0 = Infinity          divide-by-zero flag
+        carrier  total   sum(fee)     11 + Infinity = Infinity
+    """
+}
