@@ -54,22 +54,48 @@ fn rule_for(rules: [Rule], name: Str, period: Int?, term: Size) -> Rule? {
   end else own.first_where(rule => rule.index is "t" | "")
 }
 
-// The names that are worked out from this one, in any period.
-fn users(rules: [Rule], name: Str) -> Set<Text> {
-  var found = Set.of([copy name])
-  for _ in rules {
-    for rule in rules {
-      if found.any(used => rule.expression.contains(used)) { found.add(rule.name) }
+// One formula's reading of another. It's a use unless it only reads [0] or [n].
+data Reading { reader: Size, source: Size, is_use: Bool }
+
+// Tries every group of formulas, to find the circles that nothing outside them uses.
+pub fn results_of(rules: [Rule]) -> Set<Text> {
+  names = Set.of(rules.map(rule => rule.name)).keys()
+  var readings = List<Reading>(), results = Set.of([copy "n"])
+  for rule in rules {
+    reader = names.find(rule.name) else panic("each rule's name is listed")
+    for source, name in names {
+      at_ends = rule.expression.count("{name}[0]") + rule.expression.count("{name}[n]")
+      in_all = rule.expression.count(name)
+      if in_all > 0 {
+        readings.push(Reading { reader, source, is_use: in_all > at_ends })
+      }
     }
   }
 
-  found
+  for bits in 1..1 << names.size {
+    group = List<Size>.filled_by(names.size, at => at).filter(at => (bits >> at) % 2 == 1)
+    is_used = readings.any(
+      reading => reading.is_use and group.has(reading.source) and not group.has(reading.reader)
+    )
+    if not is_used and is_circle(group, readings) { results.extend(group.map(at => names[at])) }
+  }
+
+  results
 }
 
-fn is_result(rules: [Rule], name: Str) -> Bool {
-  name == "n"
-    or (rules.any(rule => rule.name == name)
-      and users(rules, name).all(user => users(rules, user).has(name)))
+// Whether each member leads to all the others without leaving the group. One alone always does.
+fn is_circle(group: [Size], readings: [Reading]) -> Bool {
+  inside = readings.filter(reading => group.has(reading.reader) and group.has(reading.source))
+  group.all(start => {
+    var reached: List<Size> = [start]
+    for _ in group {
+      for reading in inside {
+        if reached.has(reading.reader) { reached.push_unique(reading.source) }
+      }
+    }
+
+    reached.size == group.size
+  })
 }
 
 data Value { name: Text, period: Int? }
@@ -150,7 +176,8 @@ test "a projection has the values, results and causes that it would if it were w
     var tracer = Tracer(model.read(samples.projection_text(rules)))
     traced = tracer.trace(inputs)
     (written, run, plain_run) = (traced.model, traced.run, tape.record(plain, inputs))
-    results = last_steps(plain).filter(step => is_result(rules, value_of(plain, step).name))
+    names = results_of(rules)
+    results = last_steps(plain).filter(step => names.has(value_of(plain, step).name))
     expect values(written, run, last_steps(written)) == values(plain, plain_run, last_steps(plain))
     expect values(written, run, written.results) == values(plain, plain_run, results)
 
@@ -211,11 +238,11 @@ test "just the broken periods of a result are named in the report" (seed: u64)
   written = model.read(samples.projection_text(rules))
   policy = Policy { id: "P", line: 2, inputs: random_inputs(edit rng, 5.0) }
   text = report.investigate(written, [policy]).written(written)
-  run = tape.record(plain, policy.inputs)
+  (run, results) = (tape.record(plain, policy.inputs), results_of(rules))
   for step in last_steps(plain) {
     value = value_of(plain, step)
     period = value.period else continue
-    is_broken = is_result(rules, value.name) and not run.entries[step].value.is_finite()
+    is_broken = results.has(value.name) and not run.entries[step].value.is_finite()
     expect listed_as_broken(text, value.name).has(period) == is_broken
   }
 }

@@ -1,3 +1,7 @@
+import random
+import ./by_hand
+import ./samples { Rule }
+
 // The names in the order that they're worked out, and then the results, or else the complaint.
 fn outline(text: Str) -> Text {
   model = read(text) catch e { return "line {e.line}: {e.message}" }
@@ -94,4 +98,16 @@ test "a step has the same site whatever the period or the term" {
 test "a period has a step for each operation, and none for a name or a number inside its formula" {
   model = read("input n\nproject t to n\nx[0] = 1\nx[t] = x[t - 1] / 2 + n")
   expect model.written_out(11).steps.size - model.written_out(1).steps.size == 2 * 10
+}
+
+test "the results are the circles that nothing uses, even where circles overlap" (seed: u64) {
+  var rng = random.new(seed)
+  rules = List.filled_by(6, at => {
+    reads =
+      List.filled_by(1 + rng.below(2), _ => "s{rng.below(6)}[{["t", "t", "0", "n"][rng.below(4)]}]")
+    Rule { name: "s{at}", index: "t", expression: reads.join(" + ") }
+  })
+
+  projection = read(samples.projection_text(rules)).projection else panic("it has a project line")
+  expect Set.of(projection.results) == by_hand.results_of(rules)
 }

@@ -1,5 +1,10 @@
 // Which formulas are results, in models that read a series at one of its ends.
+import random
 import ./helpers { report_on }
+import ./model
+import ./policies { Policy }
+import ./report
+import ./samples { Rule }
 
 test "asking for one period of a series doesn't hide the rest" {
   formulas = """
@@ -111,4 +116,28 @@ test "a sum uses a series, and a read of its last period doesn't" {
         BLAMED   fee[3]  6 / (3 - t)  6 / 0 = Infinity          divide-by-zero flag
         carrier  total   sum(fee)     11 + Infinity = Infinity
     """
+}
+
+// The names of the results, and each cause that a policy is reported under.
+fn results_and_causes(rules: [Rule], term: Size) -> Set<Text> {
+  written = model.read(samples.projection_text(rules))
+  policy = Policy { id: "P", line: 2, inputs: samples.input_values() + [F64(term)] }
+  causes = report.investigate(written, [policy]).groups.map(group => {
+    site = written.sites[group.origin.site]
+    "{group.origin.verdict} in {site.name}, on line {written.line(site)}"
+  })
+
+  projected = written.written_out(term)
+  Set.of(projected.results.map(step => projected.label(step)) + causes)
+}
+
+test "a formula that just reads an end of a series takes away no result and no cause" (seed: u64) {
+  var rng = random.new(seed)
+  (rules, term) = (samples.random_rules(edit rng), rng.below(5))
+  before = results_and_causes(rules, term) catch _ { return }
+  for series in rules.filter(rule => rule.index == "t") {
+    (index, end) = (["", "t"][rng.below(2)], ["0", "n"][rng.below(2)])
+    added = Rule { name: "added", index, expression: "{series.name}[{end}]" }
+    expect before.difference(results_and_causes(rules + [added], term)).keys() == []
+  }
 }
