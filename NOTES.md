@@ -24,6 +24,7 @@
 13. Every broken period of a result is named in a printed trail.
 14. For a finite `x`, `floor`, `round` and `ceil` each give a whole number, and `floor(x) <= round(x) <= ceil(x)`.
 15. Having those three functions changes no report on a model that calls none of them.
+16. Adding a formula that just reads `x[0]` or `x[term]` never takes away a result, or a cause of any policy.
 
 ## Other rules
 - An underflow that breaks nothing isn't reported.
@@ -76,6 +77,8 @@
 - A period is written just as `[0]`, `[term]`, `[t]`, `[t - 1]` or `[t + 1]`, and `sum` takes just a series' name.
 - A value depends on all that its formula reads, in either branch of an `if`. A circle with no series in it is refused
   whatever the terms are.
+- A read of `x[0]` or `x[term]` can close a circle, though it isn't a use. The formulas of a circle that nothing outside it
+  uses are results even if it lies within a larger circle that is used.
 - A period of a series that isn't a result is only traced if a result used it.
 - A term that's a guess, but a whole number from 0 to 1,200, is projected, and the NaN behind it is hidden trouble. Neither
   `t` nor `x[term]` becomes a guess.

@@ -91,7 +91,7 @@ examples/endowment.csv it gives [examples/endowment_report.txt](examples/endowme
   `x[t]`. A `[t]` formula may read `x[t - 1]` if its own series has a `[0]` formula, and `x[t + 1]` if it has a `[term]` one.
 - Anything else is refused, and so is a model in which a value depends on itself for the term of some policy in the table.
 - A series that no other formula uses is a result. So is each formula in a circle that nothing outside it uses, and so is
-  the term.
+  the term. Reading `x[0]` or `x[term]` isn't a use of `x`. Any other read is, including `sum(x)`.
 - Unless its term is a whole number from 0 to 1,200, a policy counts as broken, and only its results that depend on no
   series are traced. If that term is infinite, NaN or a guess, whatever made it so is blamed. Otherwise its last step is
   blamed for a *bad term*.

@@ -20,6 +20,22 @@ On line 22 of the model, reserve[t] / alive[t] is infinite, because an operand i
 == 2. bad input in interest
 On line 2 of the model, interest is blank, infinite or not a number in the table.
 
+  E004 (line 5): assurance[0] = NaN
+    broken at: t = 0-1
+    inputs: interest = NaN
+    BLAMED   interest      interest                                     NaN
+    carrier  v             1 / (1 + interest)                           1 / NaN = NaN
+    carrier  assurance[1]  v * (q[t] * benefit ... * assurance[t + 1])  NaN * 80000 = NaN
+    carrier  assurance[0]  v * (q[t] * benefit ... * assurance[t + 1])  NaN * NaN = NaN
+
+  E004 (line 5): annuity[0] = NaN
+    broken at: t = 0-1
+    inputs: interest = NaN
+    BLAMED   interest    interest                             NaN
+    carrier  v           1 / (1 + interest)                   1 / NaN = NaN
+    carrier  annuity[1]  1 + v * (1 - q[t]) * annuity[t + 1]  1 + NaN = NaN
+    carrier  annuity[0]  1 + v * (1 - q[t]) * annuity[t + 1]  1 + NaN = NaN
+
   E004 (line 5): per_survivor[0] = NaN
     broken at: t = 0-1
     inputs: interest = NaN

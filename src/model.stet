@@ -6,7 +6,7 @@ import graph
 import scan
 import ./arithmetic { Operation }
 import ./definitions { Definition }
-import ./notation { Formula, Index, Notation, Span }
+import ./notation { Formula, Index, Notation, Span, Term }
 
 // An operand is the position of an earlier step.
 pub type Action =
@@ -53,7 +53,7 @@ pub fn read(source: Str) -> Model {
   written = notation.parse(source)
   if written.formulas.is_empty() { fail written.error_at(0, "the model has no formulas") }
   defined = definitions.gather(written).values()
-  needs = dependencies(defined)
+  needs = dependencies(defined, _ => true)
   order = in_order(written, defined, needs)
   series_behind = series_behind_each(defined, needs)
 
@@ -138,14 +138,16 @@ fn sites_of(definition: Definition) -> List<Site> {
   })
 }
 
-// An edge leads from each definition to each definition that it uses, in any period.
-fn dependencies(defined: [Definition]) -> graph.Graph {
+// An edge leads from each definition to each definition that it reads in a way that counts.
+fn dependencies(defined: [Definition], counts: fn(Term) -> Bool) -> graph.Graph {
   var positions = Map<Text, Size>()
   for position, definition in defined { positions[definition.name()] = position }
 
   graph.Graph.of(defined, (edges, definition) => {
     for node in definition.nodes() {
-      if node.term.name_read() is some(name) and positions.get(name) is some(position) {
+      if counts(node.term)
+          and node.term.name_read() is some(name)
+          and positions.get(name) is some(position) {
         edges.add(position)
       }
     }
@@ -173,16 +175,9 @@ fn series_behind_each(defined: [Definition], needs: graph.Graph) -> List<Text?> 
 
 // The term, and each formula or circle that nothing else uses, in the order that they're defined.
 fn result_names(written: Notation, defined: [Definition], needs: graph.Graph) -> List<Text> {
-  circles = needs.strongly_connected_components()
-  var is_needed = List.filled(circles.count, false), results = Set<Text>()
-  for user, circle in circles.labels {
-    for used in needs.successors(user) {
-      if circles.labels[used] != circle { is_needed[circles.labels[used]] = true }
-    }
-  }
-
-  for position, definition in defined {
-    if not is_needed[circles.labels[position]] { results.add(definition.name()) }
+  var results = Set<Text>()
+  for position, is_used in used_elsewhere(defined, needs) {
+    if not is_used { results.add(defined[position].name()) }
   }
 
   if written.project is some(line) { results.add(line.term.text) }
@@ -190,4 +185,26 @@ fn result_names(written: Notation, defined: [Definition], needs: graph.Graph) ->
     name => name.span.start
   )
   Set.of(names.map(name => name.text).filter(name => results.has(name))).keys()
+}
+
+// Marks each definition that another uses, unless it's in a circle that nothing outside it uses.
+// Reading x[0] or x[term] can close a circle, but isn't a use, since it may miss the other periods.
+fn used_elsewhere(defined: [Definition], needs: graph.Graph) -> List<Bool> {
+  uses = dependencies(defined, term => term is not :element(_, :first | :last))
+  var is_used = List.filled(defined.size, false)
+
+  // Taking what's used out of a circle can leave a smaller one, which is judged in its turn.
+  loop {
+    circles = needs.filter_edges((reader, _) => not is_used[reader]).strongly_connected_components()
+    var used_from_outside = List<Int>()
+    for user, circle in circles.labels {
+      for used in uses.successors(user) {
+        if circles.labels[used] != circle { used_from_outside.push(used) }
+      }
+    }
+
+    marks = uses.reached(used_from_outside)
+    if marks == is_used { return is_used }
+    is_used = marks
+  }
 }

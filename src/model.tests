@@ -59,10 +59,10 @@ test projected {
   "x = 1", 3                                        => "n x / n x"
   "x[t] = t", 0                                     => "n x[0] / n x[0]"
   "x[t] = x[t - 1]; x[0] = 1", 2                    => "n x[0] x[1] x[2] / n x[0] x[1] x[2]"
-  "x[t] = x[t + 1]; x[n] = 1; y = x[0]", 2          => "n x[2] x[1] x[0] y / n y"
+  "x[t] = x[t + 1]; x[n] = 1; y = x[0]", 2          => "n x[2] x[1] x[0] y / n x[0] x[1] x[2] y"
   "y[t] = x[t] / s; s = sum(x); x[t] = k; k = 2", 1 => "n k x[0] x[1] s y[0] y[1] / n y[0] y[1]"
   "a[0] = 1; k = a[0]; a[t] = k", 1                 => "n a[0] k a[1] / n a[0] a[1] k"
-  "a[0] = 1; k = a[0]; a[t] = k; r = k", 1          => "n a[0] k a[1] r / n r"
+  "a[0] = 1; k = a[0]; a[t] = k; r = k", 1          => "n a[0] k a[1] r / n a[0] a[1] r"
   "x[n] = 1; x[t] = x[t + 1] + x[n]", 0             => "n x[0] / n x[0]"
 }
 
@@ -98,6 +98,18 @@ test "a step has the same site whatever the period or the term" {
 test "a period has a step for each operation, and none for a name or a number inside its formula" {
   model = read("input n\nproject t to n\nx[0] = 1\nx[t] = x[t - 1] / 2 + n")
   expect model.written_out(11).steps.size - model.written_out(1).steps.size == 2 * 10
+}
+
+// The names of a projection's results. Semicolons separate its formulas.
+fn results_in(formulas: Str) -> Text {
+  model = read("input n\nproject t to n\n{formulas.replace("; ", "\n")}").written_out(0)
+  model.results.map(step => model.site(step).name).join(" ")
+}
+
+test "a circle that's read only at an end keeps its results, even inside one that's used" {
+  expect results_in("a[0] = 1; a[t] = d[t - 1]; d[t] = a[t] * k; k = a[0]; r = k") == "n a d r"
+  expect results_in("a[0] = 1; a[t] = j + k; j = a[0]; k = a[0]; r = k") == "n a j r"
+  expect results_in("a[0] = 1; a[t] = j; j = k; k = a[0]; r = k") == "n a r"
 }
 
 test "the results are the circles that nothing uses, even where circles overlap" (seed: u64) {

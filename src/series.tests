@@ -175,15 +175,15 @@ fn chosen(formulas: Str) -> Text {
 test "a trail that isn't hidden is best, then the nearest, the earliest cause and the earliest result" {
   expect chosen("c[t] = 1 / ((t - 1) * (t - 4)); r[t] = c[t]") == "c[1] > r[1]"
   expect chosen("c[t] = exp(800); r[t] = if(t < 4, 1 / c[t], c[0])") == "c[0] > r[4]"
-  expect chosen("c[t] = exp(800); r[t] = if(t < 4, 1, c[0] + c[n])") == "c[6] > r[6]"
+  expect chosen("c[t] = exp(800); r[t] = if(t < 4, 1, c[0] + c[n])") == "c[0] > c[0], c[6] > r[6]"
   expect chosen("c[t] = exp(800); r[t] = if(t == 2, c[0], if(t == 1, c[n], if(t == 4, c[n], 1)))")
-    == "c[0] > r[2]"
+    == "c[0] > c[0], c[0] > r[2]"
   expect chosen("c[t] = 1 / (t - 3); r[t] = if(abs(t - 3) == 2, sum(c), 1)") == "c[3] > r[1]"
 }
 
 test "no periods lie between a cause and a result unless both are in series" {
   expect chosen("c[t] = exp(t * 300); r = c[n] + sum(c)") == "c[3] > r"
-  expect chosen("c[n] = 1; c[t] = c[t + 1] + exp(800); r = c[0]") == "c[0] > r"
+  expect chosen("c[n] = 1; c[t] = c[t + 1] + exp(800); r = c[0]") == "c[0] > c[0], c[0] > r"
   expect chosen("c = exp(800); r[n] = 1; r[t] = r[t + 1] * c") == "c > r[0]"
 }
 
