@@ -112,6 +112,63 @@ test "a bad term that's a guess is put down to the NaN's source" {
     """
 }
 
+test "a term that's a guess isn't projected, even if it's whole" {
+  formulas = """
+    input k, fee
+    n = min(k, 5)
+    project t to n
+    x[t] = 1 / (3 - t)
+    load = 1 / fee
+    """
+
+  rows = "id,k,fee\nP1,,0\nP2,2,1\nP3,4,1\nP4,inf,1\nP5,3,1"
+  expect report_on(formulas, rows) == """
+    Checked 5 policies: 4 broken, 0 more with hidden trouble.
+
+    1.  division by zero in x     3 policies
+    2.  bad input in k            2 policies
+    3.  division by zero in load  1 policy
+
+    == 1. division by zero in x
+    On line 4 of the model, 1 / (3 - t) is infinite, because an operand is exactly zero.
+
+      P3 (line 4): x[3] = Infinity
+        broken at: t = 3
+        inputs: k = 4
+        BLAMED  x[3]  1 / (3 - t)  1 / 0 = Infinity  divide-by-zero flag
+
+      P4 (line 5): x[3] = Infinity
+        broken at: t = 3
+        inputs: k = Infinity
+        BLAMED  x[3]  1 / (3 - t)  1 / 0 = Infinity  divide-by-zero flag
+
+      P5 (line 6): x[3] = Infinity
+        broken at: t = 3
+        inputs: k = 3
+        BLAMED  x[3]  1 / (3 - t)  1 / 0 = Infinity  divide-by-zero flag
+
+    == 2. bad input in k
+    On line 1 of the model, k is blank, infinite or not a number in the table.
+
+      P1 (line 2): n = 5
+        inputs: k = NaN
+        BLAMED   k  k          NaN
+        carrier  n  min(k, 5)  min(NaN, 5) = 5  hides it
+
+      P4 (line 5): n = 5, which looks innocent
+        inputs: k = Infinity
+        BLAMED   k  k          Infinity
+        carrier  n  min(k, 5)  min(Infinity, 5) = 5  hides it
+
+    == 3. division by zero in load
+    On line 5 of the model, 1 / fee is infinite, because an operand is exactly zero.
+
+      P1 (line 2): load = Infinity
+        inputs: fee = 0
+        BLAMED  load  1 / fee  1 / 0 = Infinity  divide-by-zero flag
+    """
+}
+
 test endings {
   "n = min(a, 10)", ""                   => "n = 10, which looks innocent"
   "n = min(a, 2.5)", "inf"               => "n = 2.5, though this trouble was hidden on the way; n = 2.5"
