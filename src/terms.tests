@@ -1,5 +1,9 @@
+import random
 import ./arithmetic { Arithmetic }
 import ./helpers { FaultyRoots, report_on }
+import ./policies { Policy }
+import ./report
+import ./samples
 
 test as_term {
   0.0                => 0
@@ -190,4 +194,21 @@ test "a bad term takes no blame from another cause, and gives none" {
 test "a contradiction behind a bad term withholds the blame" with Arithmetic = FaultyRoots {} {
   text = report_for("n = sqrt(a) / 2", "49")
   expect text.contains("1 broken") and text.contains("DISPUTED") and not text.contains("BLAMED")
+}
+
+// The tally, the causes and their numbers of trails, where the blank leaves the term at `cap`.
+fn verdicts(rules: [samples.Rule], term: Str, cap: Int) -> Text {
+  written = model.read(samples.projection_text(rules).replace(", n\n", ", cap\nn = {term}\n"))
+  policy = Policy { id: "P", line: 2, inputs: samples.input_values() + [F64(cap)] }
+  found = report.investigate(written, [policy])
+  "{found.tally} {found.groups.map(group => (group.origin, group.cases.size))}"
+}
+
+test "what's blamed doesn't depend on which number was guessed for the term" (seed: u64) {
+  var rng = random.new(seed)
+  rules = samples.random_rules(edit rng)
+  for term in ["min(blank, cap)", "if(blank < 1, -1, cap)", "ceil(max(ln(-1), cap - 0.5))"] {
+    too_long = verdicts(rules, term, 1300) catch _ { return }
+    expect verdicts(rules, term, rng.below(7)) == too_long
+  }
 }

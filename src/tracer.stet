@@ -23,6 +23,13 @@ pub fn Tracer.trace(edit self, inputs: [F64]) -> Traced {
   claim succeeds or @model.projection is not none
   claim if succeeds { is_trace_of(result, @model, inputs) }
 
+  // If the term is a guess, no step that depends on a series is run, so none can be blamed.
+  claim if succeeds and @model.projection is some(projection) {
+    if result.run.entries[projection.term].nans.size > 0 {
+      result.run.entries.size == @model.steps.size
+    }
+  }
+
   run = tape.record(@model, inputs)
   if terms.term_of(@model, run) is some(term) {
     traced = project(@written_out(term), run, inputs)
