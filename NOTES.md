@@ -15,7 +15,8 @@
 5. The flags that I'm shown belong to that one operation, and are never left over from an earlier one.
 6. Policies are grouped together exactly when they share a cause, and grouping loses none of them.
 7. The order in which I write my formulas doesn't change a result.
-8. No policy is put under a cause that only a guess brought about.
+8. No policy is put under a cause that only a guess brought about. The one exception is a cause in a branch that a guess
+   chose, such as the overflow in `if(age < 55, 1, exp(800))` with a blank `age`.
 9. However many trails are left out, each cause of a policy has a trail in its group, and each broken result has a trail
    that shows what broke it.
 10. Moving my formulas doesn't change which trails are printed.
@@ -25,6 +26,7 @@
 14. For a finite `x`, `floor`, `round` and `ceil` each give a whole number, and `floor(x) <= round(x) <= ceil(x)`.
 15. Having those three functions changes no report on a model that calls none of them.
 16. Adding a formula that just reads `x[0]` or `x[term]` never takes away a result, or a cause of any policy.
+17. No policy is projected over a term that's a guess.
 
 ## Other rules
 - An underflow that breaks nothing isn't reported.
@@ -80,10 +82,9 @@
 - A read of `x[0]` or `x[term]` can close a circle, though it isn't a use. The formulas of a circle that nothing outside it
   uses are results even if it lies within a larger circle that is used.
 - A period of a series that isn't a result is only traced if a result used it.
-- A term that's a guess, but a whole number from 0 to 1,200, is projected, and the NaN behind it is hidden trouble. Neither
-  `t` nor `x[term]` becomes a guess.
-- If a bad term is a guess, the trails from the NaNs behind it aren't marked as hidden. Other trouble that's hidden behind a
-  bad term still gets its trail, which doesn't call the term innocent. Each of those trails shows the term in full.
+- A term that's a guess is a bad one, and the trails to it from the NaNs behind it aren't marked as hidden. Other trouble
+  that's hidden behind a bad term still gets its trail, which doesn't call the term innocent. Each of those trails shows the
+  term in full.
 - A bad term does no damage to the formulas that use it, so they're judged as if there were no `project` line.
 - A contradiction behind the term withholds the blame for a bad term too.
 - A sum over a term of 0 is just period 0. Of the additions of one `sum` that go wrong in the same way, the first is the

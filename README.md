@@ -92,9 +92,9 @@ examples/endowment.csv it gives [examples/endowment_report.txt](examples/endowme
 - Anything else is refused, and so is a model in which a value depends on itself for the term of some policy in the table.
 - A series that no other formula uses is a result. So is each formula in a circle that nothing outside it uses, and so is
   the term. Reading `x[0]` or `x[term]` isn't a use of `x`. Any other read is, including `sum(x)`.
-- Unless its term is a whole number from 0 to 1,200, a policy counts as broken, and only its results that depend on no
-  series are traced. If that term is infinite, NaN or a guess, whatever made it so is blamed. Otherwise its last step is
-  blamed for a *bad term*.
+- Unless its term is a whole number from 0 to 1,200 and isn't a guess, a policy counts as broken, and only its results that
+  depend on no series are traced. If that term is infinite, NaN or a guess, whatever made it so is blamed. Otherwise its
+  last step is blamed for a *bad term*.
 
 The same step going wrong in the same way is one cause, whatever the period or the term, and so are the additions of one
 `sum`. A policy gets one blamed trail for each cause and result, with a series as one result. That's one that isn't hidden
@@ -174,8 +174,8 @@ Some words that are used below:
   was hidden by then. A blamed trail is marked as hidden just when its cause neither broke the result nor made it a bad
   term.
 - *Contradictions.* Each one that's found gets a trail, and nothing is blamed for a result that depends on it.
-- *Terms.* A policy is projected just when its term is a whole number from 0 to 1,200. Otherwise it counts as broken, its
-  term is blamed as Projections says, and its other trails stay as they were.
+- *Terms.* A policy is projected just when its term is a whole number from 0 to 1,200 and isn't a guess. Otherwise it
+  counts as broken, its term is blamed as Projections says, and its other trails stay as they were.
 - *Periods.* A projected policy gets one trail for each cause and result that any period calls for, and it's the best by
   the order under Projections. Nothing is blamed that tracing each period alone wouldn't blame. A series that's broken in
   any period keeps a trail that isn't marked as hidden.

@@ -47,5 +47,5 @@ spec fn is_broken(finding: Finding) -> Bool {
   (any step in model.results { step < entries.size and not entries[step].value.is_finite() })
     or (model.projection is some(projection)
       and projection.term < entries.size
-      and not terms.is_good(entries[projection.term].value))
+      and not terms.is_good(entries[projection.term]))
 }

@@ -1,14 +1,17 @@
 // Judges a policy's term, and finds what to blame if it can't be projected over.
 import ./model { Model }
-import ./tape { Tape }
+import ./tape { Entry, Tape }
 import ./trail { Trail }
 
 const max_term = 1200
 
 // The policy's term, if the model is a projection and the term is a good one.
 pub fn term_of(model: Model, tape: Tape) -> Size? {
-  projection = try model.projection
-  as_term(tape.entries[projection.term].value)
+  claim (result is not none)
+    == (model.projection is some(projection) and is_good(tape.entries[projection.term]))
+
+  entry = tape.entries[try model.projection?.term]
+  if entry.is_guess() { none } else { as_term(entry.value) }
 }
 
 // The step that gives the policy's term, if that's a bad one.
@@ -17,10 +20,12 @@ pub fn bad_step(model: Model, tape: Tape) -> Size? {
   if term_of(model, tape) is none { projection.term } else { none }
 }
 
-pub spec fn is_good(term: F64) -> Bool { 0.0 <= term <= 1200.0 and term == term.floor() }
+pub spec fn is_good(term: Entry) -> Bool { is_whole_in_range(term.value) and term.nans.size == 0 }
+
+spec fn is_whole_in_range(term: F64) -> Bool { 0.0 <= term <= 1200.0 and term == term.floor() }
 
 fn as_term(value: F64) -> Size? {
-  claim (result is not none) == is_good(value)
+  claim (result is not none) == is_whole_in_range(value)
 
   if value < 0.0 or value > F64(max_term) or value != value.floor() { return none }
   Size(value.to_int() else panic("it's a small whole number"))

@@ -174,14 +174,16 @@ test "a term that's a guess isn't projected, even if it's whole" {
 }
 
 test endings {
-  "n = min(a, 10)", ""                   => "n = 10, which looks innocent"
+  "n = min(a, 10)", ""                   => "n = 10"
+  "n = min(a, 10)", "inf"                => "n = 10, which looks innocent"
+  "n = if(a < 1, 10, 10)", ""            => "n = 10, which looks innocent"
   "n = min(a, 2.5)", "inf"               => "n = 2.5, though this trouble was hidden on the way; n = 2.5"
   "n = min(a, 2) + min(1 / 0, 0.5)", ""  => "n = 2.5; n = 2.5, though this trouble was hidden on the way"
   "n = min(a, 2.5); r = n", ""           => "n = 2.5; r = 2.5, which looks innocent"
   "n = ceil(a)", "-0.5"                  => ""
   "n = round(a)", "1200.4"               => ""
   "n = round(a)", "1200.5"               => "n = 1201"
-  "n = ceil(min(a, 2.5))", ""            => "n = 3, which looks innocent"
+  "n = ceil(min(a, 2.5))", ""            => "n = 3"
   "n = a; k = 1 / 0; r = k + x[0]", "-1" => "n = -1"
 }
 
