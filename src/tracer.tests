@@ -33,3 +33,28 @@ test "one that a guess excuses has its period too" {
     report_on(formulas, "id,a,n\nP1,,4").lines().filter(line => line.ends_with("overflow flag"))
   expect rows.size == 1 and rows[0].starts_with("    carrier  r[2]  sum(x)")
 }
+
+test "a guarded division is no trouble, even beside a result that's broken" {
+  formulas = """
+    input premium, months
+    due1 = if(months > 1, premium / (months - 1), 0)
+    due2 = if(months > 2, premium / (months - 2), 0)
+    fee1 = due1 * 0.02
+    fee2 = due2 * 0.02
+    load = 100 / premium
+    """
+
+  rows = "id,premium,months\nP1,1000,1\nP2,0,2\nP3,1000,3"
+  expect report_on(formulas, rows) == """
+    Checked 3 policies: 1 broken, 0 more with hidden trouble.
+
+    1.  division by zero in load  1 policy
+
+    == 1. division by zero in load
+    On line 6 of the model, 100 / premium is infinite, because an operand is exactly zero.
+
+      P2 (line 3): load = Infinity
+        inputs: premium = 0
+        BLAMED  load  100 / premium  100 / 0 = Infinity  divide-by-zero flag
+    """
+}
