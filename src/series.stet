@@ -67,6 +67,7 @@ fn best_from_each_step(model: Model, tape: Tape, periods: [Size]) -> List<Trail>
   require every target in periods { target < tape.entries.size }
   proved require are_periods(periods, model)
   proved require every entry in tape.entries { entry.contradiction is none }
+  proved require any target in periods { trail.has_trouble_behind(tape, target) }
 
   claim every found in result { is_due(tape, model.results, found) }
   claim every due: Trail {

@@ -107,8 +107,10 @@ pub fn excused_among(tape: Tape, found: Trail, carriers: [Size]) -> List<Size> {
   excused.filter(step => is_damaged[step])
 }
 
+// It walks the whole tape, so it's only for a result that has something to find.
 fn trace_result(tape: Tape, target: Size) -> List<Trail> {
   require target < tape.entries.size
+  proved require has_trouble_behind(tape, target)
 
   claim misses_nothing(tape, target, result)
   claim every found in result { is_fair(tape, found) }

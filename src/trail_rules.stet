@@ -71,6 +71,14 @@ pub spec fn is_disputed(tape: Tape, target: Size) -> Bool {
   }
 }
 
+// The target depends on an infinity, a NaN or a contradiction.
+pub spec fn has_trouble_behind(tape: Tape, target: Size) -> Bool {
+  any step, entry in tape.entries {
+    depends_on(tape, target, step)
+      and (not entry.value.is_finite() or entry.contradiction is not none)
+  }
+}
+
 spec fn has_trail(trails: [Trail], start: Size, target: Size) -> Bool {
   any found in trails { found.start == start and found.result == target }
 }

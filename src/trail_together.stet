@@ -3,7 +3,8 @@
 part of trail
 
 // Of the trails that lead from each step to the targets, returns the one that ranks lowest. It's
-// for a tape with no contradiction, so all of them are blamed.
+// for a tape with no contradiction, so all of them are blamed. It walks the whole tape, so it's
+// only for targets that have something to find.
 pub fn trace_together<K: Ordered>(
   tape: Tape,
   targets: [Size],
@@ -11,6 +12,7 @@ pub fn trace_together<K: Ordered>(
 ) -> List<Trail> {
   require every target in targets { target < tape.entries.size }
   proved require every entry in tape.entries { entry.contradiction is none }
+  proved require any target in targets { has_trouble_behind(tape, target) }
 
   claim every found in result { is_due(tape, targets, found) }
   claim every due: Trail {
