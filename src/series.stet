@@ -46,6 +46,7 @@ fn candidates(model: Model, tape: Tape) -> List<Trail> {
     any periods in results { periods.has(target) }
   }
 
+  is_troubled = trail.troubled(tape)
   for at, periods in results {
     invariant every due: Trail {
       if is_due(tape, model.results, due)
@@ -55,7 +56,9 @@ fn candidates(model: Model, tape: Tape) -> List<Trail> {
       }
     }
 
-    trails.append(best_from_each_step(model, tape, periods))
+    if periods.any(step => is_troubled[step]) {
+      trails.append(best_from_each_step(model, tape, periods))
+    }
   }
 
   proof trail.due_is_honest(trails, tape, model.results)

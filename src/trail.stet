@@ -36,10 +36,11 @@ pub fn trace_all(tape: Tape, results: [Size]) -> List<Trail> {
     return trails
   }
 
+  is_troubled = troubled(tape)
   for at, target in results {
     invariant every done in results[..at] { misses_nothing(tape, done, trails) }
 
-    trails.append(trace_result(tape, target))
+    if is_troubled[target] { trails.append(trace_result(tape, target)) }
   }
 
   // A contradiction in a branch that wasn't taken spoils no result, but the user should know of it.
@@ -51,6 +52,23 @@ pub fn trace_all(tape: Tape, results: [Size]) -> List<Trail> {
   }
 
   trails
+}
+
+// Marks each step that depends on an infinity, a NaN or a contradiction.
+pub fn troubled(tape: Tape) -> List<Bool> {
+  claim result.size == tape.entries.size
+  claim every step in 0..result.size { result[step] == has_trouble_behind(tape, step) }
+
+  prove every step in 0..tape.entries.size {
+    every target: Size {
+      depends_on(tape, target, step) == leads_to(tape, :operand, step, target)
+    }
+  } by {
+    dependencies_lead_there(tape, step)
+  }
+
+  seeds = tape.entries.map(entry => not entry.value.is_finite() or entry.contradiction is not none)
+  ahead(tape, :operand, seeds, List.filled(seeds.size, true))
 }
 
 // Marks the step and all that it was worked out from.
