@@ -1,3 +1,5 @@
+import ./helpers { report_on }
+
 // The policies for a model whose inputs are a and b, or else the complaint.
 fn listed(text: Str) -> Text {
   policies = read(text, ["a", "b"]) catch e { return e.message }
@@ -21,4 +23,26 @@ test "a table that's empty or ragged is refused" {
   expect read("", []) fails BadTable { .. }
   expect listed("id,a,b\nP1,1,2\nP2,1\n")
     == "a row has a different number of cells than the header, on line 3"
+}
+
+test "an empty line in a table of one column is a policy with a blank" {
+  formulas = """
+    input age
+    r = 1 / age
+    """
+
+  rows = "age\n1\n\n2\n\n"
+  expect report_on(formulas, rows) == """
+    Checked 3 policies: 1 broken, 0 more with hidden trouble.
+
+    1.  bad input in age  1 policy
+
+    == 1. bad input in age
+    On line 1 of the model, age is blank, infinite or not a number in the table.
+
+       (line 3): r = NaN
+        inputs: age = NaN
+        BLAMED   age  age      NaN
+        carrier  r    1 / age  1 / NaN = NaN
+    """
 }
