@@ -46,3 +46,26 @@ test "an empty line in a table of one column is a policy with a blank" {
         carrier  r    1 / age  1 / NaN = NaN
     """
 }
+
+table Cell    | written: Str {
+  empty       | ""
+  quoted      | `""`
+  space       | " "
+  number      | "7"
+  three_lines | "\"\n\n8\""
+}
+
+// Each policy's line and input.
+fn found_in(text: Str) -> List<Text> {
+  read(text, ["a"]).map(policy => "{policy.line} {policy.inputs}") catch e { [e.message] }
+}
+
+test "a column has the same policies alone as beside another, but for empty lines at its end" (
+  cells: List<Cell>,
+) {
+  (start, ending) = (each("", "\u{feff}", "\n\n"), each("\n", "\r\n"))
+  alone = ["a"] + cells.map(cell => cell.written)
+  seen = cells.find_last_where(cell => cell != :empty).map(last => last + 1) else 0
+  beside: List<Text> = ["id,a"] + cells[..seen].map(cell => "P,{cell.written}")
+  expect found_in(start + alone.join(ending)) == found_in(start + beside.join(ending))
+}
