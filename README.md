@@ -69,7 +69,9 @@ projection takes about as long as the same model written out by hand, since near
 - The results are the formulas that no other formula uses. To make a result of another, add `shown = survival`.
 
 The policy table is CSV with a header row. Its first column identifies the policy, and it has a column for each input.
-A cell there holds a number, `inf` or `nan`, and a blank one counts as `nan`.
+A cell there holds a number, `inf` or `nan`, and a blank one counts as `nan`. If the header has just one column, an empty
+line between it and the last line that isn't empty is a policy with a blank cell. All other empty lines are skipped, so
+blanks at the very end of such a table can't be seen, unless they're written as `""`.
 
 ### Projections
 

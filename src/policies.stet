@@ -16,7 +16,17 @@ fn read_rows(text: Str, inputs: [Text]) -> List<Policy> {
   var reader = csv.named_reader(text, ','), columns = List<Size>(), policies = List<Policy>()
   for input in inputs { columns.push(find_column(reader.names, input)) }
 
+  var last_row_number = reader.row_number
   while reader.next() {
+    // The reader skips empty lines, but with just one column, each of them is a blank cell.
+    if reader.names.size == 1 {
+      skipped = reader.row_number - last_row_number - 1
+      for line in reader.line - skipped..reader.line {
+        policies.push(Policy { id: "", line, inputs: inputs.map(_ => F64.nan()) })
+      }
+    }
+
+    last_row_number = reader.row_number
     var values = List<F64>()
     for at, column in columns {
       cell = reader.row[column].trim()
