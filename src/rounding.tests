@@ -177,3 +177,89 @@ test "inputs and formulas may have the functions' names" {
         BLAMED  ceil  fund / round  100.75 / 0 = Infinity  divide-by-zero flag
     """
 }
+
+test "a bad term's row shows the digits that it was rounded for" {
+  formulas = """
+    input d
+    years = ceil(d)
+    project t to years
+    x[t] = t
+    """
+
+  rows = "id,d\nP1,1200.0000001\nP2,1300.123456\nP3,-1.9999999"
+  expect report_on(formulas, rows) == """
+    Checked 3 policies: 3 broken, 0 more with hidden trouble.
+
+    1.  bad term in years  3 policies
+
+    == 1. bad term in years
+    On line 2 of the model, ceil(d) isn't a whole number from 0 to 1,200.
+
+      P1 (line 2): years = 1201
+        inputs: d = 1200.0000001
+        BLAMED  years  ceil(d)  ceil(1200.0000001) = 1201
+
+      P2 (line 3): years = 1301
+        inputs: d = 1300.123456
+        BLAMED  years  ceil(d)  ceil(1300.12) = 1301
+
+      P3 (line 4): years = -1
+        inputs: d = -1.9999999
+        BLAMED  years  ceil(d)  ceil(-1.9999999) = -1
+    """
+}
+
+test "a row is shown in full just when six digits would make its rounding wrong" {
+  formulas = """
+    input age, cap
+    entry = min(age, cap)
+    last = floor(entry)
+    near = round(entry)
+    """
+
+  rows = "id,age,cap\nP1,,64.9999999\nP2,,64.4999999\nP3,,1234564.9"
+  expect report_on(formulas, rows) == """
+    Checked 3 policies: 0 broken, 3 more with hidden trouble.
+
+    1.  bad input in age  3 policies
+
+    == 1. bad input in age
+    On line 1 of the model, age is blank, infinite or not a number in the table.
+
+      P1 (line 2): last = 64, which looks innocent
+        inputs: age = NaN
+        BLAMED   age    age            NaN
+        carrier  entry  min(age, cap)  min(NaN, 65) = 65  hides it
+        carrier  last   floor(entry)   floor(64.9999999) = 64
+
+      P1 (line 2): near = 65, which looks innocent
+        inputs: age = NaN
+        BLAMED   age    age            NaN
+        carrier  entry  min(age, cap)  min(NaN, 65) = 65  hides it
+        carrier  near   round(entry)   round(65) = 65
+
+      P2 (line 3): last = 64, which looks innocent
+        inputs: age = NaN
+        BLAMED   age    age            NaN
+        carrier  entry  min(age, cap)  min(NaN, 64.5) = 64.5  hides it
+        carrier  last   floor(entry)   floor(64.5) = 64
+
+      P2 (line 3): near = 64, which looks innocent
+        inputs: age = NaN
+        BLAMED   age    age            NaN
+        carrier  entry  min(age, cap)  min(NaN, 64.5) = 64.5  hides it
+        carrier  near   round(entry)   round(64.4999999) = 64
+
+      P3 (line 4): last = 1234560, which looks innocent
+        inputs: age = NaN
+        BLAMED   age    age            NaN
+        carrier  entry  min(age, cap)  min(NaN, 1234560) = 1234560  hides it
+        carrier  last   floor(entry)   floor(1234560) = 1234560
+
+      P3 (line 4): near = 1234570, which looks innocent
+        inputs: age = NaN
+        BLAMED   age    age            NaN
+        carrier  entry  min(age, cap)  min(NaN, 1234560) = 1234560  hides it
+        carrier  near   round(entry)   round(1234564.9) = 1234565
+    """
+}
