@@ -1,6 +1,7 @@
 import random
 import ./arithmetic { Arithmetic }
-import ./helpers { FaultyRoots }
+import ./fractions
+import ./helpers { FaultyRoots, report_on }
 import ./model
 import ./samples
 import ./tape
@@ -146,6 +147,32 @@ test "a row shows a NaN just when the numbers that it shows would give one" (see
     value = Arithmetic.perform(operation, operands[0], operands[1]).value
     shown = model.read("r = {spelled(operation, operands[..operation.operand_count])}")
     expect tape.record(shown, []).entries[shown.results[0]].value.is_nan() == value.is_nan()
+  }
+}
+
+// A whole number or a half of any size, or a number that's a little to one side of it.
+fn near_a_jump(edit rng: random.Rng) -> F64 {
+  jump = F64(rng.below(Int(10).pow(1 + rng.below(17)))) / 2.0
+  offset = F64(rng.below(3) - 1) * F64(10).powi(-rng.below(17))
+  (jump + offset) * [1.0, -1.0][rng.below(2)]
+}
+
+fn number_shown(text: Str) -> F64 { text.to_float() else panic("{text} isn't a number") }
+
+test "every floor, ceil and round in a trail is right for the numbers shown" (seed: u64) {
+  var rng = random.new(seed)
+
+  // The row is a carrier's, a guessed term's or one that's blamed for a bad term.
+  (operand, project_line) =
+    each(("min(a, b)", ""), ("min(a, b)", "project t to n"), ("b", "project t to n"))
+  for operation in [Operation.floor, :ceil, :round] {
+    formulas = "input a, b\nx = {operand}\nn = {operation.symbol}(x)\n{project_line}"
+    rows = List.filled_by(8, _ => "P,,{near_a_jump(edit rng)}").join("\n")
+    for line in report_on(formulas, "id,a,b\n{rows}").lines() {
+      [_, "n", _, call, "=", answer] = line.words().list() else continue
+      given = fractions.of(number_shown(call.trim_prefix("{operation.symbol}(").trim_suffix(")")))
+      expect fractions.answer(operation, given, given).is_exactly(number_shown(answer))
+    }
   }
 }
 
