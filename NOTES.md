@@ -1,11 +1,7 @@
 # Notes
 
 ## Open questions
-- **Is a false zero or a false 1 still false once it's rounded?** It's taken to be judged as a test in an `if` would be, so
-  `floor` and `ceil` keep it false and `round` doesn't. With an underflowed `s`, `1 / ceil(s)` and `1 / floor(s)` blame `s`,
-  and `1 / round(s)` blames the division.
-- **Should a trail show every digit of a number that's being rounded?** It shows six, as it does for `abs`. So the floor of
-  2.9999999 is shown as `floor(3) = 2`.
+None.
 
 ## Rules that must always hold
 1. Every result that comes out infinite or not a number gets a trail.
@@ -27,6 +23,7 @@
 15. Having those three functions changes no report on a model that calls none of them.
 16. Adding a formula that just reads `x[0]` or `x[term]` never takes away a result, or a cause of any policy.
 17. No policy is projected over a term that's a guess.
+18. Every `floor`, `ceil` and `round` in a trail is right for the numbers shown.
 
 ## Other rules
 - An underflow that breaks nothing isn't reported.
@@ -69,7 +66,8 @@
 - A trail of more than 30 rows is cut down to its first four, its last three, the first where a value breaks and the last
   that hides one, with a count of those in between. Which carriers those are can change if the formulas are moved.
 - A trail lists the inputs behind its first step in full. Other values are shown to six digits, unless they'd look like 1
-  or are the exponent of a negative base.
+  or are the exponent of a negative base. If a row's `floor`, `ceil` or `round` of its operand as shown wouldn't be its
+  answer as shown, that row gives both numbers in full.
 - A number in the model or the table that would be read as infinity or as a false zero, such as 1e999, is refused.
 - A table with no policies is refused. Ids may repeat, since each trail gives the policy's line too.
 - A formula that's nested about 1,000 deep is refused, so that it can't overflow the stack.

@@ -15,6 +15,10 @@ const max_source_width = 44
 const max_rows = 30
 const carriers_at_each_end = 3
 
+// If there's a `full_working`, it's printed in place of the cell in `working_column`.
+data Row { cells: List<Text>, full_working: Text? = none }
+const working_column = 3
+
 // A heading with the result, a line with the inputs, and a row for each step that's worth showing.
 pub fn describe(model: Model, policy: Policy, tape: Tape, found: Trail) -> Text {
   claim result.starts_with("  {printf.replace_control_chars(policy.id)} (line {policy.line}): ")
@@ -23,8 +27,20 @@ pub fn describe(model: Model, policy: Policy, tape: Tape, found: Trail) -> Text 
   var text = "  {policy_label(policy)}: {ending(model, tape, found)}\n"
   if broken_periods(model, tape, found) is some(periods) { text.add("    broken at: {periods}\n") }
   text.add("    inputs: {inputs_behind(model, tape, found.start)}\n")
-  for line in unicode.format_table(rows, []).lines() { text.add("    {line.trim_end()}\n") }
+  for line in lined_up(rows) { text.add("    {line.trim_end()}\n") }
   text
+}
+
+// A working goes in full only after the columns are set, so that it doesn't move the other rows.
+fn lined_up(rows: [Row]) -> List<Text> {
+  var lines = unicode.format_table(rows.map(line => line.cells), []).lines().map(line => copy line)
+  for at, edit line in lines {
+    if rows[at].full_working is some(full) {
+      line = line.replace(rows[at].cells[working_column], full)
+    }
+  }
+
+  lines
 }
 
 pub fn policy_label(policy: Policy) -> Text {
@@ -42,16 +58,16 @@ fn ending(model: Model, tape: Tape, found: Trail) -> Text {
     ", though this trouble was hidden on the way"
   }
 
-  "{model.label(step)} = {shown(model, tape, found, step)}{note}"
+  "{model.label(step)} = {exact(shown(model, tape, found, step))}{note}"
 }
 
 // A bad term is given in full on its own trails, since six digits could pass it off as whole.
-fn shown(model: Model, tape: Tape, found: Trail, step: Size) -> Text {
+fn shown(model: Model, tape: Tape, found: Trail, step: Size) -> F64 {
   value = tape.entries[step].value
   if found.result == step and terms.bad_step(model, tape) == step {
-    exact(value)
+    value
   } else {
-    rounded(value)
+    to_six_digits(value)
   }
 }
 
@@ -90,7 +106,7 @@ fn inputs_behind(model: Model, tape: Tape, start: Size) -> Text {
   if parts.is_empty() { "none" } else { parts.join(", ") }
 }
 
-fn carrier_rows(model: Model, tape: Tape, found: Trail) -> List<List<Text>> {
+fn carrier_rows(model: Model, tape: Tape, found: Trail) -> List<Row> {
   // The step that's blamed for a bad term is the result itself.
   if found.verdict is :blamed(:bad_term) { return [] }
 
@@ -104,7 +120,7 @@ fn carrier_rows(model: Model, tape: Tape, found: Trail) -> List<List<Text>> {
 
   first_break = steps.find_where(step => breaks(tape, tape.entries[step]))
   last_hiding = steps.find_last_where(step => hides(tape, tape.entries[step]))
-  var rows = List<List<Text>>(), skipped = 0
+  var rows = List<Row>(), skipped = 0
   for at, step in steps {
     is_in_middle = carriers_at_each_end <= at < steps.size - carriers_at_each_end
     if is_in_middle and at != first_break and at != last_hiding {
@@ -112,7 +128,10 @@ fn carrier_rows(model: Model, tape: Tape, found: Trail) -> List<List<Text>> {
       continue
     }
 
-    if skipped > 0 { rows.push(["...", "", skipped.with_noun("more step")]) }
+    if skipped > 0 {
+      rows.push(Row { cells: ["...", "", skipped.with_noun("more step")] })
+    }
+
     skipped = 0
     rows.push(row(model, tape, found, step))
   }
@@ -142,8 +161,9 @@ fn has_broken_operand(tape: Tape, entry: Entry) -> Bool {
   entry.operands.any(operand => not tape.entries[operand].value.is_finite())
 }
 
-fn row(model: Model, tape: Tape, found: Trail, step: Size) -> List<Text> {
+fn row(model: Model, tape: Tape, found: Trail, step: Size) -> Row {
   entry = tape.entries[step]
+  answer = shown(model, tape, found, step)
   working: Text = match model.steps[step].action {
     :apply(operation, operands) =>
       spelled(operation, operands.map(operand => tape.entries[operand].value)) + " = "
@@ -153,13 +173,30 @@ fn row(model: Model, tape: Tape, found: Trail, step: Size) -> List<Text> {
   var notes = Flag.all.filter(flag => flag.is_in(entry.flags)).map(flag => "{flag.label} flag")
   if hides(tape, entry) { notes.push("hides it") }
 
-  [
+  cells: List<Text> = [
     role(model, found, step),
     model.label(step),
     shortened(model.source(model.site(step))),
-    working + shown(model, tape, found, step),
+    working + exact(answer),
     notes.join(", "),
   ]
+
+  Row { cells, full_working: rounding_in_full(model.steps[step].action, tape, entry, answer) }
+}
+
+// A floor, a ceil or a round with all of its digits, if its operand as shown doesn't give `answer`.
+fn rounding_in_full(action: Action, tape: Tape, entry: Entry, answer: F64) -> Text? {
+  :apply(operation, [step]) = action else return none
+  operand = tape.entries[step].value
+  expected = match operation {
+    :floor => to_six_digits(operand).floor()
+    :ceil => to_six_digits(operand).ceil()
+    :round => to_six_digits(operand).round()
+    else => return none
+  }
+
+  if expected == answer { return none }
+  "{operation.symbol}({exact(operand)}) = {exact(entry.value)}"
 }
 
 fn role(model: Model, found: Trail, step: Size) -> Str {
@@ -199,12 +236,14 @@ fn exact(value: F64) -> Text {
   if value.bits() == 1 << 63 { "-0" } else { "{value}" }
 }
 
+fn rounded(value: F64) -> Text { exact(to_six_digits(value)) }
+
 // Six digits, unless that would pass a value off as 1, where the last digits matter most.
-fn rounded(value: F64) -> Text {
-  if value == 0.0 or not value.is_finite() { return exact(value) }
+fn to_six_digits(value: F64) -> F64 {
+  if value == 0.0 or not value.is_finite() { return value }
   (digits, exponent) = value.abs().decimal_digits() else panic("a finite number has digits")
   extra = max("{digits}".size - 6, 0)
   unit = Int(10).pow(extra)
   short = F64.from_decimal((digits + unit / 2) / unit, exponent + extra)
-  exact(if short == 1.0 { value } else { short.copysign(value) })
+  if short == 1.0 { value } else { short.copysign(value) }
 }
