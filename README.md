@@ -85,8 +85,8 @@ blanks at the very end of such a table can't be seen, unless they're written as 
 [examples/endowment.model](examples/endowment.model) has a reserve that runs backward from maturity. On
 examples/endowment.csv it gives [examples/endowment_report.txt](examples/endowment_report.txt).
 
-- The term is an input, or a formula that depends on no series. It isn't rounded unless the model says so, as in
-  `years = ceil(maturity_age - age)`.
+- The term is an input, or a formula that depends on no series. It isn't rounded unless the model says so. For ages with
+  two decimals, write `years = ceil(round((maturity_age - age) * 100) / 100)`, since a plain `ceil` can add a year.
 - `x[t] = ...` defines a *series*, with a value for each period from 0 to the policy's own term. It may have one end
   formula, `x[0]` or `x[term]`, which gives that period instead.
 - Any formula may read `x[0]`, `x[term]` and `sum(x)`, which adds from period 0 upward. A series may also read `t` and
@@ -113,7 +113,8 @@ lists the inputs behind the term too.
 
 ## Limits
 
-- An underflow that breaks nothing isn't reported, since tiny probabilities underflow all the time.
+- An underflow that breaks nothing isn't reported, since tiny probabilities underflow all the time. That's so even if it
+  makes a result wrong: `exp(-746) / exp(-740)` gives 0 in place of 0.00248, and gets an all-clear.
 - A contradiction withholds all blame for that one result of that one policy, even for trouble that has nothing to do
   with it. The policy's other results keep their verdicts.
 - A second cause may show only once the blank is filled in. With a blank `age`, `sqrt(-1 - min(age, 65))` blames only the
@@ -123,17 +124,27 @@ lists the inputs behind the term too.
 - Apart from guesses, damage isn't followed through ordinary numbers, and there's no second run in wider numbers, so blame
   can land too late.
   With an underflowed `s`, each of these blames its last step and doesn't mention `s`: `1 / (if(s > 0, 7, 3) - 3)`,
-  `sqrt(if(s > 0, 1, -1))`, `1 / (1000 - 1000 * (1 - s))` and `1 / (ln(s) - ln(0.9 * s))`. So does
-  `1 / 0 ^ if(s > 0, 0, 1)`, since a false 1 is taken to be close to 1, and `1 / round(if(s > 0, 7, 0))`, since a false
-  zero is taken to be close to zero. A test such as `s * 1e300 > 1e-100` is believed.
+  `sqrt(if(s > 0, 1, -1))`, `sqrt(ceil(s) - 1)`, `1 / (1000 - 1000 * (1 - s))` and `1 / (ln(s) - ln(0.9 * s))`. So does
+  `1 / 0 ^ if(s > 0, 0, 1)`, since a false 1 is taken to be close to 1. So do `1 / round(if(s > 0, 7, 0))` and
+  `1 / round(ceil(s))`, since a false zero is taken to be close to zero. A test such as `s * 1e300 > 1e-100` is believed.
+- A quotient that's rounded to 1 counts as a true 1. With a logistic rate `q = e / (1 + e)` and a huge `e`, `fund / (1 - q)`
+  blames the division and doesn't mention `q`.
 - A tie with a false value is always in doubt, since the tracer doesn't know which way the value is off. So
   `1 / if(s >= 0, 0, 1)` blames `s` and not the division, though the zero is a true one. So does `1 / floor(s)`.
+- A false value can take all the blame for a mistake in the model. `ln(-s)` blames only an underflowed `s`, though no
+  positive `s` would mend it. With both rates at 1e-18, `1 / ((1 + i) - (1 + g))` blames two roundings and not the division.
+- A trail has no row for a step inside a formula that turns an infinity into a NaN. `1 / (exp(800) / exp(801))` goes from
+  the overflow straight to `1 / NaN = NaN`.
 - Rounding works on the float, and not on the decimal that it stands for. `64.01 - 44.01` is 20.000000000000007, so its
-  `ceil` is 21, and a trail's six digits show that as `ceil(20) = 21`. For ages with two decimals,
-  `ceil(round((maturity_age - age) * 100) / 100)` gives 20.
+  `ceil` is 21. Projections gives the safe way to round a term.
+- A term of -0 is projected as 0. So if the term is rounded up, a policy that's less than a period past maturity isn't
+  reported.
 - A `sum` in a series' formula is added up once, unless one of its own additions goes wrong. Then it's added up again for
   each period, which at a term of 1,200 takes about 4 seconds and 700 MB for that policy. Giving it a formula of its own,
   as in `total = sum(x)`, avoids that.
+- One broken policy can take gigabytes, if each period makes a new NaN that many series use. With about 35 series over
+  1,200 periods, such a policy takes 2.9 GB, where a sound one takes 59 MB.
+- If the process that runs C is killed, the program says so, prints no report and exits with 101.
 
 ## How far to trust it
 
@@ -168,7 +179,8 @@ Some words that are used below:
   and in NOTES.md say so, but following a NaN through a power, as in `1.1 ^ age` with a blank `age`, is only tested.
 - *Trails.* A broken result gets a trail, and so does one that looks innocent but depends on a broken step. Each step that
   began the damage behind that break gets its own trail, even if all that it made was a false zero, unless the result
-  depends on a contradiction. Some of those trails may then be left out, as *Periods* and *Repeats* say.
+  depends on a contradiction. Some of those trails may then be left out, as *Periods* and *Repeats* say. A result is only
+  searched for causes if it, or some period of it, depends on a broken step or a contradiction.
 - *Blame* goes to no other step, but for a bad term. A step that's blamed for a broken value had finite operands. A cause
   that's named for a flag is only given if that flag was raised. A `floor`, `ceil` or `round` that raised no flag is blamed
   for nothing but a bad term.
@@ -190,11 +202,12 @@ Some words that are used below:
 
 **Only tested**
 - Reading the model and the table, and turning the formulas into steps, so that one cause is one step. On generated
-  models, shuffling the formulas changes no value, trail or group, nor which trails are printed.
+  models, shuffling the formulas changes no value, trail or group, nor which trails are printed. A generated column has the
+  same policies alone as beside another, but for empty lines at its end.
 - Writing a projection out, including which formulas are results, that the term is one, and what's refused. Generated
   projections are compared with the same models written out by hand, for their values, results, causes, carriers and
   circles. On those, each policy has the same trails alone as in a table of mixed terms, and the `broken at` lines name
-  just the broken periods.
+  just the broken periods. Adding a formula that just reads `x[0]` or `x[term]` takes away no result and no cause.
 - That a policy is projected over the right number of periods. Reading the term is tried on all 1,201 good ones.
 - The C routine, including that it clears the flags, and the rest of the flag check: underflows, the other operations,
   and that an honest flag is accepted. These are tried at the edges of the range, with each flag flipped in turn.
@@ -208,6 +221,9 @@ Some words that are used below:
   blank is filled in six ways. The test skips a filling that changes the sign of a settled zero, or makes a NaN of it.
 - The words of a heading and of a trail, including its BLAMED row, which carriers get a row and how a long trail is cut.
   The order of the groups, their counts of policies, how the tally and the total left out are printed, and the exit codes.
+- That each `floor`, `ceil` and `round` in a trail is right for the numbers shown. Generated rows are read back and compared
+  with fractions.
+- Speed, including that a division by zero in a branch that isn't taken doesn't slow a run.
 - A contradiction is only tested with a stand-in for C, since the real routine doesn't give any.
 
 **Checked at run time:** every flag that C reports, and that a step's operands come before it. A step that broke that

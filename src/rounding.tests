@@ -263,3 +263,14 @@ test "a row is shown in full just when six digits would make its rounding wrong"
         carrier  near   round(entry)   round(1234564.9) = 1234565
     """
 }
+
+test "the way to round a term that README.md suggests adds no year" {
+  formulas = """
+    input age, maturity_age
+    years = ceil(round((maturity_age - age) * 100) / 100)
+    check = sqrt(0 - abs(years - 20))
+    """
+
+  rows = "id,age,maturity_age\nP1,44.01,64.01\nP2,44.02,64.01\nP3,45,64.01"
+  expect report_on(formulas, rows) == "Checked 3 policies, and found no trouble."
+}
