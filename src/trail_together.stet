@@ -38,6 +38,17 @@ pub fn trace_together<K: Ordered>(
       is_hidden: not broken[start].has(at),
     })
 
+    prove every at, target in targets {
+      if harmed[start].has(at) {
+        choices.has(Trail {
+          start,
+          verdict: :blamed(cause),
+          result: target,
+          is_hidden: not broken[start].has(at),
+        })
+      }
+    }
+
     prove every due: Trail {
       if is_due(tape, targets, due) and due.start == start { choices.has(due) }
     }
