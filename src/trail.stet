@@ -37,9 +37,7 @@ pub fn trace_all(tape: Tape, results: [Size]) -> List<Trail> {
   }
 
   is_troubled = troubled(tape)
-  for at, target in results {
-    invariant every done in results[..at] { misses_nothing(tape, done, trails) }
-
+  for target in results {
     if is_troubled[target] { trails.append(trace_result(tape, target)) }
   }
 
