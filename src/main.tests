@@ -17,6 +17,8 @@ fn disk_with_files() -> FakeDisk {
   ])
 
   disk.files["cents.model"] = copy "input a\npaid = round(a, 2)".bytes
+  disk.files["floor.model"] = copy "input age\nwhole = floor()".bytes
+  disk.files["abs.model"] = copy "input age\nsize = abs()".bytes
   disk.files["words.csv"] = copy "id,a\nP1,four".bytes
   disk
 }
@@ -53,6 +55,8 @@ test "a file that can't be used is named, and no report is printed" {
         + "reserve[0] -> fund[1] -> reserve[0]",
     ),
     ("cents.model", "fine.csv", "cents.model:2:8: round takes 1 argument"),
+    ("floor.model", "fine.csv", "floor.model:2:9: floor takes 1 argument"),
+    ("abs.model", "fine.csv", "abs.model:2:12: expected a number, a name or ("),
     ("root.model", "words.csv", "words.csv: line 2: a: \"four\" isn't a number"),
     ("root.model", "absent.csv", "absent.csv: no such file or folder"),
   )

@@ -39,6 +39,45 @@ test "policies that share a cause are reported together" {
     """
 }
 
+test "a rate that's lost in 1 + rate is a different cause from a rate of zero" {
+  formulas = """
+    input interest, fund
+    growth = 1 + interest
+    force = ln(growth)
+    value = fund / force
+    """
+
+  rows = "id,interest,fund\nP1,1e-18,100\nP2,0,100\nP3,0.03,100\nP4,1e-20,50"
+  expect report_on(formulas, rows) == """
+    Checked 4 policies: 3 broken, 0 more with hidden trouble.
+
+    1.  rounding to 1 in growth    2 policies
+    2.  division by zero in value  1 policy
+
+    == 1. rounding to 1 in growth
+    On line 2 of the model, 1 + interest is too close to 1 for a 64-bit float to tell them apart.
+
+      P1 (line 2): value = Infinity
+        inputs: interest = 1e-18
+        BLAMED   growth  1 + interest  1 + 1e-18 = 1
+        carrier  force   ln(growth)    ln(1) = 0
+        carrier  value   fund / force  100 / 0 = Infinity  divide-by-zero flag
+
+      P4 (line 5): value = Infinity
+        inputs: interest = 1e-20
+        BLAMED   growth  1 + interest  1 + 1e-20 = 1
+        carrier  force   ln(growth)    ln(1) = 0
+        carrier  value   fund / force  50 / 0 = Infinity  divide-by-zero flag
+
+    == 2. division by zero in value
+    On line 4 of the model, fund / force is infinite, because an operand is exactly zero.
+
+      P2 (line 3): value = Infinity
+        inputs: interest = 0, fund = 100
+        BLAMED  value  fund / force  100 / 0 = Infinity  divide-by-zero flag
+    """
+}
+
 test "an expression that's written twice in a formula is one cause" {
   expect report_for("r = if(a > 850, 2 * exp(a), 3 * exp(a))", "P1,800\nP2,900")
     .contains("\n\n1.  overflow in r  2 policies\n\n")

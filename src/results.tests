@@ -72,6 +72,41 @@ test "a circle that's read only at an end keeps its results" {
     """
 }
 
+test "a circle keeps its results, though the formula that reads its first period is used" {
+  formulas = """
+    input rate, term
+    project t to term
+    alive[0] = 100
+    alive[t] = alive[t - 1] - deaths[t - 1]
+    deaths[t] = alive[t] * rate / opening
+    opening = alive[0]
+    shown = opening
+    """
+
+  rows = "id,rate,term\nP1,2,2\nP2,,2"
+  expect report_on(formulas, rows) == """
+    Checked 2 policies: 1 broken, 0 more with hidden trouble.
+
+    1.  bad input in rate  1 policy
+
+    == 1. bad input in rate
+    On line 1 of the model, rate is blank, infinite or not a number in the table.
+
+      P2 (line 3): alive[1] = NaN
+        broken at: t = 1-2
+        inputs: rate = NaN
+        BLAMED   rate       rate                          NaN
+        carrier  deaths[0]  alive[t] * rate / opening     NaN / 100 = NaN
+        carrier  alive[1]   alive[t - 1] - deaths[t - 1]  100 - NaN = NaN
+
+      P2 (line 3): deaths[0] = NaN
+        broken at: t = 0-2
+        inputs: rate = NaN
+        BLAMED   rate       rate                       NaN
+        carrier  deaths[0]  alive[t] * rate / opening  NaN / 100 = NaN
+    """
+}
+
 test "a sum uses a series, and a read of its last period doesn't" {
   formulas = """
     input fund, term

@@ -116,6 +116,43 @@ test "a bad term that's a guess is put down to the NaN's source" {
     """
 }
 
+test "a bad term is shown in full on each trail that leads to it, and isn't called innocent" {
+  formulas = """
+    input years, cap
+    term = min(years, cap)
+    project t to term
+    x[t] = t
+    """
+
+  rows = "id,years,cap\nP1,inf,20.0000001\nP2,inf,20"
+  expect report_on(formulas, rows) == """
+    Checked 2 policies: 1 broken, 1 more with hidden trouble.
+
+    1.  bad input in years  2 policies
+    2.  bad term in term    1 policy
+
+    == 1. bad input in years
+    On line 1 of the model, years is blank, infinite or not a number in the table.
+
+      P1 (line 2): term = 20.0000001, though this trouble was hidden on the way
+        inputs: years = Infinity
+        BLAMED   years  years            Infinity
+        carrier  term   min(years, cap)  min(Infinity, 20) = 20.0000001  hides it
+
+      P2 (line 3): term = 20, which looks innocent
+        inputs: years = Infinity
+        BLAMED   years  years            Infinity
+        carrier  term   min(years, cap)  min(Infinity, 20) = 20  hides it
+
+    == 2. bad term in term
+    On line 2 of the model, min(years, cap) isn't a whole number from 0 to 1,200.
+
+      P1 (line 2): term = 20.0000001
+        inputs: years = Infinity, cap = 20.0000001
+        BLAMED  term  min(years, cap)  min(Infinity, 20) = 20.0000001  hides it
+    """
+}
+
 test "a term that's a guess isn't projected, even if it's whole" {
   formulas = """
     input k, fee

@@ -22,6 +22,30 @@ test "an addition that goes wrong there is blamed in a period that used it" {
     """)
 }
 
+test "a sum that overflows for one policy leaves the next policies sound" {
+  formulas = """
+    input size, term
+    project t to term
+    paid[t] = size
+    weight[t] = paid[t] / sum(paid)
+    """
+
+  rows = "id,size,term\nP1,1e308,3\nP2,5,3\nP3,1e308,0"
+  expect report_on(formulas, rows) == """
+    Checked 3 policies: 0 broken, 1 more with hidden trouble.
+
+    1.  overflow in weight  1 policy
+
+    == 1. overflow in weight
+    On line 4 of the model, sum(paid) is too large for a 64-bit float.
+
+      P1 (line 2): weight[0] = 0, which looks innocent
+        inputs: size = 1e+308, term = 3
+        BLAMED  weight[0]  sum(paid)            1e+308 + 1e+308 = Infinity  overflow flag
+        then    weight[0]  paid[t] / sum(paid)  1e+308 / Infinity = 0       hides it
+    """
+}
+
 test "so is one that loses a tiny term, if that breaks something" {
   formulas = "input n\nproject t to n\nx[t] = 1e-30 ^ t\nr[t] = if(t < 2, 1, 1 / ln(sum(x)))"
   expect report_on(formulas, "id,n\nP1,4").contains("BLAMED  r[2]  sum(x)")

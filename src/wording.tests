@@ -87,6 +87,37 @@ test "a trail through hundreds of months is short, and shows where it breaks and
     """
 }
 
+test "a trail through 40 periods is cut down to its ends" {
+  formulas = """
+    input force, term
+    project t to term
+    alive[0] = exp(-force)
+    alive[t] = alive[t - 1] * 0.5
+    last = 10 / alive[term]
+    """
+
+  rows = "id,force,term\nP1,800,40\nP2,1,40"
+  expect report_on(formulas, rows) == """
+    Checked 2 policies: 1 broken, 0 more with hidden trouble.
+
+    1.  underflow in alive  1 policy
+
+    == 1. underflow in alive
+    On line 3 of the model, exp(-force) is too small for a 64-bit float.
+
+      P1 (line 2): last = Infinity
+        inputs: force = 800, term = 40
+        BLAMED   alive[0]   exp(-force)         exp(-800) = 0      underflow flag
+        carrier  alive[1]   alive[t - 1] * 0.5  0 * 0.5 = 0
+        carrier  alive[2]   alive[t - 1] * 0.5  0 * 0.5 = 0
+        carrier  alive[3]   alive[t - 1] * 0.5  0 * 0.5 = 0
+        ...                 35 more steps
+        carrier  alive[39]  alive[t - 1] * 0.5  0 * 0.5 = 0
+        carrier  alive[40]  alive[t - 1] * 0.5  0 * 0.5 = 0
+        carrier  last       10 / alive[term]    10 / 0 = Infinity  divide-by-zero flag
+    """
+}
+
 test "a trail can begin in the table" {
   expect described("r = if(a > -1, 1, b)", F64.nan()) == """
       P1 (line 2): r = 2, which looks innocent
@@ -134,6 +165,31 @@ expect spelled(:power, [-2.0, 0.5]) == "(-2) ^ 0.5"
 expect spelled(:power, [-2.0, 3.0000001]) == "(-2) ^ 3.0000001"
 expect spelled(:negate, [-2.0]) == "-(-2)"
 expect shortened("a".repeat(30) + "b".repeat(30)) == "a".repeat(20) + "..." + "b".repeat(20)
+
+test "a row shows in full the exponent of a negative base, and a base that would look like -1" {
+  formulas = """
+    input base, years
+    growth = base ^ years
+    """
+
+  rows = "id,base,years\nP1,-1.23456789,3.0000001\nP2,-0.9999999999,0.5\nP3,-2,3"
+  expect report_on(formulas, rows) == """
+    Checked 3 policies: 2 broken, 0 more with hidden trouble.
+
+    1.  invalid operation in growth  2 policies
+
+    == 1. invalid operation in growth
+    On line 2 of the model, base ^ years has no answer for these operands.
+
+      P1 (line 2): growth = NaN
+        inputs: base = -1.23456789, years = 3.0000001
+        BLAMED  growth  base ^ years  (-1.23457) ^ 3.0000001 = NaN  invalid flag
+
+      P2 (line 3): growth = NaN
+        inputs: base = -0.9999999999, years = 0.5
+        BLAMED  growth  base ^ years  (-0.9999999999) ^ 0.5 = NaN  invalid flag
+    """
+}
 
 // A small whole number, or one that six digits can't tell from it.
 fn nearly_whole(edit rng: random.Rng) -> F64 {
