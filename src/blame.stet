@@ -20,10 +20,10 @@ pub table Cause    | label: Str          | explanation: Str {
 }
 
 // guesses.stet says what a guess is.
-pub data Operand { value: F64, is_damaged: Bool, is_guess: Bool = false }
+pub data Operand { value: F64, is_damaged: Bool, is_nan_or_guess: Bool = false }
 
 pub fn Operand.is_truly(self, value: F64) -> Bool {
-  @value == value and not @is_damaged and not @is_guess
+  @value == value and not @is_damaged and not @is_nan_or_guess
 }
 
 // The cause that's to blame if no operand passed its damage on.
@@ -110,7 +110,7 @@ pub fn passes_damage(operation: Operation, operands: [Operand], side: Size, valu
 // Whether the damage in an `if`'s test explains its value. `other` is the branch that wasn't taken.
 pub fn test_passes_damage(test: Operand, chosen: Operand, other: Operand) -> Bool {
   // A zero, a 1 or a broken value that a doubtful test chose is followed back through that test.
-  spec may_differ = other.is_damaged or other.is_guess or other.value != chosen.value
+  spec may_differ = other.is_damaged or other.is_nan_or_guess or other.value != chosen.value
   claim if test.is_damaged and may_differ {
     result or (chosen.value.is_finite() and chosen.value != 0.0 and chosen.value.abs() != 1.0)
   }
@@ -126,9 +126,9 @@ pub fn test_passes_damage(test: Operand, chosen: Operand, other: Operand) -> Boo
 // A damaged operand. If the operation has only one, `other` is the same.
 data Suspect { operation: Operation, value: F64, is_left: Bool, other: Operand }
 
-// A guess of zero counts. It masks the suspect's damage until the NaN behind it is mended, and
-// takes the blame meanwhile.
-fn Operand.is_true_zero(self) -> Bool { @value == 0.0 and not @is_damaged }
+// That's a true zero or a guess of zero. A guess masks the suspect's damage until the NaN behind it
+// is mended, and takes the blame meanwhile.
+fn Operand.is_undamaged_zero(self) -> Bool { @value == 0.0 and not @is_damaged }
 
 fn Suspect.explains_break(self, result: F64) -> Bool {
   if not @value.is_finite() { return true }
@@ -153,9 +153,9 @@ fn Suspect.explains_tiny(self, result: F64) -> Bool {
     :add | :subtract => is_tiny(@value) or is_one(@value)
     :ln => is_one(@value)
     :negate | :abs | :sqrt => is_tiny(@value)
-    :multiply => is_tiny(@value) and not @other.is_true_zero()
+    :multiply => is_tiny(@value) and not @other.is_undamaged_zero()
     :divide | :power if @is_left => is_tiny(@value) or not @value.is_finite()
-    :divide | :power => not @value.is_finite() and not @other.is_true_zero()
+    :divide | :power => not @value.is_finite() and not @other.is_undamaged_zero()
     :exp => not @value.is_finite()
     // These ignore a NaN, so nobody knows whether the zero would have been chosen.
     :min | :max => @value == result or @value.is_nan()
@@ -172,7 +172,7 @@ fn Suspect.explains_one(self, result: F64) -> Bool {
     :negate | :abs | :sqrt => is_one(@value)
     :exp => is_tiny(@value)
     // A power is truly 1 if its base is a true 1, or its exponent a true zero.
-    :power if @is_left => is_one(@value) and not @other.is_true_zero()
+    :power if @is_left => is_one(@value) and not @other.is_undamaged_zero()
     // A power of -1 turns on whether the exponent is even, which a false value doesn't show.
     :power if @other.value == -1.0 => true
     :power => is_tiny(@value) and (@other.is_damaged or @other.value != 1.0)

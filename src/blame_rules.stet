@@ -6,7 +6,7 @@ spec data Step { operation: Operation, operand: F64, is_left: Bool, other: Opera
 
 spec fn vanishes(value: F64) -> Bool { value.abs() <= F64.smallest_normal() }
 
-spec fn Step.has_true_zero(self) -> Bool { @other.value == 0.0 and not @other.is_damaged }
+spec fn Step.has_undamaged_zero(self) -> Bool { @other.value == 0.0 and not @other.is_damaged }
 
 // What becomes of the damage, if the operand has any.
 spec fn Step.has_to_pass_damage(self) -> Bool {
@@ -36,7 +36,7 @@ spec fn Step.breaks_on_zero(self) -> Bool {
 spec fn Step.keeps_zero(self) -> Bool {
   vanishes(@operand) and vanishes(@value) and match @operation {
     :add | :subtract | :negate | :abs | :sqrt => true
-    :multiply => not @has_true_zero()
+    :multiply => not @has_undamaged_zero()
     :divide | :power => @is_left
     else => false
   }
@@ -46,7 +46,7 @@ spec fn Step.keeps_zero(self) -> Bool {
 spec fn Step.makes_zero(self) -> Bool {
   @value == 0.0 and match @operation {
     :add | :subtract | :ln => @operand.abs() == 1.0
-    :exp | :divide | :power => not @operand.is_finite() and not @has_true_zero()
+    :exp | :divide | :power => not @operand.is_finite() and not @has_undamaged_zero()
     else => false
   }
 }
@@ -58,7 +58,7 @@ spec fn Step.makes_one(self) -> Bool {
     :exp => @operand == 0.0
     :multiply | :divide => vanishes(@operand) or @operand.abs() == 1.0
     :negate | :abs | :sqrt => @operand.abs() == 1.0
-    :power if @is_left => @operand.abs() == 1.0 and not @has_true_zero()
+    :power if @is_left => @operand.abs() == 1.0 and not @has_undamaged_zero()
     :power => @other.value == -1.0 or (@operand == 0.0 and @other.value != 1.0)
     else => false
   }
@@ -88,7 +88,7 @@ spec fn Step.rounds_the_same(self) -> Bool {
 
 // The value would be the same whatever this operand should have been.
 spec fn Step.is_beyond_doubt(self) -> Bool {
-  @has_true_zero() and match @operation {
+  @has_undamaged_zero() and match @operation {
     :multiply => @value == 0.0
     :divide if @is_left => @operand.is_finite() and not @value.is_finite()
     :divide => @value == 0.0

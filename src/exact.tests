@@ -49,7 +49,7 @@ fn misjudged(lines: [Line], meant: F64) -> List<Text> {
     }
 
     is_guess = gives_guess(line, values, entry.value)
-    if not entry.value.is_nan() and entry.is_guess() != is_guess {
+    if not entry.value.is_nan() and entry.is_nan_or_guess() != is_guess {
       mistakes.push("{line.written()}: it's wrongly taken for a guess, or wrongly not")
     }
 

@@ -2,8 +2,8 @@
 //
 // A guess is a number that stands in for a NaN, as when `min(age, 65)` turns a blank age into 65.
 // It can have any size, and needn't be damaged. Nobody knows what it should have been, so a step
-// that goes wrong on it isn't blamed. Here a NaN counts as a guess too, since all that's needed to
-// make one is an operation that drops it.
+// that goes wrong on it isn't blamed. These rules treat a NaN as they do a guess, since any
+// operation that drops it makes a guess of it.
 import ./arithmetic { Operation }
 import ./blame { Operand }
 
@@ -12,13 +12,16 @@ pub fn passes_guess(operation: Operation, operands: [Operand], side: Size, value
   require side < operands.size
 
   // Only a guess makes a guess. It always does, but for a product, a quotient or a power.
-  claim if result { operands[side].is_guess }
-  claim if operands[side].is_guess and operation is not :multiply | :divide | :power { result }
+  claim if result { operands[side].is_nan_or_guess }
+  claim if operands[side].is_nan_or_guess and operation is not :multiply | :divide | :power {
+    result
+  }
 
   // Those need a true 0 or 1 beside the guess to settle them, unless a power has dropped a NaN.
   spec rival = operands[operands.size - 1 - side]
-  spec is_true = not rival.is_damaged and not rival.is_guess
-  claim if operands[side].is_guess and not (operation == :power and operands[side].value.is_nan()) {
+  spec is_true = not rival.is_damaged and not rival.is_nan_or_guess
+  claim if operands[side].is_nan_or_guess
+      and not (operation == :power and operands[side].value.is_nan()) {
     not result
       == (is_true and match (operation, side) {
         (:multiply, _) | (:divide, 1..) => rival.value == 0.0 and value == 0.0
@@ -28,7 +31,7 @@ pub fn passes_guess(operation: Operation, operands: [Operand], side: Size, value
       })
   }
 
-  if not operands[side].is_guess { return false }
+  if not operands[side].is_nan_or_guess { return false }
   (other, is_left) = (operands[operands.size - 1 - side], side == 0)
   is_settled = match operation {
     :multiply => other.is_truly(0.0) and value == 0.0
@@ -46,17 +49,21 @@ pub fn passes_guess(operation: Operation, operands: [Operand], side: Size, value
 // Whether an `if`'s test makes a guess of its value. `other` is the branch that wasn't taken.
 pub fn test_passes_guess(test: Operand, chosen: Operand, other: Operand) -> Bool {
   claim result
-    == (test.is_guess and (other.is_damaged or other.is_guess or other.value != chosen.value))
+    == (test.is_nan_or_guess
+      and (other.is_damaged or other.is_nan_or_guess or other.value != chosen.value))
 
-  test.is_guess and not other.is_truly(chosen.value)
+  test.is_nan_or_guess and not other.is_truly(chosen.value)
 }
 
 // Whether an operation that went wrong is let off, since it may be fine once the NaN is mended.
 pub fn is_excused(operation: Operation, left: Operand, right: Operand) -> Bool {
   // Any guess is an excuse, unless it was divided by a true zero.
-  spec is_by_true_zero =
-    operation == :divide and right.value == 0.0 and not right.is_damaged and not right.is_guess
-  claim result == ((left.is_guess or right.is_guess) and not is_by_true_zero)
+  spec is_by_true_zero = operation == :divide
+    and right.value == 0.0
+    and not right.is_damaged
+    and not right.is_nan_or_guess
+  claim result == ((left.is_nan_or_guess or right.is_nan_or_guess) and not is_by_true_zero)
 
-  right.is_guess or (left.is_guess and not (operation == :divide and right.is_truly(0.0)))
+  right.is_nan_or_guess
+    or (left.is_nan_or_guess and not (operation == :divide and right.is_truly(0.0)))
 }

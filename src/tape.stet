@@ -125,10 +125,14 @@ fn Tape.given(self, value: F64) -> Entry {
   }
 }
 
-pub fn Entry.is_guess(self) -> Bool { not @nans.is_empty() }
+pub fn Entry.is_nan_or_guess(self) -> Bool { not @nans.is_empty() }
 
 fn Entry.as_operand(self) -> blame.Operand {
-  blame.Operand { value: @value, is_damaged: @health is not :sound, is_guess: @is_guess() }
+  blame.Operand {
+    value: @value,
+    is_damaged: @health is not :sound,
+    is_nan_or_guess: @is_nan_or_guess(),
+  }
 }
 
 fn Tape.copy_of(self, source: Size) -> Entry {

@@ -154,7 +154,7 @@ spec fn as_judged(entry: Entry) -> blame.Operand {
   blame.Operand {
     value: entry.value,
     is_damaged: entry.health is not :sound,
-    is_guess: entry.nans.size > 0,
+    is_nan_or_guess: entry.nans.size > 0,
   }
 }
 

@@ -11,7 +11,7 @@ pub fn term_of(model: Model, tape: Tape) -> Size? {
     == (model.projection is some(projection) and is_good(tape.entries[projection.term]))
 
   entry = tape.entries[try model.projection?.term]
-  if entry.is_guess() { none } else { as_term(entry.value) }
+  if entry.is_nan_or_guess() { none } else { as_term(entry.value) }
 }
 
 // The step that gives the policy's term, if that's a bad one.
@@ -38,7 +38,7 @@ pub fn with_blame(tape: Tape, term: Size, take trails: List<Trail>) -> List<Trai
   entry = tape.entries[term]
   is_withheld = trails.any(found => found.result == term and found.verdict is :withheld(_))
   if is_withheld or not entry.value.is_finite() { return trails }
-  if not entry.is_guess() {
+  if not entry.is_nan_or_guess() {
     return trails + [Trail { start: term, verdict: :blamed(:bad_term), result: term }]
   }
 

@@ -154,7 +154,7 @@ fn hides(tape: Tape, entry: Entry) -> Bool {
 fn is_doubtful_test(action: Action, entry: Entry) -> Bool {
   action is :apply(operation, _)
     and operation.form == :comparison
-    and (entry.health is :carried(_) or entry.is_guess())
+    and (entry.health is :carried(_) or entry.is_nan_or_guess())
 }
 
 fn has_broken_operand(tape: Tape, entry: Entry) -> Bool {
