@@ -44,7 +44,7 @@ pub fn gather(written: Notation) -> Map<Text, Definition> {
 
   for formula in written.formulas {
     for node in formula.nodes {
-      if node.term.name_read() is some(name) and not defined.has(name) {
+      if node.expression.name_read() is some(name) and not defined.has(name) {
         fail written.error_at(node.span.start, "{name} is neither an input nor a formula")
       }
 
@@ -86,12 +86,12 @@ fn misuse(
   node: Node,
 ) -> Text? {
   line = try written.project
-  if node.term is :element(name, _) | :sum(name) and not is_series(definitions, name) {
+  if node.expression is :element(name, _) | :sum(name) and not is_series(definitions, name) {
     return "{name} isn't a series"
   }
 
   own_end = definitions[reader.name.text].end?.index
-  reason = try match node.term {
+  reason = try match node.expression {
     :name(name) if is_series(definitions, name) => return "{name} is a series, so it needs a period"
     :period => obstacle(line, reader.index, own_end, :current)
     :element(_, index) => obstacle(line, reader.index, own_end, index)

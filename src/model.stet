@@ -6,7 +6,7 @@ import graph
 import scan
 import ./arithmetic { Operation }
 import ./definitions { Definition }
-import ./notation { Formula, Index, Notation, Span, Term }
+import ./notation { Formula, Index, Notation, Span, Expression }
 
 // An operand is the position of an earlier step.
 pub type Action =
@@ -31,15 +31,14 @@ pub type Model {
   // The last step of each result that has its steps. A series has one for each period, in order.
   pub readonly results: List<Size>,
   pub readonly projection: Projection?,
-  // The term that a projection has been written out for, if it has been.
+  // The term that a projection has been written out for, if it has been. It's the last period.
   pub readonly term: Size? = none,
   text: Text,
 }
 
 pub type Projection {
-  // The period's name, and the step that gives the term.
-  pub readonly period: Text,
-  pub readonly term: Size,
+  pub readonly period_name: Text,
+  pub readonly term_step: Size,
   // The series and all that depends on one. The rest already has its steps, which end at `values`.
   templates: List<Template>,
   values: Values,
@@ -86,10 +85,10 @@ pub fn read(source: Str) -> Model {
       )
     }
 
-    term = writer.last_step(line.term.text, 0)
+    term_step = writer.last_step(line.term.text, 0)
     projection = Projection {
-      period: line.period.text,
-      term,
+      period_name: line.period.text,
+      term_step,
       templates,
       values: writer.values,
       results,
@@ -139,14 +138,14 @@ fn sites_of(definition: Definition) -> List<Site> {
 }
 
 // An edge leads from each definition to each definition that it reads in a way that counts.
-fn dependencies(defined: [Definition], counts: fn(Term) -> Bool) -> graph.Graph {
+fn dependencies(defined: [Definition], counts: fn(Expression) -> Bool) -> graph.Graph {
   var positions = Map<Text, Size>()
   for position, definition in defined { positions[definition.name()] = position }
 
   graph.Graph.of(defined, (edges, definition) => {
     for node in definition.nodes() {
-      if counts(node.term)
-          and node.term.name_read() is some(name)
+      if counts(node.expression)
+          and node.expression.name_read() is some(name)
           and positions.get(name) is some(position) {
         edges.add(position)
       }
@@ -190,7 +189,7 @@ fn result_names(written: Notation, defined: [Definition], needs: graph.Graph) ->
 // Marks each definition that another uses, unless it's in a circle that nothing outside it uses.
 // Reading x[0] or x[term] can close a circle, but isn't a use, since it may miss the other periods.
 fn used_elsewhere(defined: [Definition], needs: graph.Graph) -> List<Bool> {
-  uses = dependencies(defined, term => term is not :element(_, :first | :last))
+  uses = dependencies(defined, expression => expression is not :element(_, :first | :last))
   var is_used = List.filled(defined.size, false)
 
   // Taking what's used out of a circle can leave a smaller one, which is judged in its turn.

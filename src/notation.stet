@@ -7,7 +7,7 @@ import ./numbers
 pub type Index = first | last | current | previous | next
 
 // An operand is the position of an earlier node in the same formula.
-pub type Term =
+pub type Expression =
   | number(F64)
   | name(Text)
   | period
@@ -16,15 +16,15 @@ pub type Term =
   | apply(Operation, operands: List<Size>)
   | choose(condition: Size, if_true: Size, if_false: Size)
 
-// The input or the formula that a term reads.
-pub fn Term.name_read(self) -> Str? {
+// The input or the formula that an expression reads by name.
+pub fn Expression.name_read(self) -> Str? {
   if self is :name(name) | :element(name, _) | :sum(name) { name } else { none }
 }
 
 // Byte offsets in a Notation's text.
 pub data Span { start: Size, end: Size }
 
-pub data Node { term: Term, span: Span }
+pub data Node { expression: Expression, span: Span }
 pub data Name { text: Text, span: Span }
 
 // The last node gives the formula's value. It has an index if it's one of a series' formulas.
@@ -91,7 +91,8 @@ type Parser {
   input: Scanner,
   project: ProjectLine?,
   nodes: List<Node> = [],
-  // The position of each of those nodes, by its term in print, since a float can't be in a key.
+  // The position of each of those nodes, by its expression in print, since a float can't be in a
+  // key.
   positions: Map<Text, Size> = Map(),
 }
 
@@ -117,7 +118,7 @@ fn Parser.formula(edit self) -> Formula {
   name = @name()
   index: Index? = if @input.eat_token("[") { @index(name, [:current, :first, :last]) } else { none }
   @input.expect_token("=")
-  _ = @sum() catch TooDeep(_) { fail @input.error("the formula is nested too deeply") }
+  _ = @expression() catch TooDeep(_) { fail @input.error("the formula is nested too deeply") }
   @positions.clear()
   Formula { name, index, nodes: replace(edit @nodes, []) }
 }
@@ -157,7 +158,8 @@ pub fn ProjectLine.spelling(self, index: Index) -> Text {
   }
 }
 
-fn Parser.sum(edit self) -> Size {
+// Parses products that are joined by + and -.
+fn Parser.expression(edit self) -> Size {
   start = @next_token_start()
   var left = @product()
   while @eat_operator([:add, :subtract]) is some(operation) {
@@ -198,12 +200,12 @@ fn Parser.factor(edit self) -> Size {
 fn Parser.atom(edit self) -> Size {
   start = @next_token_start()
   if @input.eat("(") {
-    inner = @sum()
+    inner = @expression()
     @input.expect_token(")")
     return inner
   }
 
-  term: Term = match @input.peek() {
+  expression: Expression = match @input.peek() {
     some('0'..='9' | '.') => :number(@number())
     some('a'..='z' | 'A'..='Z' | '_') => {
       name = @name()
@@ -222,7 +224,7 @@ fn Parser.atom(edit self) -> Size {
     else => fail @input.error("expected a number, a name or (")
   }
 
-  @add_node(term, start)
+  @add_node(expression, start)
 }
 
 fn Parser.number(edit self) -> F64 {
@@ -236,18 +238,18 @@ fn Parser.number(edit self) -> F64 {
 }
 
 // Parses what follows "if(".
-fn Parser.choice(edit self) -> Term {
+fn Parser.choice(edit self) -> Expression {
   start = @next_token_start()
-  left = @sum()
+  left = @expression()
   comparison = @eat_operator(Operation.all.filter(operation => operation.form == :comparison))
     else fail @input.error("expected a comparison, such as > or ==")
-  right = @sum()
+  right = @expression()
   condition = @add_node(:apply(comparison, [left, right]), start)
 
   @input.expect_token(",")
-  if_true = @sum()
+  if_true = @expression()
   @input.expect_token(",")
-  if_false = @sum()
+  if_false = @expression()
   @input.expect_token(")")
   :choose(condition, if_true, if_false)
 }
@@ -267,7 +269,7 @@ fn Parser.summed_series(edit self) -> Text {
 }
 
 // Parses what follows a function's name and "(".
-fn Parser.call(edit self, name: Name) -> Term {
+fn Parser.call(edit self, name: Name) -> Expression {
   functions = Operation.all.filter(operation => operation.form == :function)
   function = functions.first_where(operation => operation.symbol == name.text) else {
     known = functions.map(operation => operation.symbol).join(", ")
@@ -281,8 +283,8 @@ fn Parser.call(edit self, name: Name) -> Term {
   // Empty brackets are a wrong count for these three, and a missing expression for the others.
   var operands = List<Size>()
   if function is not :floor | :ceil | :round or not @input.eat_token(")") {
-    operands.push(@sum())
-    while @input.eat_token(",") { operands.push(@sum()) }
+    operands.push(@expression())
+    while @input.eat_token(",") { operands.push(@expression()) }
     @input.expect_token(")")
   }
 
@@ -304,11 +306,11 @@ fn Parser.eat_operator(edit self, choices: [Operation]) -> Operation? {
 }
 
 // What a formula says twice gets one node, so that any trouble there has one cause.
-fn Parser.add_node(edit self, take term: Term, start: Size) -> Size {
-  key = "{term}"
+fn Parser.add_node(edit self, take expression: Expression, start: Size) -> Size {
+  key = "{expression}"
   if @positions.get(key) is some(position) { return position }
   @positions[key] = @nodes.size
-  @nodes.push(Node { term, span: Span { start, end: @last_token_end() } })
+  @nodes.push(Node { expression, span: Span { start, end: @last_token_end() } })
   @nodes.size - 1
 }
 

@@ -1,5 +1,5 @@
 fn bracketed(nodes: [Node], at: Size) -> Text {
-  (head, operands): (Text, List<Size>) = match nodes[at].term {
+  (head, operands): (Text, List<Size>) = match nodes[at].expression {
     :number(value) => return "{value}"
     :name(name) => return name
     :period => return "period"

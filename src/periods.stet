@@ -87,8 +87,8 @@ fn Grid.dependencies(self) -> graph.Graph {
       for period in 0..=@term { edges.add(@cell(@column(cell), period)) }
     } else if @formula(cell) is some(formula) {
       for node in formula.nodes {
-        column = @columns.get(node.term.name_read() else continue) else continue
-        period: Size? = if node.term is :element(_, index) {
+        column = @columns.get(node.expression.name_read() else continue) else continue
+        period: Size? = if node.expression is :element(_, index) {
           period_at(index, @period(cell), @term)
         } else {
           none

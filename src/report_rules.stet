@@ -46,6 +46,6 @@ spec fn is_broken(finding: Finding) -> Bool {
   (model, entries) = (finding.traced.model, finding.traced.run.entries)
   (any step in model.results { step < entries.size and not entries[step].value.is_finite() })
     or (model.projection is some(projection)
-      and projection.term < entries.size
-      and not terms.is_good(entries[projection.term]))
+      and projection.term_step < entries.size
+      and not terms.is_good(entries[projection.term_step]))
 }

@@ -97,23 +97,23 @@ pub fn model_text(lines: [Line]) -> Text {
 pub fn tangled_model(edit rng: random.Rng) -> Text {
   lines = random_lines(edit rng, 8)
   var text = model_text(lines)
-  var terms: List<Text> = ["1 / zero", "exp(large)", "ln(-2)", "1 / above_zero", "blank"]
-  terms.append(lines.last_items(8).map(line => line.name))
-  text.add("\ntotal = {random_sum(edit rng, terms, 6)}")
+  var addends: List<Text> = ["1 / zero", "exp(large)", "ln(-2)", "1 / above_zero", "blank"]
+  addends.append(lines.last_items(8).map(line => line.name))
+  text.add("\ntotal = {random_sum(edit rng, addends, 6)}")
 
-  terms.append(List.filled(terms.size, "total") + ["sqrt(49)"])
+  addends.append(List.filled(addends.size, "total") + ["sqrt(49)"])
   for name in ["r9", "r10", "r", "_r", "Z"] {
-    text.add("\n{name} = {random_sum(edit rng, terms, 3)}")
+    text.add("\n{name} = {random_sum(edit rng, addends, 3)}")
   }
 
   text
 }
 
-fn random_sum(edit rng: random.Rng, terms: [Text], count: Size) -> Text {
+fn random_sum(edit rng: random.Rng, addends: [Text], count: Size) -> Text {
   var parts = List<Text>()
   for _ in 0..count {
-    term = terms[rng.below(terms.size)]
-    parts.push(if rng.below(3) == 0 { "min({term}, 5)" } else { term })
+    addend = addends[rng.below(addends.size)]
+    parts.push(if rng.below(3) == 0 { "min({addend}, 5)" } else { addend })
   }
 
   parts.join(" + ")

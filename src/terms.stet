@@ -8,16 +8,16 @@ const max_term = 1200
 // The policy's term, if the model is a projection and the term is a good one.
 pub fn term_of(model: Model, tape: Tape) -> Size? {
   claim (result is not none)
-    == (model.projection is some(projection) and is_good(tape.entries[projection.term]))
+    == (model.projection is some(projection) and is_good(tape.entries[projection.term_step]))
 
-  entry = tape.entries[try model.projection?.term]
+  entry = tape.entries[try model.projection?.term_step]
   if entry.is_nan_or_guess() { none } else { as_term(entry.value) }
 }
 
 // The step that gives the policy's term, if that's a bad one.
 pub fn bad_step(model: Model, tape: Tape) -> Size? {
   projection = try model.projection
-  if term_of(model, tape) is none { projection.term } else { none }
+  if term_of(model, tape) is none { projection.term_step } else { none }
 }
 
 pub spec fn is_good(term: Entry) -> Bool { is_whole_in_range(term.value) and term.nans.size == 0 }
@@ -32,20 +32,20 @@ fn as_term(value: F64) -> Size? {
 }
 
 // Takes the trails that the policy would have anyway, and sees that one shows what broke its term.
-pub fn with_blame(tape: Tape, term: Size, take trails: List<Trail>) -> List<Trail> {
-  claim is_amended(result, old trails, tape, term)
+pub fn with_blame(tape: Tape, term_step: Size, take trails: List<Trail>) -> List<Trail> {
+  claim is_amended(result, old trails, tape, term_step)
 
-  entry = tape.entries[term]
-  is_withheld = trails.any(found => found.result == term and found.verdict is :withheld(_))
+  entry = tape.entries[term_step]
+  is_withheld = trails.any(found => found.result == term_step and found.verdict is :withheld(_))
   if is_withheld or not entry.value.is_finite() { return trails }
   if not entry.is_nan_or_guess() {
-    return trails + [Trail { start: term, verdict: :blamed(:bad_term), result: term }]
+    return trails + [Trail { start: term_step, verdict: :blamed(:bad_term), result: term_step }]
   }
 
   // The NaNs behind a guess have trails already, but their trouble is no longer hidden.
   is_source = trail.damaging(tape, entry.nans)
   trails.map(found => {
-    if found.result == term and is_source[found.start] {
+    if found.result == term_step and is_source[found.start] {
       Trail { ..found, is_hidden: false }
     } else {
       found
@@ -55,17 +55,17 @@ pub fn with_blame(tape: Tape, term: Size, take trails: List<Trail>) -> List<Trai
 
 // A bad term that's finite gets one more trail, or if it's a guess, those from its NaNs are no
 // longer hidden. Nothing else changes.
-pub spec fn is_amended(trails: [Trail], usual: [Trail], tape: Tape, term: Size) -> Bool {
-  if term >= tape.entries.size { return false }
-  entry = tape.entries[term]
+pub spec fn is_amended(trails: [Trail], usual: [Trail], tape: Tape, term_step: Size) -> Bool {
+  if term_step >= tape.entries.size { return false }
+  entry = tape.entries[term_step]
   if not entry.value.is_finite()
-      or any found in usual { found.result == term and found.verdict is :withheld(_) } {
+      or any found in usual { found.result == term_step and found.verdict is :withheld(_) } {
     trails == usual
   } else if entry.nans.size == 0 {
-    trails == usual + [Trail { start: term, verdict: :blamed(:bad_term), result: term }]
+    trails == usual + [Trail { start: term_step, verdict: :blamed(:bad_term), result: term_step }]
   } else {
     trails.size == usual.size and every at, found in usual {
-      is_source = found.result == term and trail.damages_one_of(tape, found.start, entry.nans)
+      is_source = found.result == term_step and trail.damages_one_of(tape, found.start, entry.nans)
       trails[at] == Trail { ..found, is_hidden: found.is_hidden and not is_source }
     }
   }
@@ -76,17 +76,17 @@ pub proof fn bad_term_is_shown(
   trails: [Trail],
   usual: [Trail],
   tape: Tape,
-  term: Size,
+  term_step: Size,
   results: [Size],
 ) {
   require trail.is_account_of(usual, tape, results),
-    is_amended(trails, usual, tape, term),
-    results.has(term)
-  claim any found in trails { found.result == term and not found.is_hidden }
+    is_amended(trails, usual, tape, term_step),
+    results.has(term_step)
+  claim any found in trails { found.result == term_step and not found.is_hidden }
 
   trail.account_has_all_due(usual, tape, results)
 
   // A term that's broken or a guess had a trail already. Any other is given one.
-  trail.broken_result_is_due(tape, results, term)
-  trail.guess_is_due(tape, results, term)
+  trail.broken_result_is_due(tape, results, term_step)
+  trail.guess_is_due(tape, results, term_step)
 }

@@ -25,7 +25,7 @@ pub fn Tracer.trace(edit self, inputs: [F64]) -> Traced {
 
   // If the term is a guess, no step that depends on a series is run, so none can be blamed.
   claim if succeeds and @model.projection is some(projection) {
-    if result.run.entries[projection.term].nans.size > 0 {
+    if result.run.entries[projection.term_step].nans.size > 0 {
       result.run.entries.size == @model.steps.size
     }
   }
@@ -93,7 +93,10 @@ pub spec fn is_trace_of(traced: Traced, model: Model, inputs: [F64]) -> Bool {
   opaque
 
   (run, results) = (traced.run, model.results)
-  if model.projection is some(projection) and projection.term >= run.entries.size { return false }
+  if model.projection is some(projection) and projection.term_step >= run.entries.size {
+    return false
+  }
+
   if terms.term_of(model, run) is some(term) {
     return traced.model.continues(model)
       and traced.model.term == term
@@ -105,7 +108,7 @@ pub spec fn is_trace_of(traced: Traced, model: Model, inputs: [F64]) -> Bool {
     and if model.projection is some(projection) {
       any usual: List<Trail> {
         trail.is_account_of(usual, run, results)
-          and terms.is_amended(traced.trails, usual, run, projection.term)
+          and terms.is_amended(traced.trails, usual, run, projection.term_step)
       }
     } else {
       trail.is_account_of(traced.trails, run, results)

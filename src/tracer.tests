@@ -7,7 +7,7 @@ const weights = """
   weight[t] = if(t < 2, 1, x[t] / sum(x))
   """
 
-test "a sum in a series isn't added up again for each period, though it loses a tiny term" {
+test "a sum in a series isn't added up again for each period, though it loses a tiny addend" {
   var tracer = Tracer(model.read(weights))
   expect tracer.trace([each(2.0, 1e-30, F64.nan()), 100.0]).run.entries.size < 20 * 100
 }
@@ -46,7 +46,7 @@ test "a sum that overflows for one policy leaves the next policies sound" {
     """
 }
 
-test "so is one that loses a tiny term, if that breaks something" {
+test "so is one that loses a tiny addend, if that breaks something" {
   formulas = "input n\nproject t to n\nx[t] = 1e-30 ^ t\nr[t] = if(t < 2, 1, 1 / ln(sum(x)))"
   expect report_on(formulas, "id,n\nP1,4").contains("BLAMED  r[2]  sum(x)")
 }

@@ -86,14 +86,14 @@ fn broken_periods(model: Model, tape: Tape, found: Trail) -> Text? {
 
   if runs.is_empty() { return none }
   parts = runs.map(((first, last)) => if first == last { "{first}" } else { "{first}-{last}" })
-  "{projection.period} = {parts.join(", ")}"
+  "{projection.period_name} = {parts.join(", ")}"
 }
 
 // A step in a series has the term behind it too, since its period might not have come otherwise.
 fn inputs_behind(model: Model, tape: Tape, start: Size) -> Text {
   var is_used = trail.used_by(tape, start)
   if model.projection is some(projection) and model.steps[start].period is not none {
-    for step, is_behind_term in trail.used_by(tape, projection.term) {
+    for step, is_behind_term in trail.used_by(tape, projection.term_step) {
       if is_behind_term { is_used[step] = true }
     }
   }

@@ -25,7 +25,7 @@ fn Writer.add_formula(edit self, formula: Formula, first_site: Size, period: Siz
   var positions = List<Size>()
   for at, node in formula.nodes {
     site = first_site + at
-    action: Action = match node.term {
+    action: Action = match node.expression {
       :number(value) => :number(value)
       :period => :number(F64(period else panic("only a series reads the period")))
       :name(name) => :refer(@last_step(name, 0))
@@ -40,7 +40,7 @@ fn Writer.add_formula(edit self, formula: Formula, first_site: Size, period: Siz
     is_inside_series = period is not none and at < formula.nodes.size - 1
     positions.push(match action {
       :refer(step) if is_inside_series => step
-      :number(_) if is_inside_series and node.term is :number(_) => @add_once(action, site)
+      :number(_) if is_inside_series and node.expression is :number(_) => @add_once(action, site)
       else => @add(action, site, period)
     })
   }
