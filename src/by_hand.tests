@@ -7,7 +7,7 @@ import ./model { Model }
 import ./policies { Policy }
 import ./report
 import ./samples { Rule }
-import ./series
+import ./best_trails
 import ./tape { Tape }
 import ./tracer { Tracer }
 import ./trail { Trail }
@@ -279,7 +279,7 @@ test "most generated projections can be run, and have trouble in several periods
     }
 
     run = tape.record(written, random_inputs(edit rng, 4.0))
-    if series.trace_all(written, run).size < trail.trace_all(run, written.results).size {
+    if best_trails.choose(written, run).size < trail.trace_all(run, written.results).size {
       with_repeats += 1
     }
   }

@@ -1,6 +1,6 @@
 // Puts a model's formulas in dependency order, as one list of steps that every policy goes through.
 // What depends on a series gets its steps later, once a policy's term is known.
-part periods, writer
+part projection, writer
 
 import graph
 import scan

@@ -1,6 +1,6 @@
 // Runs one policy at a time, over its own term if the model is a projection, and finds its trails.
 import ./model { Model }
-import ./series
+import ./best_trails
 import ./tape { Tape }
 import ./terms
 import ./trail { Trail }
@@ -67,7 +67,7 @@ fn project(take written: Frozen<Model>, start: Tape, inputs: [F64]) -> Traced {
   claim is_projected(result, inputs)
 
   run = tape.resume(start, written, inputs)
-  Traced { trails: series.trace_all(written, run), model: written, run }
+  Traced { trails: best_trails.choose(written, run), model: written, run }
 }
 
 // The sites of the sums whose shared additions could get a row in a trail. A row has to name the
@@ -119,6 +119,6 @@ spec fn is_projected(traced: Traced, inputs: [F64]) -> Bool {
   opaque
 
   tape.is_run_of(traced.run, traced.model, inputs)
-    and series.is_choice_for(traced.trails, traced.model, traced.run)
-    and series.shows_each_break(traced.trails, traced.model, traced.run)
+    and best_trails.is_choice_for(traced.trails, traced.model, traced.run)
+    and best_trails.shows_each_break(traced.trails, traced.model, traced.run)
 }

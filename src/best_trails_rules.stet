@@ -1,5 +1,5 @@
-// The terms in which series.stet states its claims.
-part of series
+// The terms in which best_trails.stet states its claims.
+part of best_trails
 
 // Each cause and result that some period calls for has one trail, and none of theirs is better.
 pub spec fn is_choice_for(trails: [Trail], model: Model, tape: Tape) -> Bool {

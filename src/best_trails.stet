@@ -1,5 +1,5 @@
 // Chooses a projected policy's trails: one for each cause and result, whatever their periods.
-part series_rules
+part best_trails_rules
 
 import ./groups {
   Origin, have_same_cause, have_same_result, name_of, origin_of, result_name, site_of,
@@ -8,7 +8,7 @@ import ./model { Model }
 import ./tape { Tape }
 import ./trail { Trail, is_due }
 
-pub fn trace_all(model: Model, tape: Tape) -> List<Trail> {
+pub fn choose(model: Model, tape: Tape) -> List<Trail> {
   require every target in model.results { target < tape.entries.size }
 
   claim is_choice_for(result, model, tape)

@@ -167,7 +167,7 @@ test "each series in a circle is a result" {
 // The periods of each trail's cause and result, for a term of 6. Semicolons separate the formulas.
 fn chosen(formulas: Str) -> Text {
   written = model.read("n = 6\nproject t to n\n{formulas.replace("; ", "\n")}").written_out(6)
-  trace_all(written, tape.record(written, []))
+  choose(written, tape.record(written, []))
     .map(found => "{written.label(found.start)} > {written.label(found.target())}")
     .join(", ")
 }
