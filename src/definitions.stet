@@ -1,6 +1,7 @@
 // Gathers a model's formulas by name, and refuses a name that's defined or read in a way that the
 // notation doesn't allow.
-import ./notation { Formula, Index, Name, Node, Notation, ProjectLine }
+import graph
+import ./notation { Expression, Formula, Index, Name, Node, Notation, ProjectLine }
 
 // In a series, `formula` is the one for [t], and `end` is any for [0] or [term].
 pub data Definition { formula: Formula, end: Formula? = none }
@@ -55,6 +56,22 @@ pub fn gather(written: Notation) -> Map<Text, Definition> {
   }
 
   definitions
+}
+
+// An edge leads from each definition to each definition that it reads in a way that counts.
+pub fn dependencies(defined: [Definition], counts: fn(Expression) -> Bool) -> graph.Graph {
+  var positions = Map<Text, Size>()
+  for position, definition in defined { positions[definition.name()] = position }
+
+  graph.Graph.of(defined, (edges, definition) => {
+    for node in definition.nodes() {
+      if counts(node.expression)
+          and node.expression.name_read() is some(name)
+          and positions.get(name) is some(position) {
+        edges.add(position)
+      }
+    }
+  })
 }
 
 fn is_series(definitions: Map<Text, Definition>, name: Str) -> Bool {

@@ -6,7 +6,8 @@ import graph
 import scan
 import ./arithmetic { Operation }
 import ./definitions { Definition }
-import ./notation { Formula, Index, Notation, Span, Expression }
+import ./notation { Formula, Index, Notation, Span }
+import ./results
 
 // An operand is the position of an earlier step.
 pub type Action =
@@ -42,7 +43,7 @@ pub type Projection {
   // The series and all that depends on one. The rest already has its steps, which end at `values`.
   templates: List<Template>,
   values: Values,
-  results: List<Text>,
+  result_names: List<Text>,
 }
 
 // A definition's nodes have a site each, in order, with those of an end formula last.
@@ -52,7 +53,7 @@ pub fn read(source: Str) -> Model {
   written = notation.parse(source)
   if written.formulas.is_empty() { fail written.error_at(0, "the model has no formulas") }
   defined = definitions.gather(written).values()
-  needs = dependencies(defined, _ => true)
+  needs = definitions.dependencies(defined, _ => true)
   order = in_order(written, defined, needs)
   series_behind = series_behind_each(defined, needs)
 
@@ -74,7 +75,7 @@ pub fn read(source: Str) -> Model {
     sites.append(sites_of(defined[position]))
   }
 
-  results = result_names(written, defined, needs)
+  result_names = results.names(written, defined, needs)
   var projection: Projection? = none
   if written.project is some(line) {
     if defined.find_where(definition => definition.name() == line.term.text) is some(position)
@@ -91,13 +92,13 @@ pub fn read(source: Str) -> Model {
       term_step,
       templates,
       values: writer.values,
-      results,
+      result_names,
     }
   }
 
   Model {
     inputs: written.inputs.map(input => input.text),
-    results: writer.last_steps(results),
+    results: writer.last_steps(result_names),
     steps: take writer.steps,
     sites,
     projection,
@@ -137,22 +138,6 @@ fn sites_of(definition: Definition) -> List<Site> {
   })
 }
 
-// An edge leads from each definition to each definition that it reads in a way that counts.
-fn dependencies(defined: [Definition], counts: fn(Expression) -> Bool) -> graph.Graph {
-  var positions = Map<Text, Size>()
-  for position, definition in defined { positions[definition.name()] = position }
-
-  graph.Graph.of(defined, (edges, definition) => {
-    for node in definition.nodes() {
-      if counts(node.expression)
-          and node.expression.name_read() is some(name)
-          and positions.get(name) is some(position) {
-        edges.add(position)
-      }
-    }
-  })
-}
-
 // A circle that goes through a series may not be one from period to period, so it's let be.
 fn in_order(written: Notation, defined: [Definition], needs: graph.Graph) -> List<u32> {
   needs.filter_edges((user, _) => not defined[user].is_series()).reverse_toposort() catch cycle {
@@ -170,40 +155,4 @@ fn series_behind_each(defined: [Definition], needs: graph.Graph) -> List<Text?> 
 
   // allow(slow-guard): This runs once for a model.
   needs.first_goal(series).map(goal => goal.map(at => copy defined[series[at]].name()))
-}
-
-// The term, and each formula or circle that nothing else uses, in the order that they're defined.
-fn result_names(written: Notation, defined: [Definition], needs: graph.Graph) -> List<Text> {
-  var results = Set<Text>()
-  for position, is_used in used_elsewhere(defined, needs) {
-    if not is_used { results.add(defined[position].name()) }
-  }
-
-  if written.project is some(line) { results.add(line.term.text) }
-  names = (written.inputs + written.formulas.map(formula => formula.name)).sorted_by(
-    name => name.span.start
-  )
-  Set.of(names.map(name => name.text).filter(name => results.has(name))).keys()
-}
-
-// Marks each definition that another uses, unless it's in a circle that nothing outside it uses.
-// Reading x[0] or x[term] can close a circle, but isn't a use, since it may miss the other periods.
-fn used_elsewhere(defined: [Definition], needs: graph.Graph) -> List<Bool> {
-  uses = dependencies(defined, expression => expression is not :element(_, :first | :last))
-  var is_used = List.filled(defined.size, false)
-
-  // Taking what's used out of a circle can leave a smaller one, which is judged in its turn.
-  loop {
-    circles = needs.filter_edges((reader, _) => not is_used[reader]).strongly_connected_components()
-    var used_from_outside = List<Int>()
-    for user, circle in circles.labels {
-      for used in uses.successors(user) {
-        if circles.labels[used] != circle { used_from_outside.push(used) }
-      }
-    }
-
-    marks = uses.reached(used_from_outside)
-    if marks == is_used { return is_used }
-    is_used = marks
-  }
 }

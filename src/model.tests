@@ -121,5 +121,5 @@ test "the results are the circles that nothing uses, even where circles overlap"
   })
 
   projection = read(samples.projection_text(rules)).projection else panic("it has a project line")
-  expect Set.of(projection.results) == by_hand.results_of(rules)
+  expect Set.of(projection.result_names) == by_hand.results_of(rules)
 }

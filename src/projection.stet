@@ -25,7 +25,7 @@ pub fn Model.written_out(self, term: Size, unshared: [Size] = []) -> Model {
   Model {
     ..self,
     term,
-    results: writer.last_steps(projection.results),
+    results: writer.last_steps(projection.result_names),
     steps: @steps + writer.steps,
   }
 }
