@@ -16,6 +16,8 @@ pub fn Definition.nodes(self) -> List<Node> {
 
 // The definitions keep the order of their formulas, leaving aside end formulas.
 pub fn gather(written: Notation) -> Map<Text, Definition> {
+  if written.formulas.is_empty() { fail written.error_at(0, "the model has no formulas") }
+
   main_formulas = written.formulas.filter(formula => not formula.is_end())
   var names: List<Name> = written.inputs + main_formulas.map(formula => formula.name)
   if written.project is some(line) { names.push(line.period) }

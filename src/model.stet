@@ -1,13 +1,15 @@
-// Puts a model's formulas in dependency order, as one list of steps that every policy goes through.
-// What depends on a series gets its steps later, once a policy's term is known.
+// Turns a model's text into one list of steps that every policy goes through. What depends on a
+// series gets its steps later, once a policy's term is known.
 part projection, writer
 
 import graph
 import scan
 import ./arithmetic { Operation }
 import ./definitions { Definition }
-import ./notation { Formula, Index, Notation, Span }
+import ./notation { Formula, Index, Name, ProjectLine }
+import ./ordering
 import ./results
+import ./sites { Numbering, Site }
 
 // An operand is the position of an earlier step.
 pub type Action =
@@ -16,9 +18,6 @@ pub type Action =
   | refer(operand: Size)  // uses an input or another formula by its name
   | apply(Operation, operands: List<Size>)
   | choose(condition: Size, if_true: Size, if_false: Size)
-
-// Where the model's text asks for a step. `name` is the input or the formula that it belongs to.
-pub data Site { name: Text, span: Span, is_in_series: Bool = false }
 
 // `site` is a position in the model's sites, and is the same whatever the period or the term. The
 // last step of an input or a formula gives its value. Only the steps of a series have a period.
@@ -37,71 +36,26 @@ pub type Model {
   text: Text,
 }
 
-pub type Projection {
-  pub readonly period_name: Text,
-  pub readonly term_step: Size,
-  // The series and all that depends on one. The rest already has its steps, which end at `values`.
-  templates: List<Template>,
-  values: Values,
-  result_names: List<Text>,
-}
-
-// A definition's nodes have a site each, in order, with those of an end formula last.
-data Template { definition: Definition, first_site: Size }
-
 pub fn read(source: Str) -> Model {
   written = notation.parse(source)
-  if written.formulas.is_empty() { fail written.error_at(0, "the model has no formulas") }
   defined = definitions.gather(written).values()
   needs = definitions.dependencies(defined, _ => true)
-  order = in_order(written, defined, needs)
-  series_behind = series_behind_each(defined, needs)
-
-  var writer = Writer {}, sites = List<Site>()
-  for column, input in written.inputs {
-    writer.add_input(input.text, column, sites.size)
-    sites.push(Site { name: input.text, span: input.span })
-  }
-
-  for position in order.filter(position => series_behind[position] is none) {
-    writer.add_formula(defined[position].formula, sites.size, none)
-    sites.append(sites_of(defined[position]))
-  }
-
-  var templates = List<Template>()
-  for position in needs.strongly_connected_components().order {
-    if series_behind[position] is none { continue }
-    templates.push(Template { definition: defined[position], first_site: sites.size })
-    sites.append(sites_of(defined[position]))
-  }
-
+  order = ordering.sort(written, defined, needs)
   result_names = results.names(written, defined, needs)
-  var projection: Projection? = none
-  if written.project is some(line) {
-    if defined.find_where(definition => definition.name() == line.term.text) is some(position)
-        and series_behind[position] is some(series) {
-      fail written.error_at(
-        line.term.span.start,
-        "{line.term.text} can't be the term, since {series} is a series",
-      )
-    }
-
-    term_step = writer.last_step(line.term.text, 0)
-    projection = Projection {
-      period_name: line.period.text,
-      term_step,
-      templates,
-      values: writer.values,
-      result_names,
-    }
-  }
+  numbering = Numbering(written.inputs, defined, order.plain + order.projected)
+  writer = write_plain(written.inputs, defined, order.plain, numbering)
+  templates = templates_of(defined, order.projected, numbering)
 
   Model {
     inputs: written.inputs.map(input => input.text),
     results: writer.last_steps(result_names),
+    projection: if written.project is some(line) {
+      Projection(line, templates, writer, result_names)
+    } else {
+      none
+    },
     steps: take writer.steps,
-    sites,
-    projection,
+    sites: take numbering.sites,
     text: written.text,
   }
 }
@@ -129,30 +83,3 @@ pub fn Model.source(self, site: Site) -> Text {
 }
 
 pub fn Model.line(self, site: Site) -> Int { scan.position(@text, site.span.start).line }
-
-fn sites_of(definition: Definition) -> List<Site> {
-  definition.nodes().map(node => Site {
-    name: definition.name(),
-    span: node.span,
-    is_in_series: definition.is_series(),
-  })
-}
-
-// A circle that goes through a series may not be one from period to period, so it's let be.
-fn in_order(written: Notation, defined: [Definition], needs: graph.Graph) -> List<u32> {
-  needs.filter_edges((user, _) => not defined[user].is_series()).reverse_toposort() catch cycle {
-    names = cycle.nodes.map(position => defined[position].formula.name)
-    circle = (names + [names[0]]).map(name => name.text).join(" -> ")
-    fail written.error_at(names[0].span.start, "{names[0].text} depends on itself: {circle}")
-  }
-}
-
-// For each definition, the name of a series that it is or that it depends on, if there is one.
-fn series_behind_each(defined: [Definition], needs: graph.Graph) -> List<Text?> {
-  series = List
-    .filled_by(defined.size, position => position)
-    .filter(position => defined[position].is_series())
-
-  // allow(slow-guard): This runs once for a model.
-  needs.first_goal(series).map(goal => goal.map(at => copy defined[series[at]].name()))
-}

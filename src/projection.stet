@@ -4,6 +4,38 @@ part of model
 // A longer circle is cut down to its ends.
 const max_circle_shown = 8
 
+pub type Projection {
+  pub readonly period_name: Text,
+  pub readonly term_step: Size,
+  // The series and all that depends on one. The rest already has its steps, which end at `values`.
+  templates: List<Template>,
+  values: Values,
+  result_names: List<Text>,
+}
+
+// `plain` has written all that depends on no series, which includes the term.
+fn Projection.new(
+  line: ProjectLine,
+  take templates: List<Template>,
+  plain: Writer,
+  take result_names: List<Text>,
+) -> Projection {
+  Projection {
+    period_name: line.period.text,
+    term_step: plain.last_step(line.term.text, 0),
+    templates,
+    values: plain.values,
+    result_names,
+  }
+}
+
+// A definition that gets its steps once the term is known.
+data Template { definition: Definition, first_site: Size }
+
+fn templates_of(defined: [Definition], order: [u32], numbering: Numbering) -> List<Template> {
+  order.map(at => Template { definition: defined[at], first_site: numbering.first_sites[at] })
+}
+
 // Adds the steps that depend on a series, after those that the model has. It fails if a value
 // depends on itself for this term. The sums at the sites in `unshared` are added up anew in each
 // period.

@@ -16,9 +16,24 @@ type Writer {
   unshared: List<Size> = [],
 }
 
-fn Writer.add_input(edit self, name: Str, column: Size, site: Size) {
-  _ = @add(:input(column), site, none)
-  @finish(name, none)
+// Writes the inputs, and then the definitions in `order`, which depend on no series.
+fn write_plain(
+  inputs: [Name],
+  defined: [Definition],
+  order: [u32],
+  numbering: Numbering,
+) -> Writer {
+  var writer = Writer {}
+  for column, input in inputs {
+    _ = writer.add(:input(column), site: column, period: none)
+    writer.finish(input.text, none)
+  }
+
+  for at in order {
+    writer.add_formula(defined[at].formula, numbering.first_sites[at], none)
+  }
+
+  writer
 }
 
 fn Writer.add_formula(edit self, formula: Formula, first_site: Size, period: Size?) {
