@@ -1,6 +1,6 @@
 // Turns a model's text into one list of steps that every policy goes through. What depends on a
 // series gets its steps later, once a policy's term is known.
-part projection, writer
+part projection, sums, writer
 
 import graph
 import scan

@@ -37,16 +37,15 @@ fn templates_of(defined: [Definition], order: [u32], numbering: Numbering) -> Li
 }
 
 // Adds the steps that depend on a series, after those that the model has. It fails if a value
-// depends on itself for this term. The sums at the sites in `unshared` are added up anew in each
-// period.
-pub fn Model.written_out(self, term: Size, unshared: [Size] = []) -> Model {
+// depends on itself for this term. sums.stet explains `unshared_sums`.
+pub fn Model.written_out(self, term: Size, unshared_sums: [Size] = []) -> Model {
   claim if succeeds { result.continues(self) and result.term == term }
 
   projection = @projection else panic("only a projection has a term")
   grid = Grid(projection.templates, term)
   order = grid.dependencies().reverse_toposort() catch cycle { fail grid.complaint(@text, cycle) }
 
-  var writer = Writer { first_step: @steps.size, values: projection.values, term, unshared }
+  var writer = Writer { first_step: @steps.size, values: projection.values, term, unshared_sums }
   for cell in order {
     (template, period) = (grid.template(cell), grid.period(cell))
     formula = grid.formula(cell) else continue
@@ -67,11 +66,6 @@ pub spec fn Model.continues(self, start: Model) -> Bool {
     and identical(@projection, start.projection)
     and @steps.size >= start.steps.size
     and every at, step in start.steps { identical(@steps[at], step) }
-}
-
-// Whether all the periods of a series share the step, so that it has no period.
-pub fn Model.is_shared(self, step: Size) -> Bool {
-  @steps[step].period is none and @site(step).is_in_series
 }
 
 // Numbers the values, as cells in a column for each template and a row for each period. One more

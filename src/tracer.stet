@@ -33,9 +33,13 @@ pub fn Tracer.trace(edit self, inputs: [F64]) -> Traced {
   run = tape.record(@model, inputs)
   if terms.term_of(@model, run) is some(term) {
     traced = project(@written_out(term), run, inputs)
-    sums = traced.sums_in_trouble()
-    if sums.is_empty() { return traced }
-    return project(Frozen.of(@model.written_out(term, unshared: sums)), run, inputs)
+    if traced.trails.is_empty() { return traced }
+
+    // An addition that all the periods share can't be given a row, since a row names its period.
+    // So if one went wrong, the policy is run again with that sum added up in each period.
+    unshared_sums = traced.model.sums_that_share(traced.steps_in_trouble())
+    if unshared_sums.is_empty() { return traced }
+    return project(Frozen.of(@model.written_out(term, unshared_sums)), run, inputs)
   }
 
   usual = trail.trace_all(run, @model.results)
@@ -70,17 +74,15 @@ fn project(take written: Frozen<Model>, start: Tape, inputs: [F64]) -> Traced {
   Traced { trails: best_trails.choose(written, run), model: written, run }
 }
 
-// The sites of the sums whose shared additions could get a row in a trail. A row has to name the
-// period that the trouble went through, so each period then needs additions of its own.
-fn Traced.sums_in_trouble(self) -> List<Size> {
-  if @trails.is_empty() { return [] }
-  var suspects = @trails.map(found => found.start)
+// The steps that begin a trail, overflow or are excused. Those are the ways for an addition inside
+// a formula to get a row.
+fn Traced.steps_in_trouble(self) -> List<Size> {
+  var steps = @trails.map(found => found.start)
   for step, entry in @run.entries {
-    if entry.flags.overflow or entry.health is :excused(_) { suspects.push(step) }
+    if entry.flags.overflow or entry.health is :excused(_) { steps.push(step) }
   }
 
-  Set.of(suspects.filter(step => @model.is_shared(step)).map(step => @model.steps[step].site))
-    .keys()
+  steps
 }
 
 pub fn Traced.is_broken(self) -> Bool {

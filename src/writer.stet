@@ -10,10 +10,11 @@ type Writer {
   steps: List<Step> = [],
   values: Values = Map(),
   term: Size = 0,
-  // What comes to the same in every period, by site. That's a number, or a sum without its last
-  // addition, unless the sum's site is among `unshared`.
-  shared: Map<Size, Size> = Map(),
-  unshared: List<Size> = [],
+  // The step that all the periods share for a number inside a formula, by its site.
+  shared_numbers: Map<Size, Size> = Map(),
+  // sums.stet explains these two.
+  shared_subtotals: Map<Size, Size> = Map(),
+  unshared_sums: List<Size> = [],
 }
 
 // Writes the inputs, and then the definitions in `order`, which depend on no series.
@@ -55,7 +56,8 @@ fn Writer.add_formula(edit self, formula: Formula, first_site: Size, period: Siz
     is_inside_series = period is not none and at < formula.nodes.size - 1
     positions.push(match action {
       :refer(step) if is_inside_series => step
-      :number(_) if is_inside_series and node.expression is :number(_) => @add_once(action, site)
+      :number(value) if is_inside_series and node.expression is :number(_) =>
+        @shared_number(value, site)
       else => @add(action, site, period)
     })
   }
@@ -63,30 +65,9 @@ fn Writer.add_formula(edit self, formula: Formula, first_site: Size, period: Siz
   @finish(formula.name.text, period)
 }
 
-// Adds the steps of a sum, but for its last, which it returns.
-fn Writer.last_addition(edit self, series: Str, site: Size, period: Size?) -> Action {
-  if @term == 0 { return :refer(@last_step(series, 0)) }
-  if period is none or @unshared.has(site) {
-    return :apply(:add, [@add_subtotal(series, site, period), @last_step(series, @term)])
-  }
-
-  if not @shared.has(site) { @shared[site] = @add_subtotal(series, site, none) }
-  :apply(:add, [@shared[site], @last_step(series, @term)])
-}
-
-// Adds up the periods before the last, and returns the step that has their total.
-fn Writer.add_subtotal(edit self, series: Str, site: Size, period: Size?) -> Size {
-  var total = @last_step(series, 0)
-  for next in 1..@term {
-    total = @add(:apply(:add, [total, @last_step(series, next)]), site, period)
-  }
-
-  total
-}
-
-fn Writer.add_once(edit self, take action: Action, site: Size) -> Size {
-  if not @shared.has(site) { @shared[site] = @add(action, site, none) }
-  @shared[site]
+fn Writer.shared_number(edit self, value: F64, site: Size) -> Size {
+  if not @shared_numbers.has(site) { @shared_numbers[site] = @add(:number(value), site, none) }
+  @shared_numbers[site]
 }
 
 fn Writer.add(edit self, take action: Action, site: Size, period: Size?) -> Size {
