@@ -1,8 +1,8 @@
 // Puts one trail into words.
 import printf
-import unicode
-import ./arithmetic { Operation }
 import ./audit { Flag }
+import ./columns { Cell, Row }
+import ./digits { Answer }
 import ./model { Action, Model, Step }
 import ./policies { Policy }
 import ./tape { Entry, Tape }
@@ -15,10 +15,6 @@ const max_source_width = 44
 const max_rows = 30
 const carriers_at_each_end = 3
 
-// If there's a `full_working`, it's printed in place of the cell in `working_column`.
-data Row { cells: List<Text>, full_working: Text? = none }
-const working_column = 3
-
 // A heading with the result, a line with the inputs, and a row for each step that's worth showing.
 pub fn describe(model: Model, policy: Policy, tape: Tape, found: Trail) -> Text {
   claim result.starts_with("  {printf.replace_control_chars(policy.id)} (line {policy.line}): ")
@@ -27,20 +23,8 @@ pub fn describe(model: Model, policy: Policy, tape: Tape, found: Trail) -> Text 
   var text = "  {policy_label(policy)}: {ending(model, tape, found)}\n"
   if broken_periods(model, tape, found) is some(periods) { text.add("    broken at: {periods}\n") }
   text.add("    inputs: {inputs_behind(model, tape, found.start)}\n")
-  for line in lined_up(rows) { text.add("    {line.trim_end()}\n") }
+  for line in columns.lined_up(rows) { text.add("    {line}\n") }
   text
-}
-
-// A working goes in full only after the columns are set, so that it doesn't move the other rows.
-fn lined_up(rows: [Row]) -> List<Text> {
-  var lines = unicode.format_table(rows.map(line => line.cells), []).lines().map(line => copy line)
-  for at, edit line in lines {
-    if rows[at].full_working is some(full) {
-      line = line.replace(rows[at].cells[working_column], full)
-    }
-  }
-
-  lines
 }
 
 pub fn policy_label(policy: Policy) -> Text {
@@ -49,25 +33,23 @@ pub fn policy_label(policy: Policy) -> Text {
 
 fn ending(model: Model, tape: Tape, found: Trail) -> Text {
   step = found.result else return "no result depends on this step"
+  answer = answer_of(model, tape, found, step)
   note = if not found.is_hidden {
     ""
-  } else if tape.entries[step].value.is_finite() and terms.bad_step(model, tape) != step {
+  } else if answer.value.is_finite() and not answer.is_bad_term {
     ", which looks innocent"
   } else {
     // It may still be why the result broke, by way of an ordinary number that it made wrong.
     ", though this trouble was hidden on the way"
   }
 
-  "{model.label(step)} = {exact(shown(model, tape, found, step))}{note}"
+  "{model.label(step)} = {answer.text()}{note}"
 }
 
-// A bad term is given in full on its own trails, since six digits could pass it off as whole.
-fn shown(model: Model, tape: Tape, found: Trail, step: Size) -> F64 {
-  value = tape.entries[step].value
-  if found.result == step and terms.bad_step(model, tape) == step {
-    value
-  } else {
-    to_six_digits(value)
+fn answer_of(model: Model, tape: Tape, found: Trail, step: Size) -> Answer {
+  Answer {
+    value: tape.entries[step].value,
+    is_bad_term: found.result == step and terms.bad_step(model, tape) == step,
   }
 }
 
@@ -100,7 +82,9 @@ fn inputs_behind(model: Model, tape: Tape, start: Size) -> Text {
 
   var parts = List<Text>()
   for step, name in model.inputs {
-    if is_used[step] { parts.push("{name} = {exact(tape.entries[step].value)}") }
+    if is_used[step] {
+      parts.push("{name} = {digits.in_full(tape.entries[step].value)}")
+    }
   }
 
   if parts.is_empty() { "none" } else { parts.join(", ") }
@@ -129,7 +113,7 @@ fn carrier_rows(model: Model, tape: Tape, found: Trail) -> List<Row> {
     }
 
     if skipped > 0 {
-      rows.push(Row { cells: ["...", "", skipped.with_noun("more step")] })
+      rows.push([Cell("..."), Cell(""), Cell(skipped.with_noun("more step"))])
     }
 
     skipped = 0
@@ -163,40 +147,23 @@ fn has_broken_operand(tape: Tape, entry: Entry) -> Bool {
 
 fn row(model: Model, tape: Tape, found: Trail, step: Size) -> Row {
   entry = tape.entries[step]
-  answer = shown(model, tape, found, step)
-  working: Text = match model.steps[step].action {
+  answer = answer_of(model, tape, found, step)
+  working = match model.steps[step].action {
     :apply(operation, operands) =>
-      spelled(operation, operands.map(operand => tape.entries[operand].value)) + " = "
-    :input(_) | :number(_) | :refer(_) | :choose(_, _, _) => ""
+      digits.working(operation, operands.map(operand => tape.entries[operand].value), answer)
+    :input(_) | :number(_) | :refer(_) | :choose(_, _, _) => Cell(answer.text())
   }
 
   var notes = Flag.all.filter(flag => flag.is_in(entry.flags)).map(flag => "{flag.label} flag")
   if hides(tape, entry) { notes.push("hides it") }
 
-  cells: List<Text> = [
-    role(model, found, step),
-    model.label(step),
-    shortened(model.source(model.site(step))),
-    working + exact(answer),
-    notes.join(", "),
+  [
+    Cell(role(model, found, step)),
+    Cell(model.label(step)),
+    Cell(shortened(model.source(model.site(step)))),
+    working,
+    Cell(notes.join(", ")),
   ]
-
-  Row { cells, full_working: rounding_in_full(model.steps[step].action, tape, entry, answer) }
-}
-
-// A floor, a ceil or a round with all of its digits, if its operand as shown doesn't give `answer`.
-fn rounding_in_full(action: Action, tape: Tape, entry: Entry, answer: F64) -> Text? {
-  :apply(operation, [step]) = action else return none
-  operand = tape.entries[step].value
-  expected = match operation {
-    :floor => to_six_digits(operand).floor()
-    :ceil => to_six_digits(operand).ceil()
-    :round => to_six_digits(operand).round()
-    else => return none
-  }
-
-  if expected == answer { return none }
-  "{operation.symbol}({exact(operand)}) = {exact(entry.value)}"
 }
 
 fn role(model: Model, found: Trail, step: Size) -> Str {
@@ -209,41 +176,9 @@ fn role(model: Model, found: Trail, step: Size) -> Str {
   if is_blamed { "carrier" } else { "used by" }
 }
 
-fn spelled(operation: Operation, operands: [F64]) -> Text {
-  var plain = operands.map(value => rounded(value))
-
-  // A negative base has a power only if the exponent is whole, so there every digit counts.
-  if operation == :power and operands[0] < 0.0 { plain[1] = exact(operands[1]) }
-
-  bracketed = plain.map(text => if text.starts_with("-") { "({text})" } else { text })
-  match operation.form {
-    :function => operation.symbol + "(" + plain.join(", ") + ")"
-    :prefix => operation.symbol + bracketed[0]
-    :infix => bracketed.join(" {operation.symbol} ")
-    :comparison => "(" + plain.join(" {operation.symbol} ") + ")"
-  }
-}
-
 // The source of a step is always ASCII.
 fn shortened(source: Str) -> Text {
   if source.size <= max_source_width { return source }
   kept = (max_source_width - 3) / 2
   "{source.first_bytes(kept)}...{source.last_bytes(kept)}"
-}
-
-// The sign of a zero decides the sign of the infinity that it leads to.
-fn exact(value: F64) -> Text {
-  if value.bits() == 1 << 63 { "-0" } else { "{value}" }
-}
-
-fn rounded(value: F64) -> Text { exact(to_six_digits(value)) }
-
-// Six digits, unless that would pass a value off as 1, where the last digits matter most.
-fn to_six_digits(value: F64) -> F64 {
-  if value == 0.0 or not value.is_finite() { return value }
-  (digits, exponent) = value.abs().decimal_digits() else panic("a finite number has digits")
-  extra = max("{digits}".size - 6, 0)
-  unit = Int(10).pow(extra)
-  short = F64.from_decimal((digits + unit / 2) / unit, exponent + extra)
-  if short == 1.0 { value } else { short.copysign(value) }
 }
