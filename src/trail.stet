@@ -57,14 +57,6 @@ pub fn troubled(tape: Tape) -> List<Bool> {
   claim result.size == tape.entries.size
   claim every step in 0..result.size { result[step] == has_trouble_behind(tape, step) }
 
-  prove every step in 0..tape.entries.size {
-    every target: Size {
-      depends_on(tape, target, step) == leads_to(tape, :operand, step, target)
-    }
-  } by {
-    dependencies_lead_there(tape, step)
-  }
-
   seeds = tape.entries.map(entry => not entry.value.is_finite() or entry.contradiction is not none)
   ahead(tape, :operand, seeds, List.filled(seeds.size, true))
 }
@@ -72,14 +64,9 @@ pub fn troubled(tape: Tape) -> List<Bool> {
 // Marks the step and all that it was worked out from.
 pub fn used_by(tape: Tape, step: Size) -> List<Bool> {
   claim is_closed(tape, :operand, result)
-  claim every other in 0..result.size { result[other] == depends_on(tape, step, other) }
+  claim every other in 0..result.size { result[other] == leads_to(tape, :operand, other, step) }
 
-  marks = behind(tape, :operand, only(tape, step))
-  prove every other in 0..marks.size { marks[other] == depends_on(tape, step, other) } by {
-    marks_are_dependencies(tape, marks, step, other)
-  }
-
-  marks
+  behind(tape, :operand, only(tape, step))
 }
 
 // Marks these steps and all whose damage reaches one of them.
@@ -104,6 +91,12 @@ pub fn carriers_of(tape: Tape, found: Trail) -> List<Size> {
   // A false zero is followed only on its way to an infinity or a NaN, since its other uses are
   // harmless. Once a value has broken, all that's worked out from it is in doubt.
   is_damaged = ahead_of(tape, :damage, found.start, harmful_among(tape, is_used))
+  prove every step in 0..is_used.size {
+    if is_damaged[step] { is_used[step] }
+  } by {
+    harm_is_behind(tape, target, step)
+  }
+
   is_in_doubt = ahead(tape, :operand, broken_among(tape, is_damaged), is_used)
   marked_after(
     found.start,
@@ -213,6 +206,12 @@ fn blamed_trails(tape: Tape, target: Size, is_used: [Bool]) -> List<Trail> {
   is_involved = harmful_among(tape, is_used)
   damages_target = behind(tape, :damage, only(tape, target))
   prove every step in 0..is_used.size {
+    if is_involved[step] { is_used[step] }
+  } by {
+    harm_is_behind(tape, target, step)
+  }
+
+  prove every step in 0..is_used.size {
     damages_target[step] == leads_to(tape, :damage, step, target)
   }
 
@@ -259,11 +258,6 @@ fn harmful_among(tape: Tape, is_used: [Bool]) -> List<Bool> {
   proved require is_closed(tape, :operand, is_used)
 
   claim result.size == is_used.size
-  claim every step in 0..is_used.size {
-    if result[step] { is_used[step] }
-  } by {
-    damage_stays_used(tape, result, is_used, step)
-  }
 
   behind(tape, :damage, broken_among(tape, is_used))
 }
@@ -309,20 +303,16 @@ fn behind(tape: Tape, link: Link, seeds: [Bool]) -> List<Bool> {
   require seeds.size == tape.entries.size
 
   claim result.size == seeds.size and is_closed(tape, link, result)
-  claim every step in 0..seeds.size {
-    result[step] == (seeds[step] or has_marked_user(tape, link, result, step, 0))
-  }
-
-  claim every step in 0..seeds.size {
-    result[step] == any seed in 0..seeds.size { seeds[seed] and leads_to(tape, link, step, seed) }
-  } by {
-    marks_lead_to_seeds(tape, link, seeds, result, step)
-  }
+  claim every step in 0..seeds.size { result[step] == reaches_a_seed(tape, link, seeds, step) }
 
   var marks = copy seeds
   for step in reverse 0..tape.entries.size {
+    // The steps that are done have passed their marks back along their links.
     invariant every other in 0..seeds.size {
-      marks[other] == (seeds[other] or has_marked_user(tape, link, marks, other, step))
+      marks[other]
+        == (seeds[other] or any user in step..seeds.size {
+          links(tape.entries[user], link).has(other) and reaches_a_seed(tape, link, seeds, user)
+        })
     }
 
     if not marks[step] { continue }

@@ -37,7 +37,7 @@ pub spec fn is_honest(trails: [Trail], tape: Tape, results: [Size]) -> Bool {
     and tells_each_contradiction(tape, trails)
     and every target in results {
       every step, entry in tape.entries {
-        if entry.contradiction is not none and depends_on(tape, target, step) {
+        if entry.contradiction is not none and leads_to(tape, :operand, step, target) {
           any found in trails {
             found.start == step
               and found.result == target
@@ -57,24 +57,16 @@ spec fn tells_each_contradiction(tape: Tape, trails: [Trail]) -> Bool {
   }
 }
 
-spec fn depends_on(tape: Tape, target: Size, step: Size) -> Bool {
-  decreases tape.entries.size - step
-
-  step == target or any user in 0..tape.entries.size {
-    user > step and tape.entries[user].operands.has(step) and depends_on(tape, target, user)
-  }
-}
-
 pub spec fn is_disputed(tape: Tape, target: Size) -> Bool {
   any step, entry in tape.entries {
-    depends_on(tape, target, step) and entry.contradiction is not none
+    leads_to(tape, :operand, step, target) and entry.contradiction is not none
   }
 }
 
 // The target depends on an infinity, a NaN or a contradiction.
 pub spec fn has_trouble_behind(tape: Tape, target: Size) -> Bool {
   any step, entry in tape.entries {
-    depends_on(tape, target, step)
+    leads_to(tape, :operand, step, target)
       and (not entry.value.is_finite() or entry.contradiction is not none)
   }
 }
@@ -86,7 +78,7 @@ spec fn has_trail(trails: [Trail], start: Size, target: Size) -> Bool {
 // The trails have all that the user has to be told about one result.
 spec fn misses_nothing(tape: Tape, target: Size, trails: [Trail]) -> Bool {
   every step, entry in tape.entries {
-    if depends_on(tape, target, step) {
+    if leads_to(tape, :operand, step, target) {
       is_broken = not entry.value.is_finite()
       is_origin = is_broken and entry.health is :began(_) and not is_disputed(tape, target)
 
@@ -107,7 +99,7 @@ spec fn is_fair(tape: Tape, found: Trail) -> Bool {
   match found.verdict {
     :blamed(cause) => entry.health == :began(cause)
       and found.result is some(target)
-      and depends_on(tape, target, found.start)
+      and leads_to(tape, :operand, found.start, target)
       and not is_disputed(tape, target)
       and (entry.value.is_finite()
         or every operand in entry.operands { tape.entries[operand].value.is_finite() })
@@ -128,7 +120,7 @@ spec fn leads_to(tape: Tape, link: Link, from: Size, to: Size) -> Bool {
 spec fn does_harm(tape: Tape, target: Size, step: Size) -> Bool {
   any broken, entry in tape.entries {
     not entry.value.is_finite()
-      and depends_on(tape, target, broken)
+      and leads_to(tape, :operand, broken, target)
       and leads_to(tape, :damage, step, broken)
   }
 }
@@ -146,9 +138,9 @@ spec fn finds_each_origin(tape: Tape, target: Size, trails: [Trail]) -> Bool {
 // the trouble is hidden by then.
 spec fn is_carrier(tape: Tape, start: Size, target: Size, step: Size) -> Bool {
   (leads_to(tape, :damage, start, step) and does_harm(tape, target, step))
-    or (depends_on(tape, target, step) and any broken, entry in tape.entries {
+    or (leads_to(tape, :operand, step, target) and any broken, entry in tape.entries {
       not entry.value.is_finite()
-        and depends_on(tape, target, broken)
+        and leads_to(tape, :operand, broken, target)
         and leads_to(tape, :damage, start, broken)
         and leads_to(tape, :operand, broken, step)
     })
@@ -195,7 +187,7 @@ spec fn are_carriers(steps: [Size], tape: Tape, found: Trail) -> Bool {
       steps.has(step) == match found.verdict {
         :blamed(_) => is_carrier(tape, found.start, target, step)
         :withheld(_) =>
-          depends_on(tape, target, step) and leads_to(tape, :operand, found.start, step)
+          leads_to(tape, :operand, step, target) and leads_to(tape, :operand, found.start, step)
       }
     }
 }
@@ -207,7 +199,7 @@ spec fn is_rising(steps: [Size]) -> Bool {
 spec fn marks_dependencies(tape: Tape, target: Size, marks: [Bool]) -> Bool {
   target < tape.entries.size
     and marks.size == tape.entries.size
-    and every step in 0..marks.size { marks[step] == depends_on(tape, target, step) }
+    and every step in 0..marks.size { marks[step] == leads_to(tape, :operand, step, target) }
 }
 
 spec fn follows_a_seed(tape: Tape, link: Link, seeds: [Bool], step: Size) -> Bool {
@@ -222,29 +214,13 @@ spec fn is_closed(tape: Tape, link: Link, marks: [Bool]) -> Bool {
   }
 }
 
-// Only the users at `from` or later count.
-spec fn has_marked_user(tape: Tape, link: Link, marks: [Bool], step: Size, from: Int) -> Bool {
-  any user in 0..tape.entries.size {
-    from <= user < marks.size and marks[user] and links(tape.entries[user], link).has(step)
-  }
-}
-
-proof fn marks_are_dependencies(tape: Tape, marks: [Bool], target: Size, step: Size) {
-  require marks.size == tape.entries.size, 0 <= step < marks.size
-  require every other in 0..marks.size {
-    marks[other] == (other == target or has_marked_user(tape, :operand, marks, other, 0))
-  }
-
-  decreases marks.size - step
-  claim marks[step] == depends_on(tape, target, step)
-
-  prove every user in step + 1..marks.size { marks[user] == depends_on(tape, target, user) } by {
-    marks_are_dependencies(tape, marks, target, user)
-  }
+// The step is a seed, or leads to one.
+spec fn reaches_a_seed(tape: Tape, link: Link, seeds: [Bool], step: Size) -> Bool {
+  any seed in 0..seeds.size { seeds[seed] and leads_to(tape, link, step, seed) }
 }
 
 proof fn unexplained_means_disputed(tape: Tape, target: Size, step: Size) {
-  require 0 <= step < tape.entries.size, depends_on(tape, target, step)
+  require 0 <= step < tape.entries.size, leads_to(tape, :operand, step, target)
   decreases step
   claim if is_unexplained(tape.entries[step]) { is_disputed(tape, target) }
 
@@ -266,60 +242,6 @@ proof fn damage_has_an_origin(tape: Tape, first: [Bool], second: [Bool], step: S
 
   if tape.entries[step].health is :carried(culprits) | :excused(culprits) {
     damage_has_an_origin(tape, first, second, culprits[0])
-  }
-}
-
-// Damage travels along operands, so a walk that follows it stays among the steps that were used.
-proof fn damage_stays_used(tape: Tape, is_involved: [Bool], is_used: [Bool], step: Size) {
-  require is_closed(tape, :operand, is_used), step < is_used.size, is_involved.size == is_used.size
-  require every other in 0..is_used.size {
-    if is_involved[other] {
-      is_used[other] or has_marked_user(tape, :damage, is_involved, other, 0)
-    }
-  }
-
-  decreases is_used.size - step
-  claim if is_involved[step] { is_used[step] }
-
-  prove every user in step + 1..is_used.size {
-    if is_involved[user] { is_used[user] }
-  } by {
-    damage_stays_used(tape, is_involved, is_used, user)
-  }
-
-  prove every user, entry in tape.entries {
-    if is_used[user] and entry.nans.has(step) { is_used[step] }
-  } by {
-    nans_are_used(tape, is_used, user, step)
-  }
-}
-
-// A guess was worked out from each NaN that it stands in for.
-proof fn nans_are_used(tape: Tape, is_used: [Bool], guess: Size, nan: Size) {
-  require is_closed(tape, :operand, is_used), guess < is_used.size
-  decreases guess
-  claim if is_used[guess] and tape.entries[guess].nans.has(nan) { is_used[nan] }
-
-  if tape.entries[guess].operands.first_where(operand => tape.entries[operand].nans.has(nan))
-      is some(operand) {
-    nans_are_used(tape, is_used, operand, nan)
-  }
-}
-
-proof fn marks_lead_to_seeds(tape: Tape, link: Link, seeds: [Bool], marks: [Bool], step: Size) {
-  require marks.size == tape.entries.size, seeds.size == marks.size, 0 <= step < marks.size
-  require every other in 0..marks.size {
-    marks[other] == (seeds[other] or has_marked_user(tape, link, marks, other, 0))
-  }
-
-  decreases marks.size - step
-  claim marks[step]
-    == any seed in 0..seeds.size { seeds[seed] and leads_to(tape, link, step, seed) }
-
-  prove every user in step + 1..marks.size {
-    marks[user] == any seed in 0..seeds.size { seeds[seed] and leads_to(tape, link, user, seed) }
-  } by {
-    marks_lead_to_seeds(tape, link, seeds, marks, user)
   }
 }
 
@@ -356,39 +278,38 @@ proof fn seeds_come_by_a_link(tape: Tape, link: Link, seeds: [Bool], step: Size)
   }
 }
 
-// A step that did harm to a target is one that the target depends on.
-proof fn harm_is_used(tape: Tape, target: Size, step: Size, broken: Size) {
-  require step < tape.entries.size, broken < tape.entries.size
+// A step that did harm to a target is one that the target was worked out from.
+proof fn harm_is_behind(tape: Tape, target: Size, step: Size) {
+  require step < tape.entries.size
   decreases tape.entries.size - step
-  claim if leads_to(tape, :damage, step, broken) and depends_on(tape, target, broken) {
-    depends_on(tape, target, step)
-  }
+  claim if does_harm(tape, target, step) { leads_to(tape, :operand, step, target) }
 
   prove every user in step + 1..tape.entries.size {
-    if leads_to(tape, :damage, user, broken) and depends_on(tape, target, broken) {
-      depends_on(tape, target, user)
-    }
+    if does_harm(tape, target, user) { leads_to(tape, :operand, user, target) }
   } by {
-    harm_is_used(tape, target, user, broken)
+    harm_is_behind(tape, target, user)
   }
 
   prove every user, entry in tape.entries {
-    if depends_on(tape, target, user) and entry.nans.has(step) { depends_on(tape, target, step) }
+    if leads_to(tape, :operand, user, target) and entry.nans.has(step) {
+      leads_to(tape, :operand, step, target)
+    }
   } by {
-    guess_depends_on_nan(tape, target, user, step)
+    nan_is_behind(tape, target, user, step)
   }
 }
 
-proof fn guess_depends_on_nan(tape: Tape, target: Size, guess: Size, nan: Size) {
+// A guess was worked out from each NaN that it stands in for, and so was whatever uses the guess.
+proof fn nan_is_behind(tape: Tape, target: Size, guess: Size, nan: Size) {
   require guess < tape.entries.size
   decreases guess
-  claim if depends_on(tape, target, guess) and tape.entries[guess].nans.has(nan) {
-    depends_on(tape, target, nan)
+  claim if leads_to(tape, :operand, guess, target) and tape.entries[guess].nans.has(nan) {
+    leads_to(tape, :operand, nan, target)
   }
 
   if tape.entries[guess].operands.first_where(operand => tape.entries[operand].nans.has(nan))
       is some(operand) {
-    guess_depends_on_nan(tape, target, operand, nan)
+    nan_is_behind(tape, target, operand, nan)
   }
 }
 
@@ -410,7 +331,7 @@ proof fn damage_began(tape: Tape, step: Size, later: Size) {
 proof fn break_is_due(tape: Tape, targets: [Size], target: Size, step: Size) {
   require targets.has(target), target < tape.entries.size, not is_disputed(tape, target)
   require step < tape.entries.size,
-    depends_on(tape, target, step),
+    leads_to(tape, :operand, step, target),
     not tape.entries[step].value.is_finite()
   claim any due: Trail {
     is_due(tape, targets, due)
@@ -440,14 +361,10 @@ pub proof fn account_has_all_due(trails: [Trail], tape: Tape, results: [Size]) {
 
   prove every target in results {
     every step in 0..tape.entries.size {
-      every broken in 0..tape.entries.size {
-        if leads_to(tape, :damage, step, broken) and depends_on(tape, target, broken) {
-          depends_on(tape, target, step)
-        }
-      }
+      if does_harm(tape, target, step) { leads_to(tape, :operand, step, target) }
     }
   } by {
-    harm_is_used(tape, target, step, broken)
+    harm_is_behind(tape, target, step)
   }
 }
 
@@ -477,7 +394,7 @@ pub proof fn guess_is_due(tape: Tape, results: [Size], target: Size) {
   }
 
   if tape.entries[target].nans.first() is some(nan) and not is_disputed(tape, target) {
-    guess_depends_on_nan(tape, target, target, nan)
+    nan_is_behind(tape, target, target, nan)
     break_is_due(tape, results, target, nan)
   }
 }
@@ -496,14 +413,7 @@ proof fn due_is_fair(tape: Tape, results: [Size], found: Trail) {
   claim is_fair(tape, found)
 
   if found.result is some(target) {
-    prove every broken in 0..tape.entries.size {
-      if leads_to(tape, :damage, found.start, broken) and depends_on(tape, target, broken) {
-        depends_on(tape, target, found.start)
-      }
-    } by {
-      harm_is_used(tape, target, found.start, broken)
-    }
-
+    harm_is_behind(tape, target, found.start)
     prove every operand in tape.entries[found.start].operands {
       not is_unexplained(tape.entries[operand])
     } by {

@@ -71,14 +71,6 @@ fn harmed_by_each(tape: Tape, targets: [Size]) -> List<BitSet> {
   }
 
   users = behind_each(tape, :operand, places(tape, targets))
-  prove every step, set in users {
-    every at: Size {
-      set.has(at) == (at < targets.size and depends_on(tape, targets[at], step))
-    }
-  } by {
-    dependencies_lead_there(tape, step)
-  }
-
   behind_each(tape, :damage, where_broken(tape, users))
 }
 
@@ -132,11 +124,8 @@ fn behind_each(tape: Tape, link: Link, seeds: [BitSet]) -> List<BitSet> {
   claim result.size == seeds.size
   claim every step in 0..seeds.size {
     every at: Size {
-      result[step].has(at)
-        == any seed in 0..seeds.size { seeds[seed].has(at) and leads_to(tape, link, step, seed) }
+      result[step].has(at) == reaches_a_set_with(tape, link, seeds, step, at)
     }
-  } by {
-    sets_lead_to_seeds(tape, link, seeds, result, step)
   }
 
   var sets = copy seeds
@@ -144,7 +133,10 @@ fn behind_each(tape: Tape, link: Link, seeds: [BitSet]) -> List<BitSet> {
     invariant every other in 0..seeds.size {
       every at: Size {
         sets[other].has(at)
-          == (seeds[other].has(at) or has_user_with(tape, link, sets, other, at, step))
+          == (seeds[other].has(at) or any user in step..seeds.size {
+            links(tape.entries[user], link).has(other)
+              and reaches_a_set_with(tape, link, seeds, user, at)
+          })
       }
     }
 
@@ -165,56 +157,7 @@ fn behind_each(tape: Tape, link: Link, seeds: [BitSet]) -> List<BitSet> {
   sets
 }
 
-// Only the users at `from` or later count.
-spec fn has_user_with(
-  tape: Tape,
-  link: Link,
-  sets: [BitSet],
-  step: Size,
-  at: Size,
-  from: Int,
-) -> Bool {
-  any user in 0..tape.entries.size {
-    from <= user < sets.size and sets[user].has(at) and links(tape.entries[user], link).has(step)
-  }
-}
-
-proof fn sets_lead_to_seeds(tape: Tape, link: Link, seeds: [BitSet], sets: [BitSet], step: Size) {
-  require sets.size == tape.entries.size, seeds.size == sets.size, 0 <= step < sets.size
-  require every other in 0..sets.size {
-    every at: Size {
-      sets[other].has(at) == (seeds[other].has(at) or has_user_with(tape, link, sets, other, at, 0))
-    }
-  }
-
-  decreases sets.size - step
-  claim every at: Size {
-    sets[step].has(at)
-      == any seed in 0..seeds.size { seeds[seed].has(at) and leads_to(tape, link, step, seed) }
-  }
-
-  prove every user in step + 1..sets.size {
-    every at: Size {
-      sets[user].has(at)
-        == any seed in 0..seeds.size { seeds[seed].has(at) and leads_to(tape, link, user, seed) }
-    }
-  } by {
-    sets_lead_to_seeds(tape, link, seeds, sets, user)
-  }
-}
-
-proof fn dependencies_lead_there(tape: Tape, step: Size) {
-  require step < tape.entries.size
-  decreases tape.entries.size - step
-  claim every target: Size {
-    depends_on(tape, target, step) == leads_to(tape, :operand, step, target)
-  }
-
-  prove every user in step + 1..tape.entries.size {
-    every target: Size {
-      depends_on(tape, target, user) == leads_to(tape, :operand, user, target)
-    }
-  } by {
-    dependencies_lead_there(tape, user)
-  }
+// The step leads to one whose set has `at`, or its own set has it.
+spec fn reaches_a_set_with(tape: Tape, link: Link, seeds: [BitSet], step: Size, at: Size) -> Bool {
+  any seed in 0..seeds.size { seeds[seed].has(at) and leads_to(tape, link, step, seed) }
 }
