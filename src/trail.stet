@@ -1,5 +1,5 @@
 // Walks backward along a tape, from a result to the steps where its trouble began.
-part trail_rules, trail_together
+part trail_lemmas, trail_rules, trail_together
 
 import bitset { BitSet }
 import ./audit { Contradiction }
