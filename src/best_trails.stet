@@ -21,16 +21,14 @@ pub fn choose(model: Model, tape: Tape) -> List<Trail> {
 fn candidates(model: Model, tape: Tape) -> List<Trail> {
   require every target in model.results { target < tape.entries.size }
 
-  claim trail.is_honest(result, tape, model.results)
+  claim every found in result { is_due(tape, model.results, found) }
   claim every due: Trail {
-    if is_due(tape, model.results, due) { has_match(result, model, due) }
+    if is_due(tape, model.results, due) { is_covered(result, model, due) }
   }
 
   // A contradiction withholds the blame period by period, so each has to be traced by itself.
   if tape.entries.any(entry => entry.contradiction is not none) {
-    every_trail = trail.trace_all(tape, model.results)
-    proof trail.account_has_all_due(every_trail, tape, model.results)
-    return every_trail
+    return trail.trace_all(tape, model.results)
   }
 
   if tape.entries.all(entry => entry.value.is_finite()) { return [] }
@@ -61,7 +59,6 @@ fn candidates(model: Model, tape: Tape) -> List<Trail> {
     }
   }
 
-  proof trail.due_is_honest(trails, tape, model.results)
   trails
 }
 
@@ -101,10 +98,7 @@ fn best_from_each_step(model: Model, tape: Tape, periods: [Size]) -> List<Trail>
 // Keeps the best blamed trail for each cause and result, and every contradiction.
 fn one_each(model: Model, trails: [Trail]) -> List<Trail> {
   claim every found in result { trails.has(found) }
-  claim every found in trails {
-    if found.verdict is :withheld(_) { result.has(found) } else { has_match(result, model, found) }
-  }
-
+  claim every found in trails { is_covered(result, model, found) }
   claim has_no_rivals(result, model)
 
   var best = Map<(Origin, Text?), Trail>()

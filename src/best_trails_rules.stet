@@ -2,11 +2,12 @@
 part of best_trails
 
 // Each cause and result that some period calls for has one trail, and none of theirs is better.
+// Every contradiction's trail is kept.
 pub spec fn is_choice_for(trails: [Trail], model: Model, tape: Tape) -> Bool {
-  trail.is_honest(trails, tape, model.results)
+  (every found in trails { is_due(tape, model.results, found) })
     and has_no_rivals(trails, model)
     and every due: Trail {
-      if is_due(tape, model.results, due) { has_match(trails, model, due) }
+      if is_due(tape, model.results, due) { is_covered(trails, model, due) }
     }
 }
 
@@ -47,6 +48,11 @@ spec fn has_no_rivals(trails: [Trail], model: Model) -> Bool {
   }
 }
 
+// A contradiction's trail has to be there itself. For a blamed one, a rival that's as good will do.
+spec fn is_covered(trails: [Trail], model: Model, due: Trail) -> Bool {
+  if due.verdict is :withheld(_) { trails.has(due) } else { has_match(trails, model, due) }
+}
+
 spec fn has_match(trails: [Trail], model: Model, due: Trail) -> Bool {
   any found in trails {
     are_rivals(model, found, due) and standing(model, found) <= standing(model, due)
@@ -80,6 +86,6 @@ proof fn choice_shows_each_break(trails: [Trail], model: Model, tape: Tape) {
       }
     }
   } by {
-    trail.broken_result_is_due(tape, model.results, target)
+    trail.break_has_a_trail(tape, model.results, target, target)
   }
 }

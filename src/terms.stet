@@ -79,14 +79,12 @@ pub proof fn bad_term_is_shown(
   term_step: Size,
   results: [Size],
 ) {
-  require trail.is_account_of(usual, tape, results),
+  require trail.are_just_those_due(usual, tape, results),
     is_amended(trails, usual, tape, term_step),
     results.has(term_step)
   claim any found in trails { found.result == term_step and not found.is_hidden }
 
-  trail.account_has_all_due(usual, tape, results)
-
   // A term that's broken or a guess had a trail already. Any other is given one.
-  trail.broken_result_is_due(tape, results, term_step)
-  trail.guess_is_due(tape, results, term_step)
+  trail.break_has_a_trail(tape, results, term_step, term_step)
+  trail.guess_has_a_trail(tape, results, term_step)
 }

@@ -109,11 +109,11 @@ pub spec fn is_trace_of(traced: Traced, model: Model, inputs: [F64]) -> Bool {
     and tape.is_run_of(run, model, inputs)
     and if model.projection is some(projection) {
       any usual: List<Trail> {
-        trail.is_account_of(usual, run, results)
+        trail.are_just_those_due(usual, run, results)
           and terms.is_amended(traced.trails, usual, run, projection.term_step)
       }
     } else {
-      trail.is_account_of(traced.trails, run, results)
+      trail.are_just_those_due(traced.trails, run, results)
     }
 }
 

@@ -23,13 +23,7 @@ pub fn Trail.target(self) -> Size { @result else panic("only a contradiction can
 pub fn trace_all(tape: Tape, results: [Size]) -> List<Trail> {
   require every target in results { target < tape.entries.size }
 
-  claim every target in results { misses_nothing(tape, target, result) }
-  claim every found in result { is_fair(tape, found) }
-  claim every target in results { finds_each_origin(tape, target, result) }
-  claim every found in result { is_true_to_harm(tape, found) }
-  claim tells_each_contradiction(tape, result)
-  claim every found in result { is_about(results, found) }
-  claim is_account_of(result, tape, results)
+  claim are_just_those_due(result, tape, results)
 
   var trails = List<Trail>()
   if tape.entries.all(entry => entry.value.is_finite() and entry.contradiction is none) {
@@ -37,12 +31,22 @@ pub fn trace_all(tape: Tape, results: [Size]) -> List<Trail> {
   }
 
   is_troubled = troubled(tape)
-  for target in results {
+  for at, target in results {
+    invariant every found: Trail {
+      trails.has(found) == any done in results[..at] { is_due_for(tape, done, found) }
+    }
+
     if is_troubled[target] { trails.append(trace_result(tape, target)) }
   }
 
   // A contradiction in a branch that wasn't taken spoils no result, but the user should know of it.
   for start, entry in tape.entries {
+    invariant every found: Trail {
+      trails.has(found)
+        == (is_due(tape, results, found) and (found.result is not none or found.start < start))
+    }
+
+    proof traced_just_if_used(tape, results, trails, start)
     if entry.contradiction is some(contradiction)
         and not trails.any(trail => trail.start == start) {
       trails.push(Trail { start, verdict: :withheld(contradiction) })
@@ -111,8 +115,8 @@ pub fn excused_among(tape: Tape, found: Trail, carriers: [Size]) -> List<Size> {
   excused = carriers.filter(step => tape.entries[step].health is :excused(_))
   if excused.is_empty() or found.verdict is :withheld(_) { return [] }
 
-  is_involved = harmful_among(tape, used_by(tape, target))
-  is_damaged = ahead_of(tape, :damage, found.start, is_involved)
+  is_harmful = harmful_among(tape, used_by(tape, target))
+  is_damaged = ahead_of(tape, :damage, found.start, is_harmful)
   excused.filter(step => is_damaged[step])
 }
 
@@ -121,48 +125,32 @@ fn trace_result(tape: Tape, target: Size) -> List<Trail> {
   require target < tape.entries.size
   proved require has_trouble_behind(tape, target)
 
-  claim misses_nothing(tape, target, result)
-  claim every found in result { is_fair(tape, found) }
-  claim finds_each_origin(tape, target, result)
-  claim every found in result { is_true_to_harm(tape, found) }
-  claim every found in result {
-    found.result == target and (found.verdict is :blamed(_) or not found.is_hidden)
-  }
+  claim every found: Trail { result.has(found) == is_due_for(tape, target, found) }
 
   is_used = used_by(tape, target)
   disputes = disputed_trails(tape, target, is_used)
   if not disputes.is_empty() { return disputes }
-
-  prove every step in 0..is_used.size {
-    if is_used[step] { not is_unexplained(tape.entries[step]) }
-  } by {
-    // A break that nothing explains goes back to a contradiction, and there's none here.
-    unexplained_means_disputed(tape, target, step)
-  }
-
   blamed_trails(tape, target, is_used)
 }
 
 // Returns a trail for each contradiction that the target depends on.
 fn disputed_trails(tape: Tape, target: Size, is_used: [Bool]) -> List<Trail> {
-  proved require marks_dependencies(tape, target, is_used), is_closed(tape, :operand, is_used)
+  proved require marks_dependencies(tape, target, is_used)
 
-  claim every found in result { is_true_to_harm(tape, found) }
-  claim every step, entry in tape.entries {
-    if is_used[step] and entry.contradiction is not none { has_trail(result, step, target) }
-  }
-
-  claim every found in result {
-    found.start < tape.entries.size
-      and is_used[found.start]
-      and not found.is_hidden
-      and found.result == target
-      and found.verdict is :withheld(contradiction)
-      and tape.entries[found.start].contradiction == contradiction
+  claim result.is_empty() == not is_disputed(tape, target)
+  claim every found: Trail {
+    result.has(found) == (found.verdict is :withheld(_) and is_due_for(tape, target, found))
   }
 
   var trails = List<Trail>()
   for start, entry in tape.entries {
+    invariant every found: Trail {
+      trails.has(found)
+        == (found.start < start
+          and found.verdict is :withheld(_)
+          and is_due_for(tape, target, found))
+    }
+
     if is_used[start] and entry.contradiction is some(contradiction) {
       trails.push(Trail { start, verdict: :withheld(contradiction), result: target })
     }
@@ -173,79 +161,26 @@ fn disputed_trails(tape: Tape, target: Size, is_used: [Bool]) -> List<Trail> {
 
 // Returns a trail for each origin of an infinity or a NaN that the target depends on.
 fn blamed_trails(tape: Tape, target: Size, is_used: [Bool]) -> List<Trail> {
-  proved require is_closed(tape, :operand, is_used), target < is_used.size, is_used[target]
-  proved require marks_dependencies(tape, target, is_used)
+  proved require marks_dependencies(tape, target, is_used), not is_disputed(tape, target)
 
-  claim every found in result { is_true_to_harm(tape, found) }
-  claim every step, entry in tape.entries {
-    if entry.health is :began(_) and does_harm(tape, target, step) {
-      has_trail(result, step, target)
-    }
-  }
+  claim every found: Trail { result.has(found) == is_due_for(tape, target, found) }
 
-  claim every step, entry in tape.entries {
-    if is_used[step] and not entry.value.is_finite() and entry.health is not :sound {
-      not result.is_empty() and (entry.health is not :began(_) or has_trail(result, step, target))
-    }
-  }
-
-  claim if not tape.entries[target].value.is_finite()
-      and tape.entries[target].health is not :sound {
-    any found in result { not found.is_hidden }
-  }
-
-  claim every found in result {
-    found.start < tape.entries.size
-      and is_used[found.start]
-      and found.result == target
-      and found.verdict is :blamed(cause)
-      and tape.entries[found.start].health == :began(cause)
-  }
-
-  is_broken = broken_among(tape, is_used)
-  is_involved = harmful_among(tape, is_used)
+  is_broken = not tape.entries[target].value.is_finite()
+  is_harmful = harmful_among(tape, is_used)
   damages_target = behind(tape, :damage, only(tape, target))
   prove every step in 0..is_used.size {
-    if is_involved[step] { is_used[step] }
-  } by {
-    harm_is_behind(tape, target, step)
-  }
-
-  prove every step in 0..is_used.size {
-    damages_target[step] == leads_to(tape, :damage, step, target)
-  }
-
-  prove every step, entry in tape.entries {
-    if is_broken[step] and entry.health is not :sound {
-      any start in 0..=step {
-        is_involved[start] and tape.entries[start].health is :began(_)
-      }
-    }
-  } by {
-    damage_has_an_origin(tape, is_involved, is_involved, step)
-  }
-
-  prove if is_broken[target] and tape.entries[target].health is not :sound {
-    any start in 0..=target {
-      is_involved[start] and damages_target[start] and tape.entries[start].health is :began(_)
-    }
-  } by {
-    damage_has_an_origin(tape, is_involved, damages_target, target)
+    is_harmful[step] == does_harm(tape, target, step)
+      and damages_target[step] == leads_to(tape, :damage, step, target)
   }
 
   var trails = List<Trail>()
   for start, entry in tape.entries {
-    invariant every step in 0..start {
-      if is_involved[step] and tape.entries[step].health is :began(_) {
-        any found in trails {
-          found.start == step
-            and found.is_hidden == not (is_broken[target] and damages_target[step])
-        }
-      }
+    invariant every found: Trail {
+      trails.has(found) == (found.start < start and is_due_for(tape, target, found))
     }
 
-    if is_involved[start] and entry.health is :began(cause) {
-      is_hidden = not (is_broken[target] and damages_target[start])
+    if is_harmful[start] and entry.health is :began(cause) {
+      is_hidden = not (is_broken and damages_target[start])
       trails.push(Trail { start, verdict: :blamed(cause), result: target, is_hidden })
     }
   }
@@ -255,7 +190,7 @@ fn blamed_trails(tape: Tape, target: Size, is_used: [Bool]) -> List<Trail> {
 
 // Marks the steps whose damage reaches an infinity or a NaN among those that are used.
 fn harmful_among(tape: Tape, is_used: [Bool]) -> List<Bool> {
-  proved require is_closed(tape, :operand, is_used)
+  proved require is_used.size == tape.entries.size
 
   claim result.size == is_used.size
 

@@ -35,21 +35,6 @@ proof fn unexplained_means_disputed(tape: Tape, target: Size, step: Size) {
   }
 }
 
-// Following damage backward from a step that two walks have marked ends where it began, in both.
-proof fn damage_has_an_origin(tape: Tape, first: [Bool], second: [Bool], step: Size) {
-  require is_closed(tape, :damage, first), is_closed(tape, :damage, second)
-  require 0 <= step < first.size, first[step], second[step]
-  require tape.entries[step].health is not :sound
-  decreases step
-  claim any start in 0..=step {
-    first[start] and second[start] and tape.entries[start].health is :began(_)
-  }
-
-  if tape.entries[step].health is :carried(culprits) | :excused(culprits) {
-    damage_has_an_origin(tape, first, second, culprits[0])
-  }
-}
-
 // A path can be taken apart at its last link, as well as at its first.
 proof fn last_link(tape: Tape, link: Link, from: Size, to: Size) {
   require from < tape.entries.size, to < tape.entries.size
@@ -132,97 +117,30 @@ proof fn damage_began(tape: Tape, step: Size, later: Size) {
   }
 }
 
-// Unless a target is in dispute, each break that it depends on has a trail that's due.
-proof fn break_is_due(tape: Tape, targets: [Size], target: Size, step: Size) {
-  require targets.has(target), target < tape.entries.size, not is_disputed(tape, target)
-  require step < tape.entries.size,
-    leads_to(tape, :operand, step, target),
-    not tape.entries[step].value.is_finite()
-  claim any due: Trail {
-    is_due(tape, targets, due)
-      and due.result == target
-      and leads_to(tape, :damage, due.start, step)
-      and (step != target or not due.is_hidden)
+// Among the trails that are due, one leads from a contradiction just if some result depends on it.
+proof fn traced_just_if_used(tape: Tape, results: [Size], trails: [Trail], start: Size) {
+  require start < tape.entries.size, every target in results { target < tape.entries.size }
+  require every found: Trail {
+    trails.has(found)
+      == (is_due(tape, results, found) and (found.result is not none or found.start < start))
   }
 
-  unexplained_means_disputed(tape, target, step)
-  damage_began(tape, step, step)
-  prove every start, entry in tape.entries {
-    if entry.health is :began(cause) and leads_to(tape, :damage, start, step) {
-      is_hidden =
-        tape.entries[target].value.is_finite() or not leads_to(tape, :damage, start, target)
-      is_due(tape, targets, Trail { start, verdict: :blamed(cause), result: target, is_hidden })
-    }
-  }
-}
-
-// A full account has every trail that's due, and no other blame.
-pub proof fn account_has_all_due(trails: [Trail], tape: Tape, results: [Size]) {
-  require is_account_of(trails, tape, results)
-  claim is_honest(trails, tape, results)
-  claim every due: Trail {
-    if is_due(tape, results, due) { trails.has(due) }
+  claim if tape.entries[start].contradiction is not none {
+    trails.any(found => found.start == start)
+      == any target in results { leads_to(tape, :operand, start, target) }
   }
 
-  prove every target in results {
-    every step in 0..tape.entries.size {
-      if does_harm(tape, target, step) { leads_to(tape, :operand, step, target) }
-    }
+  prove every found in trails {
+    if found.result is some(target) { leads_to(tape, :operand, found.start, target) }
   } by {
-    harm_is_behind(tape, target, step)
-  }
-}
-
-// A broken result has a trail that isn't hidden, unless it's in dispute.
-pub proof fn broken_result_is_due(tape: Tape, results: [Size], target: Size) {
-  require results.has(target), target < tape.entries.size
-  claim if not tape.entries[target].value.is_finite() and not is_disputed(tape, target) {
-    any due: Trail {
-      is_due(tape, results, due) and due.result == target and not due.is_hidden
-    }
+    if found.result is some(target) { harm_is_behind(tape, target, found.start) }
   }
 
-  if not tape.entries[target].value.is_finite() and not is_disputed(tape, target) {
-    break_is_due(tape, results, target, target)
-  }
-}
-
-// A result that's a guess has a trail from the source of a NaN behind it, unless it's in dispute.
-pub proof fn guess_is_due(tape: Tape, results: [Size], target: Size) {
-  require results.has(target), target < tape.entries.size
-  claim if tape.entries[target].nans.size > 0 and not is_disputed(tape, target) {
-    any due: Trail {
-      is_due(tape, results, due)
-        and due.result == target
-        and damages_one_of(tape, due.start, tape.entries[target].nans)
-    }
-  }
-
-  if tape.entries[target].nans.first() is some(nan) and not is_disputed(tape, target) {
-    nan_is_behind(tape, target, target, nan)
-    break_is_due(tape, results, target, nan)
-  }
-}
-
-// With no contradiction, any trails that are due will do.
-pub proof fn due_is_honest(trails: [Trail], tape: Tape, results: [Size]) {
-  require every entry in tape.entries { entry.contradiction is none }
-  require every found in trails { is_due(tape, results, found) }
-  claim is_honest(trails, tape, results)
-
-  prove every found in trails { is_fair(tape, found) } by { due_is_fair(tape, results, found) }
-}
-
-proof fn due_is_fair(tape: Tape, results: [Size], found: Trail) {
-  require is_due(tape, results, found)
-  claim is_fair(tape, found)
-
-  if found.result is some(target) {
-    harm_is_behind(tape, target, found.start)
-    prove every operand in tape.entries[found.start].operands {
-      not is_unexplained(tape.entries[operand])
-    } by {
-      unexplained_means_disputed(tape, target, operand)
+  if tape.entries[start].contradiction is some(contradiction) {
+    prove every target in results {
+      if leads_to(tape, :operand, start, target) {
+        trails.has(Trail { start, verdict: :withheld(contradiction), result: target })
+      }
     }
   }
 }

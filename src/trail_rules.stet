@@ -1,110 +1,76 @@
-// What trail.stet promises its callers.
+// What trail.stet promises. `is_due` says which trails a policy should have, and `are_carriers`
+// says which steps belong on each. The lemmas at the end say what that means for the user.
 part of trail
 
-// All that `trace_all` claims of its trails, for other modules to pass on.
-pub spec fn is_account_of(trails: [Trail], tape: Tape, results: [Size]) -> Bool {
+// Whether a policy with these results should have the trail, before any repeats are left out.
+pub spec fn is_due(tape: Tape, results: [Size], found: Trail) -> Bool {
   opaque
 
-  (every target in results {
-    misses_nothing(tape, target, trails) and finds_each_origin(tape, target, trails)
-  })
-    and (every found in trails {
-      is_fair(tape, found) and is_true_to_harm(tape, found) and is_about(results, found)
-    })
-    and tells_each_contradiction(tape, trails)
-}
-
-// A trail leads to one of the results, if to any, and only a blamed one can be hidden.
-spec fn is_about(results: [Size], found: Trail) -> Bool {
-  (found.verdict is :blamed(_) or not found.is_hidden)
-    and if found.result is some(target) { results.has(target) }
-}
-
-pub spec fn damages_one_of(tape: Tape, step: Size, others: [Size]) -> Bool {
-  any other in others {
-    other < tape.entries.size and leads_to(tape, :damage, step, other)
+  if found.result is some(target) {
+    results.has(target) and is_due_for(tape, target, found)
+  } else {
+    reports_contradiction(tape, found)
+      and not any target in results { leads_to(tape, :operand, found.start, target) }
   }
 }
 
-// What can be said of any choice among the trails. Each blamed one is due, and no contradiction is
-// lost or made up.
-pub spec fn is_honest(trails: [Trail], tape: Tape, results: [Size]) -> Bool {
-  (every found in trails {
-    is_fair(tape, found)
-      and is_about(results, found)
-      and (found.verdict is :withheld(_) or is_due(tape, results, found))
-  })
-    and tells_each_contradiction(tape, trails)
-    and every target in results {
-      every step, entry in tape.entries {
-        if entry.contradiction is not none and leads_to(tape, :operand, step, target) {
-          any found in trails {
-            found.start == step
-              and found.result == target
-              and found.verdict is :withheld(_)
-              and not found.is_hidden
-          }
-        }
+// A result has a trail from each contradiction that it depends on. If there's none, it has one from
+// each step that began some harm to it, which is hidden unless that damage broke the result itself.
+spec fn is_due_for(tape: Tape, target: Size, found: Trail) -> Bool {
+  if found.result != target or max(found.start, target) >= tape.entries.size { return false }
+  match found.verdict {
+    :withheld(_) =>
+      reports_contradiction(tape, found) and leads_to(tape, :operand, found.start, target)
+    :blamed(cause) => not is_disputed(tape, target)
+      and tape.entries[found.start].health == :began(cause)
+      and does_harm(tape, target, found.start)
+      and found.is_hidden
+        == (tape.entries[target].value.is_finite()
+          or not leads_to(tape, :damage, found.start, target))
+  }
+}
+
+spec fn reports_contradiction(tape: Tape, found: Trail) -> Bool {
+  found.start < tape.entries.size
+    and found.verdict is :withheld(contradiction)
+    and tape.entries[found.start].contradiction == contradiction
+    and not found.is_hidden
+}
+
+pub spec fn are_just_those_due(trails: [Trail], tape: Tape, results: [Size]) -> Bool {
+  (every found in trails { is_due(tape, results, found) }) and every due: Trail {
+    if is_due(tape, results, due) { trails.has(due) }
+  }
+}
+
+// These are exactly the steps that passed the trail's trouble along, in order.
+spec fn are_carriers(steps: [Size], tape: Tape, found: Trail) -> Bool {
+  target = found.result else return steps.size == 0
+  is_rising(steps)
+    and (every step in steps { found.start < step < tape.entries.size })
+    and every step in found.start + 1..tape.entries.size {
+      steps.has(step) == match found.verdict {
+        :blamed(_) => is_carrier(tape, found.start, target, step)
+        :withheld(_) =>
+          leads_to(tape, :operand, step, target) and leads_to(tape, :operand, found.start, step)
       }
     }
 }
 
-// The user hears of every contradiction, even one that no result depends on.
-spec fn tells_each_contradiction(tape: Tape, trails: [Trail]) -> Bool {
-  every step, entry in tape.entries {
-    entry.contradiction is none
-      or any found in trails { found.start == step and found.verdict is :withheld(_) }
-  }
+// A carrier takes the damage toward a break, or else takes what broke toward the target, even if
+// the trouble is hidden by then.
+spec fn is_carrier(tape: Tape, start: Size, target: Size, step: Size) -> Bool {
+  (leads_to(tape, :damage, start, step) and does_harm(tape, target, step))
+    or (leads_to(tape, :operand, step, target) and any broken, entry in tape.entries {
+      not entry.value.is_finite()
+        and leads_to(tape, :operand, broken, target)
+        and leads_to(tape, :damage, start, broken)
+        and leads_to(tape, :operand, broken, step)
+    })
 }
 
-pub spec fn is_disputed(tape: Tape, target: Size) -> Bool {
-  any step, entry in tape.entries {
-    leads_to(tape, :operand, step, target) and entry.contradiction is not none
-  }
-}
-
-// The target depends on an infinity, a NaN or a contradiction.
-pub spec fn has_trouble_behind(tape: Tape, target: Size) -> Bool {
-  any step, entry in tape.entries {
-    leads_to(tape, :operand, step, target)
-      and (not entry.value.is_finite() or entry.contradiction is not none)
-  }
-}
-
-spec fn has_trail(trails: [Trail], start: Size, target: Size) -> Bool {
-  any found in trails { found.start == start and found.result == target }
-}
-
-// The trails have all that the user has to be told about one result.
-spec fn misses_nothing(tape: Tape, target: Size, trails: [Trail]) -> Bool {
-  every step, entry in tape.entries {
-    if leads_to(tape, :operand, step, target) {
-      is_broken = not entry.value.is_finite()
-      is_origin = is_broken and entry.health is :began(_) and not is_disputed(tape, target)
-
-      // A broken result has a trail that explains it, and a broken step has one even if it's
-      // hidden.
-      (not is_broken or any found in trails {
-        found.result == target and (step != target or not found.is_hidden)
-      }) and (not (is_origin or entry.contradiction is not none) or has_trail(trails, step, target))
-    }
-  }
-}
-
-// Blame only goes to a step behind the result that began some trouble, and never if the result is
-// in dispute. A step that's blamed for an infinity or a NaN had finite operands.
-spec fn is_fair(tape: Tape, found: Trail) -> Bool {
-  if found.start >= tape.entries.size { return false }
-  entry = tape.entries[found.start]
-  match found.verdict {
-    :blamed(cause) => entry.health == :began(cause)
-      and found.result is some(target)
-      and leads_to(tape, :operand, found.start, target)
-      and not is_disputed(tape, target)
-      and (entry.value.is_finite()
-        or every operand in entry.operands { tape.entries[operand].value.is_finite() })
-    :withheld(contradiction) => entry.contradiction == contradiction
-  }
+spec fn is_rising(steps: [Size]) -> Bool {
+  every at in 1..steps.size { steps[at - 1] < steps[at] }
 }
 
 // Whether `to` is `from`, or is worked out from it along links of this kind.
@@ -125,73 +91,114 @@ spec fn does_harm(tape: Tape, target: Size, step: Size) -> Bool {
   }
 }
 
-// Each step that began some harm has a trail, even if its own value is finite.
-spec fn finds_each_origin(tape: Tape, target: Size, trails: [Trail]) -> Bool {
-  is_disputed(tape, target) or every step, entry in tape.entries {
-    if entry.health is :began(_) and does_harm(tape, target, step) {
-      has_trail(trails, step, target)
+// The target depends on a contradiction.
+spec fn is_disputed(tape: Tape, target: Size) -> Bool {
+  any step, entry in tape.entries {
+    leads_to(tape, :operand, step, target) and entry.contradiction is not none
+  }
+}
+
+// The target depends on an infinity, a NaN or a contradiction.
+pub spec fn has_trouble_behind(tape: Tape, target: Size) -> Bool {
+  any step, entry in tape.entries {
+    leads_to(tape, :operand, step, target)
+      and (not entry.value.is_finite() or entry.contradiction is not none)
+  }
+}
+
+pub spec fn damages_one_of(tape: Tape, step: Size, others: [Size]) -> Bool {
+  any other in others {
+    other < tape.entries.size and leads_to(tape, :damage, step, other)
+  }
+}
+
+// Blame only goes to a step that the result depends on. A step that's blamed for an infinity or a
+// NaN had finite operands, so it didn't just pass one along.
+pub proof fn blame_goes_where_trouble_began(tape: Tape, results: [Size], found: Trail) {
+  require is_due(tape, results, found), found.verdict is :blamed(_)
+  claim found.result is some(target) and leads_to(tape, :operand, found.start, target)
+  claim tape.entries[found.start].value.is_finite()
+    or every operand in tape.entries[found.start].operands {
+      tape.entries[operand].value.is_finite()
+    }
+
+  if found.result is some(target) {
+    harm_is_behind(tape, target, found.start)
+    prove every operand in tape.entries[found.start].operands {
+      not is_unexplained(tape.entries[operand])
+    } by {
+      unexplained_means_disputed(tape, target, operand)
     }
   }
 }
 
-// A carrier takes the damage toward a break, or else takes what broke toward the target, even if
-// the trouble is hidden by then.
-spec fn is_carrier(tape: Tape, start: Size, target: Size, step: Size) -> Bool {
-  (leads_to(tape, :damage, start, step) and does_harm(tape, target, step))
-    or (leads_to(tape, :operand, step, target) and any broken, entry in tape.entries {
-      not entry.value.is_finite()
-        and leads_to(tape, :operand, broken, target)
-        and leads_to(tape, :damage, start, broken)
-        and leads_to(tape, :operand, broken, step)
-    })
-}
-
-// A step that's blamed did harm, and its trail is called hidden unless the damage broke the result
-// itself.
-spec fn is_true_to_harm(tape: Tape, found: Trail) -> Bool {
-  opaque
-
-  target = found.result else return true
-  target < tape.entries.size
-    and if found.verdict is :blamed(_) {
-      does_harm(tape, target, found.start)
-        and found.is_hidden
-          == (tape.entries[target].value.is_finite()
-            or not leads_to(tape, :damage, found.start, target))
+// A result that depends on an infinity or a NaN has a trail, even if it looks innocent. It comes
+// from where that break began, unless the result is in dispute. If the result is itself the break,
+// the trail isn't hidden.
+pub proof fn break_has_a_trail(tape: Tape, results: [Size], target: Size, broken: Size) {
+  require results.has(target), target < tape.entries.size, broken < tape.entries.size
+  claim if not tape.entries[broken].value.is_finite() and leads_to(tape, :operand, broken, target) {
+    any due: Trail {
+      is_due(tape, results, due)
+        and due.result == target
+        and (due.verdict is :withheld(_) or leads_to(tape, :damage, due.start, broken))
+        and (broken != target or not due.is_hidden)
     }
-}
+  }
 
-// It's a blamed trail that one of the targets should have, whether or not it's then chosen.
-pub spec fn is_due(tape: Tape, targets: [Size], found: Trail) -> Bool {
-  opaque
+  if tape.entries[broken].value.is_finite() or not leads_to(tape, :operand, broken, target) {
+    return
+  }
 
-  found.result is some(target)
-    and targets.has(target)
-    and target < tape.entries.size
-    and found.start < tape.entries.size
-    and found.verdict is :blamed(cause)
-    and tape.entries[found.start].health == :began(cause)
-    and not is_disputed(tape, target)
-    and does_harm(tape, target, found.start)
-    and found.is_hidden
-      == (tape.entries[target].value.is_finite()
-        or not leads_to(tape, :damage, found.start, target))
-}
-
-// These are exactly the steps that passed the trail's trouble along, in order.
-spec fn are_carriers(steps: [Size], tape: Tape, found: Trail) -> Bool {
-  target = found.result else return steps.size == 0
-  is_rising(steps)
-    and (every step in steps { found.start < step < tape.entries.size })
-    and every step in found.start + 1..tape.entries.size {
-      steps.has(step) == match found.verdict {
-        :blamed(_) => is_carrier(tape, found.start, target, step)
-        :withheld(_) =>
-          leads_to(tape, :operand, step, target) and leads_to(tape, :operand, found.start, step)
+  if is_disputed(tape, target) {
+    prove every start, entry in tape.entries {
+      if entry.contradiction is some(contradiction) and leads_to(tape, :operand, start, target) {
+        is_due(tape, results, Trail { start, verdict: :withheld(contradiction), result: target })
       }
     }
+  } else {
+    unexplained_means_disputed(tape, target, broken)
+    damage_began(tape, broken, broken)
+    prove every start, entry in tape.entries {
+      if entry.health is :began(cause) and leads_to(tape, :damage, start, broken) {
+        is_hidden =
+          tape.entries[target].value.is_finite() or not leads_to(tape, :damage, start, target)
+        is_due(tape, results, Trail { start, verdict: :blamed(cause), result: target, is_hidden })
+      }
+    }
+  }
 }
 
-spec fn is_rising(steps: [Size]) -> Bool {
-  every at in 1..steps.size { steps[at - 1] < steps[at] }
+// A result that's a guess has a trail from the source of a NaN behind it, unless it's in dispute.
+pub proof fn guess_has_a_trail(tape: Tape, results: [Size], target: Size) {
+  require results.has(target), target < tape.entries.size
+  claim if tape.entries[target].nans.size > 0 {
+    any due: Trail {
+      is_due(tape, results, due)
+        and due.result == target
+        and (due.verdict is :withheld(_)
+          or damages_one_of(tape, due.start, tape.entries[target].nans))
+    }
+  }
+
+  if tape.entries[target].nans.first() is some(nan) {
+    nan_is_behind(tape, target, target, nan)
+    break_has_a_trail(tape, results, target, nan)
+  }
+}
+
+// The user hears of every contradiction, even one that no result depends on.
+pub proof fn contradiction_has_a_trail(tape: Tape, results: [Size], start: Size) {
+  require start < tape.entries.size, every target in results { target < tape.entries.size }
+  claim if tape.entries[start].contradiction is not none {
+    any due: Trail {
+      is_due(tape, results, due) and due.start == start and due.verdict is :withheld(_)
+    }
+  }
+
+  if tape.entries[start].contradiction is some(contradiction) {
+    unused = Trail { start, verdict: :withheld(contradiction) }
+    prove is_due(tape, results, unused)
+      or any target in results { is_due(tape, results, Trail { ..unused, result: target }) }
+  }
 }
