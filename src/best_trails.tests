@@ -1,5 +1,5 @@
 import ./arithmetic { Arithmetic }
-import ./helpers { FaultyRoots, report_on }
+import ./helpers { FaultyRoots, model_of, report_on }
 
 test "policies share a cause whatever their terms, and whichever period it comes in" {
   formulas = """
@@ -164,9 +164,9 @@ test "each series in a circle is a result" {
     """
 }
 
-// The periods of each trail's cause and result, for a term of 6. Semicolons separate the formulas.
+// The periods of each trail's cause and result, for a term of 6.
 fn chosen(formulas: Str) -> Text {
-  written = model.read("n = 6\nproject t to n\n{formulas.replace("; ", "\n")}").written_out(6)
+  written = model_of("n = 6; project t to n; {formulas}").written_out(6)
   choose(written, tape.record(written, []))
     .map(found => "{written.label(found.start)} > {written.label(found.target())}")
     .join(", ")

@@ -12,7 +12,7 @@ import ./tape { Tape }
 import ./tracer { Tracer }
 import ./trail { Trail }
 
-fn projected(rules: [Rule], term: Size) -> Model {
+fn written_out(rules: [Rule], term: Size) -> Model {
   model.read(samples.projection_text(rules)).written_out(term)
 }
 
@@ -168,7 +168,7 @@ test "a projection has the values, results and causes that it would if it were w
     rules = samples.random_rules(edit rng)
     plain = model.read(by_hand(rules, term)) catch e {
       expect e.message.contains("depends on itself")
-      expect projected(rules, term) fails _
+      expect written_out(rules, term) fails _
       continue
     }
 
@@ -273,7 +273,7 @@ test "moving a projection's formulas doesn't change which trails are printed" (s
 test "most generated projections can be run, and have trouble in several periods" {
   var rng = random.new(1), refused = 0, with_repeats = 0
   for _ in 0..100 {
-    written = projected(samples.random_rules(edit rng), 4) catch _ {
+    written = written_out(samples.random_rules(edit rng), 4) catch _ {
       refused += 1
       continue
     }

@@ -1,9 +1,10 @@
 import scan
+import ./helpers { as_lines }
 import ./notation
 
 // The names, with a mark for each series and each end formula, or else the complaint.
 fn gathered(formulas: Str) -> Text {
-  written = notation.parse("input n, a\nproject t to n\n{formulas.replace("; ", "\n")}")
+  written = notation.parse(as_lines("input n, a; project t to n; {formulas}"))
   definitions = gather(written) catch e { return "{e.line}:{e.column}: {e.message}" }
   definitions
     .map((name, definition) => {

@@ -1,5 +1,5 @@
 import ./arithmetic { Arithmetic, Flags, Operation, Outcome }
-import ./model
+import ./model { Model }
 import ./policies
 import ./report
 
@@ -15,8 +15,16 @@ pub FaultyRoots is Arithmetic {
   }
 }
 
+// A test may write a model on one line, with "; " for each line break.
+pub fn as_lines(formulas: Str) -> Text { formulas.replace("; ", "\n") }
+
+pub fn model_of(formulas: Str) -> Model { model.read(as_lines(formulas)) }
+
+// The first two lines of a projection whose term is its only input.
+pub const over_n = "input n; project t to n"
+
 // The whole report, without its last newline.
 pub fn report_on(formulas: Str, rows: Str) -> Text {
-  written = model.read(formulas)
+  written = model_of(formulas)
   report.investigate(written, policies.read(rows, written.inputs)).written(written).trim_end()
 }

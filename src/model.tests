@@ -1,5 +1,6 @@
 import random
 import ./by_hand
+import ./helpers { model_of, over_n }
 import ./samples { Rule }
 
 // The names in the order that they're worked out, and then the results, or else the complaint.
@@ -46,16 +47,18 @@ test "a long chain of formulas is ordered, even if it's written backward" {
   expect model.results == [20_000] and model.site(1).name == "f19999"
 }
 
-// The same for a projection that's written out for a term. Semicolons separate its formulas.
-fn projected(formulas: Str, term: Size) -> Text {
-  text = "input n\nproject t to n\n{formulas.replace("; ", "\n")}"
-  model = read(text).written_out(term) catch e { return "line {e.line}: {e.message}" }
+// The outline of a projection that's written out for a term.
+fn outline_for_term(formulas: Str, term: Size) -> Text {
+  model = model_of("{over_n}; {formulas}").written_out(term) catch e {
+    return "line {e.line}: {e.message}"
+  }
+
   values = List.filled_by(model.steps.size, step => step).filter(step => model.steps[step].is_last)
   order = values.map(step => model.label(step)).join(" ")
   "{order} / {model.results.map(step => model.label(step)).join(" ")}"
 }
 
-test projected {
+test outline_for_term {
   "x = 1", 3                                        => "n x / n x"
   "x[t] = t", 0                                     => "n x[0] / n x[0]"
   "x[t] = x[t - 1]; x[0] = 1", 2                    => "n x[0] x[1] x[2] / n x[0] x[1] x[2]"
@@ -68,15 +71,15 @@ test projected {
 
 test "a value that depends on itself is refused, for just the terms where it does" {
   crossed = "f[0] = 0; f[t] = r[t - 1]; r[n] = 0; r[t] = f[t + 1]"
-  expect projected(crossed, 0) == "n r[0] f[0] / n f[0] r[0]"
-  expect projected(crossed, 3)
+  expect outline_for_term(crossed, 0) == "n r[0] f[0] / n f[0] r[0]"
+  expect outline_for_term(crossed, 3)
     == "line 6: r[0] depends on itself when the term is 3: r[0] -> f[1] -> r[0]"
-  expect projected("x[0] = x[n]; x[t] = t", 1) == "n x[1] x[0] / n x[0] x[1]"
-  expect projected("x[0] = x[n]; x[t] = t", 0)
+  expect outline_for_term("x[0] = x[n]; x[t] = t", 1) == "n x[1] x[0] / n x[0] x[1]"
+  expect outline_for_term("x[0] = x[n]; x[t] = t", 0)
     == "line 3: x[0] depends on itself when the term is 0: x[0] -> x[0]"
-  expect projected("x[t] = s; s = sum(x)", 5)
+  expect outline_for_term("x[t] = s; s = sum(x)", 5)
     == "line 4: s depends on itself when the term is 5: s -> x[1] -> s"
-  expect projected("x[0] = x[n]; x[t] = x[t - 1]", 99)
+  expect outline_for_term("x[0] = x[n]; x[t] = x[t - 1]", 99)
     .ends_with(": x[0] -> x[99] -> x[98] -> x[97] -> ... -> x[3] -> x[2] -> x[1] -> x[0]")
 }
 
@@ -100,9 +103,9 @@ test "a period has a step for each operation, and none for a name or a number in
   expect model.written_out(11).steps.size - model.written_out(1).steps.size == 2 * 10
 }
 
-// The names of a projection's results. Semicolons separate its formulas.
+// The names of a projection's results.
 fn results_in(formulas: Str) -> Text {
-  model = read("input n\nproject t to n\n{formulas.replace("; ", "\n")}").written_out(0)
+  model = model_of("{over_n}; {formulas}").written_out(0)
   model.results.map(step => model.site(step).name).join(" ")
 }
 

@@ -52,13 +52,13 @@ test "a function that rounds takes one argument, and is named if it's given any 
 test "its name is still free for an input, a formula, a series or the period" {
   name = each("floor", "ceil", "round")
   expect parsed("input {name}\n{name} = {name}({name})") == "({name} {name})"
-  expect projected("{name}[k] = {name}({name}[0])") == "({name} {name}.first)"
+  expect parsed_in_projection("{name}[k] = {name}({name}[0])") == "({name} {name}.first)"
   expect parsed("project {name} to n\nx[{name}] = {name}({name})") == "({name} period)"
 }
 
-fn projected(formula: Str) -> Text { parsed("{formula}\nproject k to n") }
+fn parsed_in_projection(formula: Str) -> Text { parsed("{formula}\nproject k to n") }
 
-test projected {
+test parsed_in_projection {
   "x[k] = a[0] + a[n] * a[k]"     => "(+ a.first (* a.last a.current))"
   "x[ 0 ] = a[k-1] - a [ k + 1 ]" => "(- a.previous a.next)"
   "x[n] = k / n + sum( a ) * sum" => "(+ (/ period n) (* (sum a) sum))"

@@ -1,6 +1,6 @@
 import random
 import ./arithmetic { Arithmetic }
-import ./helpers { FaultyRoots, report_on }
+import ./helpers { FaultyRoots, model_of, over_n, report_on }
 import ./model
 import ./policies { Policy }
 import ./report
@@ -175,10 +175,9 @@ test "12 trails are all printed" {
     """
 }
 
-// The trails that are printed for a model with no inputs, whose formulas are separated by
-// semicolons.
+// The trails that are printed for a model with no inputs.
 fn printed_for(formulas: Str) -> Text {
-  written = model.read(formulas.replace(";", "\n"))
+  written = model_of(formulas)
   worth_printing(written, trail.trace_all(tape.record(written, []), written.results))
     .map(found => {
       target = found.result.map(step => written.site(step).name) else "nothing"
@@ -273,8 +272,8 @@ test "a report grows with causes plus results, and drops no cause, break or cont
 }
 
 // The count of trails left out, and then the result and the cause of each that's printed.
-fn projected(formulas: Str) -> Text {
-  report_on("input n\nproject t to n\n{formulas.replace("; ", "\n")}", "id,n\nP1,20")
+fn printed_for_projection(formulas: Str) -> Text {
+  report_on("{over_n}; {formulas}", "id,n\nP1,20")
     .lines()
     .filter_map(line => match line.words().list() {
       ["Trails", "left", "out", _, _, count] => "{count}"
@@ -292,13 +291,13 @@ fn later_copies(count: Size) -> Text {
 
 test "a series counts as one result, and a step in any period as one cause" {
   causes = "a[t] = 1 / 0; b[t] = 2 / 0; c[t] = a[t] + b[t]"
-  expect projected("{causes}; {later_copies(6)}").count("from") == 12
-  expect projected("{causes}; {later_copies(7)}")
+  expect printed_for_projection("{causes}; {later_copies(6)}").count("from") == 12
+  expect printed_for_projection("{causes}; {later_copies(7)}")
     == "6. r1[1] from a[1], r2[2] from a[2], r3[3] from a[3], r4[4] from a[4], "
       + "r5[5] from a[5], r6[6] from a[6], r7[7] from a[7], r1[1] from b[1],"
 }
 
 test "of two causes with the same expression, the earlier is a result's first" {
-  text = projected("c[t] = (t - 15) / ((t - 15) * (t - 10)); {later_copies(7)}")
+  text = printed_for_projection("c[t] = (t - 15) / ((t - 15) * (t - 10)); {later_copies(7)}")
   expect text.count("from c[10]") == 7 and text.count("from c[15]") == 1
 }

@@ -77,14 +77,14 @@ test "a bad term breaks its policy, whose other results are still traced" {
     """
 }
 
-// The report on one policy, where the term is n. Semicolons separate the formulas.
-fn report_for(formulas: Str, a: Str) -> Text {
-  report_on("input a\nproject t to n\nx[t] = t\n{formulas.replace("; ", "\n")}", "id,a\nP1,{a}")
+// The report on one policy, where the term is n.
+fn report_on_term(formulas: Str, a: Str) -> Text {
+  report_on("input a; project t to n; x[t] = t; {formulas}", "id,a\nP1,{a}")
 }
 
 // The first line of each of its trails.
 fn endings(formulas: Str, a: Str) -> Text {
-  report_for(formulas, a)
+  report_on_term(formulas, a)
     .lines()
     .filter_map(line => line.strip_prefix("  P1 (line 2): "))
     .join("; ")
@@ -101,7 +101,7 @@ test "a term that's an input is blamed itself" {
 }
 
 test "a bad term that's a guess is put down to the NaN's source" {
-  expect report_for("n = min(a, 2.0000001)", "") == """
+  expect report_on_term("n = min(a, 2.0000001)", "") == """
     Checked 1 policy: 1 broken, 0 more with hidden trouble.
 
     1.  bad input in a  1 policy
@@ -225,13 +225,13 @@ test endings {
 }
 
 test "a bad term takes no blame from another cause, and gives none" {
-  expect report_for("n = exp(a); r = 1 / n", "-720")
+  expect report_on_term("n = exp(a); r = 1 / n", "-720")
     .contains("1.  underflow in n  1 policy\n2.  bad term in n   1 policy\n\n")
-  expect report_for("n = a; r = 1 / (1 + n)", "-1").contains("2.  division by zero in r")
+  expect report_on_term("n = a; r = 1 / (1 + n)", "-1").contains("2.  division by zero in r")
 }
 
 test "a contradiction behind a bad term withholds the blame" with Arithmetic = FaultyRoots {} {
-  text = report_for("n = sqrt(a) / 2", "49")
+  text = report_on_term("n = sqrt(a) / 2", "49")
   expect text.contains("1 broken") and text.contains("DISPUTED") and not text.contains("BLAMED")
 }
 

@@ -1,6 +1,6 @@
 import random
 import ./arithmetic { Arithmetic, Operation }
-import ./helpers { FaultyRoots }
+import ./helpers { FaultyRoots, model_of }
 import ./model { Model }
 import ./samples
 import ./tape
@@ -21,9 +21,9 @@ fn describe(written: Model, run: Tape, trail: Trail) -> Text {
   "{hidden}{verdict} in {name}" + carriers.map(carrier => " > {carrier}").join("")
 }
 
-// Traces a model that has no inputs, and whose formulas are separated by semicolons.
+// Traces a model that has no inputs.
 fn traced(formulas: Str) -> Text {
-  written = model.read(formulas.replace(";", "\n"))
+  written = model_of(formulas)
   run = tape.record(written, [])
   trace_all(run, written.results).map(trail => describe(written, run, trail)).join(", ")
 }

@@ -258,7 +258,7 @@ test "a trail's heading says no more of the result than its rows show" (seed: u6
 }
 
 // The trail from a projection's first cause to its result's last period. The term is n.
-fn projected(formulas: Str, a: F64, term: Size) -> Text {
+fn described_in_projection(formulas: Str, a: F64, term: Size) -> Text {
   written = model.read("input a, b\nn = b\nproject k to n\n{formulas}").written_out(term)
   policy = Policy { id: "P1", line: 2, inputs: [a, F64(term)] }
   run = tape.record(written, policy.inputs)
@@ -266,7 +266,7 @@ fn projected(formulas: Str, a: F64, term: Size) -> Text {
 }
 
 test "a trail names values by period, and only the blamed period's steps say then" {
-  expect projected("x[0] = 1\nx[k] = x[k - 1] + exp(a * k)", 400.0, 3) == """
+  expect described_in_projection("x[0] = 1\nx[k] = x[k - 1] + exp(a * k)", 400.0, 3) == """
       P1 (line 2): x[3] = Infinity
         broken at: k = 2-3
         inputs: a = 400, b = 3
@@ -278,12 +278,12 @@ test "a trail names values by period, and only the blamed period's steps say the
 
 test "every broken period is listed, whatever broke it" {
   formula = "x[k] = ln(k) + 1 / (k - 3) / (k - 4) + sqrt(6 - k)"
-  expect projected(formula, 0.0, 9).contains("\n    broken at: k = 0, 3-4, 7-9\n")
-  expect not projected("x[k] = 1 / exp(a)", 800.0, 2).contains("broken at")
-  expect not projected("x[k] = exp(a)\nr = x[n]", 800.0, 2).contains("broken at")
+  expect described_in_projection(formula, 0.0, 9).contains("\n    broken at: k = 0, 3-4, 7-9\n")
+  expect not described_in_projection("x[k] = 1 / exp(a)", 800.0, 2).contains("broken at")
+  expect not described_in_projection("x[k] = exp(a)\nr = x[n]", 800.0, 2).contains("broken at")
 }
 
 test "a trail that begins outside a series doesn't list the term's inputs" {
-  expect projected("e = exp(a)\nx[k] = e", 800.0, 2).contains("inputs: a = 800\n")
-  expect projected("x[k] = a\nr = sum(x)", 1e308, 2).contains("inputs: a = 1e+308\n")
+  expect described_in_projection("e = exp(a)\nx[k] = e", 800.0, 2).contains("inputs: a = 800\n")
+  expect described_in_projection("x[k] = a\nr = sum(x)", 1e308, 2).contains("inputs: a = 1e+308\n")
 }
