@@ -12,16 +12,16 @@ pub data Line {
   if_false: Text = "",
 }
 
-pub fn Line.written(self) -> Text {
+pub fn Line.written(self) -> Text { "{@name} = {@expression()}" }
+
+fn Line.expression(self) -> Text {
   symbol = @operation.symbol
-  formula = match @operation.form {
+  match @operation.form {
     :infix => "{@left} {symbol} {@right}"
     :comparison => "if({@left} {symbol} {@right}, {@if_true}, {@if_false})"
     :function if @operation.operand_count == 2 => "{symbol}({@left}, {@right})"
     :function | :prefix => "{symbol}({@left})"
   }
-
-  "{@name} = {formula}"
 }
 
 pub table Input | value: F64 {
@@ -90,6 +90,31 @@ pub fn model_text(lines: [Line]) -> Text {
     + Input.all.map(input => input.name).join(", ")
     + "\n"
     + lines.map(line => line.written()).join("\n")
+}
+
+// A test's parameter, which shrinks if the test fails. Each choice stands for one Line.
+pub type Choices = List<Choice> where 1 <= it.size <= 16
+pub data Choice { operation: Operation, left: u8, right: u8 }
+
+// Each formula reads earlier formulas, awkward numbers or the model's only input, which is `bad`.
+pub fn chosen_model(choices: Choices) -> Text {
+  var names: List<Text> = ["0", "1", "1e300", "1e-300", "(-800)", "bad"], text = "input bad"
+  for at, choice in choices {
+    (first, second) = (names[Int(choice.left) % names.size], names[Int(choice.right) % names.size])
+    line = Line {
+      name: "f{at}",
+      operation: choice.operation,
+      left: first,
+      right: if choice.operation.form == :comparison { "1" } else { second },
+      if_true: first,
+      if_false: second,
+    }
+
+    text.add("\n{line.written()}")
+    names.insert(0, line.name)  // Small numbers are drawn most often, and this makes long chains.
+  }
+
+  text
 }
 
 // A model in which many causes reach many results, some openly and some hidden. A formula may have
@@ -183,7 +208,7 @@ fn random_expression(edit rng: random.Rng, names: [Text], at: Size, indexes: [Te
     if_false: operands[3],
   }
 
-  line.written().trim_prefix(" = ")
+  line.expression()
 }
 
 fn random_operand(edit rng: random.Rng, names: [Text], at: Size, indexes: [Text]) -> Text {

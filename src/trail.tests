@@ -1,8 +1,8 @@
 import random
-import ./arithmetic { Arithmetic, Operation }
+import ./arithmetic { Arithmetic }
 import ./helpers { FaultyRoots, model_of }
 import ./model { Model }
-import ./samples
+import ./samples { Choices }
 import ./tape
 
 fn describe(written: Model, run: Tape, trail: Trail) -> Text {
@@ -273,35 +273,14 @@ test "blame agrees with exact arithmetic" (moves: Moves) {
   }
 }
 
-// A formula that has any operation, on earlier formulas or on awkward numbers.
-data Line { operation: Operation, left: u8, right: u8 }
-type Lines = List<Line> where 1 <= it.size <= 16
-
-fn formula_text(line: Line, names: [Text]) -> Text {
-  (left, right) = (names[Int(line.left) % names.size], names[Int(line.right) % names.size])
-  symbol = line.operation.symbol
-  match line.operation.form {
-    :infix => "{left} {symbol} {right}"
-    :comparison => "if({left} {symbol} 1, {left}, {right})"
-    :function if line.operation.operand_count == 2 => "{symbol}({left}, {right})"
-    :function | :prefix => "{symbol}({left})"
-  }
-}
-
 fn slowly_used(entries: [Entry], step: Size) -> Set<Size> {
   var used = Set.of([step])
   for operand in entries[step].operands { used.add_all(slowly_used(entries, operand)) }
   used
 }
 
-test "in any model, every broken step behind a result is on one of its trails" (lines: Lines) {
-  var names: List<Text> = ["0", "1", "1e300", "1e-300", "(-800)", "bad"], text = "input bad\n"
-  for at, line in lines {
-    text.add("f{at} = {formula_text(line, names)}\n")
-    names.insert(0, "f{at}")  // Small numbers are drawn most often, and this makes long chains.
-  }
-
-  written = model.read(text)
+test "in any model, every broken step behind a result is on one of its trails" (choices: Choices) {
+  written = model.read(samples.chosen_model(choices))
   run = tape.record(written, [F64.nan()])
   for target in written.results {
     trails = trace_all(run, [target])
