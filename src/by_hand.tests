@@ -2,7 +2,7 @@
 // same from both. Each rule here is taken from README.md, and shares no code with projections.
 import random
 import ./arithmetic { Arithmetic }
-import ./helpers { FaultyRoots }
+import ./helpers { FaultyRoots, last_steps, plain_name, values }
 import ./model { Model }
 import ./policies { Policy }
 import ./report
@@ -102,7 +102,7 @@ data Value { name: Text, period: Int? }
 
 // A step's value is named in the same way in both models.
 fn value_of(written: Model, step: Size) -> Value {
-  label = written.label(step).replace("[", "_").replace("]", "")
+  label = plain_name(written, step)
   (name, suffix) = label.cut_last('_')
   if suffix is some(digits) and digits.to_int() is some(period) {
     Value { name, period }
@@ -112,14 +112,6 @@ fn value_of(written: Model, step: Size) -> Value {
 }
 
 fn Value.text(self) -> Text { "{@name} {@period else -1}" }
-
-fn last_steps(written: Model) -> List<Size> {
-  List<Size>.filled_by(written.steps.size, step => step).filter(step => written.steps[step].is_last)
-}
-
-fn values(written: Model, run: Tape, steps: [Size]) -> List<Text> {
-  steps.map(step => "{value_of(written, step).text()} = {run.entries[step].value.bits()}").sorted()
-}
 
 // Each trail's ends, the value that it begins with, and the values that carried it.
 fn outlines(written: Model, run: Tape, trails: [Trail]) -> List<Text> {
@@ -153,13 +145,6 @@ fn preferred(rules: [Rule], term: Size, written: Model, trails: [Trail]) -> List
   })
 }
 
-// FaultyRoots disputes the 49.
-fn random_inputs(edit rng: random.Rng, term: F64) -> List<F64> {
-  var inputs = samples.input_values()
-  inputs[rng.below(inputs.size)] = 49.0
-  inputs + [term]
-}
-
 test "a projection has the values, results and causes that it would if it were written by hand" (
   seed: u64,
 ) with Arithmetic = FaultyRoots {} {
@@ -172,7 +157,7 @@ test "a projection has the values, results and causes that it would if it were w
       continue
     }
 
-    inputs = random_inputs(edit rng, F64(term))
+    inputs = samples.inputs_with_term(edit rng, F64(term))
     var tracer = Tracer(model.read(samples.projection_text(rules)))
     traced = tracer.trace(inputs)
     (written, run, plain_run) = (traced.model, traced.run, tape.record(plain, inputs))
@@ -183,34 +168,6 @@ test "a projection has the values, results and causes that it would if it were w
 
     expected = preferred(rules, term, plain, trail.trace_all(plain_run, results))
     expect outlines(written, run, traced.trails) == outlines(plain, plain_run, expected)
-  }
-}
-
-// Policies with good and bad terms, some of them the same as the one before.
-fn random_policies(edit rng: random.Rng) -> List<Policy> {
-  terms = [0.0, 1.0, 4.0, 4.0, 4.0, 7.0, 2.5, F64.nan()]
-  List.filled_by(5, at => Policy {
-    id: "P",
-    line: at + 2,
-    inputs: random_inputs(edit rng, terms[rng.below(terms.size)]),
-  })
-}
-
-test "no policy's term changes another policy's trails" (seed: u64)
-    with Arithmetic = FaultyRoots {} {
-  var rng = random.new(seed)
-  written = model.read(samples.projection_text(samples.random_rules(edit rng))) catch _ { return }
-  rows = random_policies(edit rng)
-  alone = rows.flat_map(policy => report.investigate(written, [policy]).groups) catch _ {
-    expect report.investigate(written, rows) fails _
-    return
-  }
-
-  together = report.investigate(written, rows).groups
-  expect together.sum(group => group.policy_count()) == alone.size
-  for group in together {
-    expect group.cases
-      == alone.filter(part => part.origin == group.origin).flat_map(part => part.cases)
   }
 }
 
@@ -236,7 +193,7 @@ test "just the broken periods of a result are named in the report" (seed: u64)
   rules = samples.random_rules(edit rng)
   plain = model.read(by_hand(rules, 5)) catch _ { return }
   written = model.read(samples.projection_text(rules))
-  policy = Policy { id: "P", line: 2, inputs: random_inputs(edit rng, 5.0) }
+  policy = Policy { id: "P", line: 2, inputs: samples.inputs_with_term(edit rng, 5.0) }
   text = report.investigate(written, [policy]).written(written)
   (run, results) = (tape.record(plain, policy.inputs), results_of(rules))
   for step in last_steps(plain) {
@@ -266,7 +223,7 @@ test "moving a projection's formulas doesn't change which trails are printed" (s
   text = samples.projection_text(samples.random_rules(edit rng))
   var moved = text.lines()
   rng.shuffle(edit moved)
-  rows = random_policies(edit rng)
+  rows = samples.policies_with_terms(edit rng)
   expect (lines_of(text, rows) catch _ { [] }) == (lines_of(moved.join("\n"), rows) catch _ { [] })
 }
 
@@ -278,7 +235,7 @@ test "most generated projections can be run, and have trouble in several periods
       continue
     }
 
-    run = tape.record(written, random_inputs(edit rng, 4.0))
+    run = tape.record(written, samples.inputs_with_term(edit rng, 4.0))
     if best_trails.choose(written, run).size < trail.trace_all(run, written.results).size {
       with_repeats += 1
     }

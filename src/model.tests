@@ -1,6 +1,6 @@
 import random
 import ./by_hand
-import ./helpers { model_of, over_n }
+import ./helpers { last_steps, model_of, over_n }
 import ./samples { Rule }
 
 // The names in the order that they're worked out, and then the results, or else the complaint.
@@ -53,8 +53,7 @@ fn outline_for_term(formulas: Str, term: Size) -> Text {
     return "line {e.line}: {e.message}"
   }
 
-  values = List.filled_by(model.steps.size, step => step).filter(step => model.steps[step].is_last)
-  order = values.map(step => model.label(step)).join(" ")
+  order = last_steps(model).map(step => model.label(step)).join(" ")
   "{order} / {model.results.map(step => model.label(step)).join(" ")}"
 }
 

@@ -1,6 +1,6 @@
 import random
 import ./arithmetic { Arithmetic }
-import ./helpers { FaultyRoots, report_on }
+import ./helpers { FaultyRoots, last_steps, report_on, values }
 import ./model
 import ./policies
 import ./samples
@@ -115,18 +115,6 @@ test "a contradiction with the operands is worded as one" {
     == "didn't raise the invalid flag, but its operands call for it"
 }
 
-// Every policy has the same awkward inputs, dealt out differently. FaultyRoots disputes the 49s.
-fn random_policies(edit rng: random.Rng) -> List<Policy> {
-  var rows = List<Policy>(), inputs = samples.input_values()
-  for line in 2..6 {
-    rows.push(Policy { id: "P{line % 3}", line, inputs })
-    inputs[rng.below(inputs.size)] = if line % 2 == 0 { 49.0 } else { -49.0 }
-    rng.shuffle(edit inputs)
-  }
-
-  rows
-}
-
 // Each group with its trails, leaving out line numbers and the order of whatever has no order of
 // its own.
 fn contents(written: Model, found: Report) -> List<Text> {
@@ -137,17 +125,6 @@ fn contents(written: Model, found: Report) -> List<Text> {
         + trails.join("\n\n")
     })
     .sorted()
-}
-
-fn values(written: Model, policy: Policy) -> List<Text> {
-  var named = List<Text>()
-  for step, entry in tape.record(written, policy.inputs).entries {
-    if written.steps[step].is_last {
-      named.push("{written.site(step).name} = {entry.value.bits()}")
-    }
-  }
-
-  named.sorted()
 }
 
 test "the order of the formulas changes no value, trail or group" (seed: u64)
@@ -164,8 +141,11 @@ test "the order of the formulas changes no value, trail or group" (seed: u64)
   rng.shuffle(edit lines)
   (first, second) = (model.read(text), model.read(lines.join("\n")))
 
-  rows = random_policies(edit rng)
-  for policy in rows { expect values(first, policy) == values(second, policy) }
+  rows = samples.shuffled_policies(edit rng)
+  for policy in rows {
+    expect values(first, tape.record(first, policy.inputs), last_steps(first))
+      == values(second, tape.record(second, policy.inputs), last_steps(second))
+  }
 
   (before, after) = (investigate(first, rows), investigate(second, rows))
   expect before.tally == after.tally
@@ -174,20 +154,35 @@ test "the order of the formulas changes no value, trail or group" (seed: u64)
     == after.groups.map(group => group.policy_count())
 }
 
-test "a policy has the same trails in a table as it has alone, and counts once for each cause" (
-  seed: u64,
-) with Arithmetic = FaultyRoots {} {
-  var rng = random.new(seed)
-  written = model.read(samples.model_text(samples.random_lines(edit rng, 12)))
-  rows = random_policies(edit rng)
-  alone = rows.flat_map(policy => investigate(written, [policy]).groups)
-  together = investigate(written, rows).groups
+fn check_alone_against_together(written: Model, rows: [Policy]) {
+  alone = rows.flat_map(policy => investigate(written, [policy]).groups) catch _ {
+    // A value depends on itself for some policy's term.
+    expect written.projection is not none
+    expect investigate(written, rows) fails _
+    return
+  }
 
+  together = investigate(written, rows).groups
   expect together.sum(group => group.policy_count()) == alone.size
   for group in together {
     parts = alone.filter(part => part.origin == group.origin)
     expect group.cases == parts.flat_map(part => part.cases) and group.policy_count() == parts.size
   }
+}
+
+test "a policy has the same trails in a table as it has alone, and counts once for each cause" (
+  seed: u64,
+) with Arithmetic = FaultyRoots {} {
+  var rng = random.new(seed)
+  written = model.read(samples.model_text(samples.random_lines(edit rng, 12)))
+  check_alone_against_together(written, samples.shuffled_policies(edit rng))
+}
+
+test "no policy's term changes another policy's trails" (seed: u64)
+    with Arithmetic = FaultyRoots {} {
+  var rng = random.new(seed)
+  written = model.read(samples.projection_text(samples.random_rules(edit rng))) catch _ { return }
+  check_alone_against_together(written, samples.policies_with_terms(edit rng))
 }
 
 // It has so few parts to choose from that it often repeats itself.

@@ -1,6 +1,7 @@
 // Made-up models that are full of trouble, for the tests that try many.
 import random
 import ./arithmetic { Operation }
+import ./policies { Policy }
 
 // A formula with one operation. A comparison is the test of an `if`, and only it uses the branches.
 pub data Line {
@@ -146,6 +147,18 @@ fn random_sum(edit rng: random.Rng, addends: [Text], count: Size) -> Text {
 
 pub fn input_values() -> List<F64> { Input.all.map(input => input.value) }
 
+// Every policy has the same awkward inputs, dealt out differently. FaultyRoots disputes the 49s.
+pub fn shuffled_policies(edit rng: random.Rng) -> List<Policy> {
+  var rows = List<Policy>(), inputs = input_values()
+  for line in 2..6 {
+    rows.push(Policy { id: "P{line % 3}", line, inputs })
+    inputs[rng.below(inputs.size)] = if line % 2 == 0 { 49.0 } else { -49.0 }
+    rng.shuffle(edit inputs)
+  }
+
+  rows
+}
+
 // One formula of a projection. `index` is "t", "0" or "n", or empty if it isn't in a series.
 pub data Rule { name: Text, index: Text, expression: Text }
 
@@ -243,4 +256,21 @@ pub fn projection_text(rules: [Rule]) -> Text {
   })
 
   "{model_text([]).trim_end()}, n\nproject t to n\n{lines.join("\n")}"
+}
+
+// These are for a projection. FaultyRoots disputes the 49.
+pub fn inputs_with_term(edit rng: random.Rng, term: F64) -> List<F64> {
+  var inputs = input_values()
+  inputs[rng.below(inputs.size)] = 49.0
+  inputs + [term]
+}
+
+// Policies with good and bad terms, some of them the same as the one before.
+pub fn policies_with_terms(edit rng: random.Rng) -> List<Policy> {
+  terms = [0.0, 1.0, 4.0, 4.0, 4.0, 7.0, 2.5, F64.nan()]
+  List.filled_by(5, at => Policy {
+    id: "P",
+    line: at + 2,
+    inputs: inputs_with_term(edit rng, terms[rng.below(terms.size)]),
+  })
 }
