@@ -2,12 +2,13 @@
 // same from both. Each rule here is taken from README.md, and shares no code with projections.
 import random
 import ./arithmetic { Arithmetic }
+import ./best_trails
 import ./helpers { FaultyRoots, last_steps, plain_name, values }
 import ./model { Model }
 import ./policies { Policy }
 import ./report
+import ./results { results_of }
 import ./samples { Rule }
-import ./best_trails
 import ./tape { Tape }
 import ./tracer { Tracer }
 import ./trail { Trail }
@@ -52,50 +53,6 @@ fn rule_for(rules: [Rule], name: Str, period: Int?, term: Size) -> Rule? {
     rule => (rule.index == "0" and period == 0) or (rule.index == "n" and period == term)
   )
   end else own.first_where(rule => rule.index is "t" | "")
-}
-
-// One formula's reading of another. It's a use unless it only reads [0] or [n].
-data Reading { reader: Size, source: Size, is_use: Bool }
-
-// Tries every group of formulas, to find the circles that nothing outside them uses.
-pub fn results_of(rules: [Rule]) -> Set<Text> {
-  names = Set.of(rules.map(rule => rule.name)).keys()
-  var readings = List<Reading>(), results = Set.of([copy "n"])
-  for rule in rules {
-    reader = names.find(rule.name) else panic("each rule's name is listed")
-    for source, name in names {
-      at_ends = rule.expression.count("{name}[0]") + rule.expression.count("{name}[n]")
-      in_all = rule.expression.count(name)
-      if in_all > 0 {
-        readings.push(Reading { reader, source, is_use: in_all > at_ends })
-      }
-    }
-  }
-
-  for bits in 1..1 << names.size {
-    group = List<Size>.filled_by(names.size, at => at).filter(at => (bits >> at) % 2 == 1)
-    is_used = readings.any(
-      reading => reading.is_use and group.has(reading.source) and not group.has(reading.reader)
-    )
-    if not is_used and is_circle(group, readings) { results.extend(group.map(at => names[at])) }
-  }
-
-  results
-}
-
-// Whether each member leads to all the others without leaving the group. One alone always does.
-fn is_circle(group: [Size], readings: [Reading]) -> Bool {
-  inside = readings.filter(reading => group.has(reading.reader) and group.has(reading.source))
-  group.all(start => {
-    var reached: List<Size> = [start]
-    for _ in group {
-      for reading in inside {
-        if reached.has(reading.reader) { reached.push_unique(reading.source) }
-      }
-    }
-
-    reached.size == group.size
-  })
 }
 
 data Value { name: Text, period: Int? }

@@ -1,7 +1,4 @@
-import random
-import ./by_hand
 import ./helpers { last_steps, model_of, over_n }
-import ./samples { Rule }
 
 // The names in the order that they're worked out, and then the results, or else the complaint.
 fn outline(text: Str) -> Text {
@@ -100,28 +97,4 @@ test "a step has the same site whatever the period or the term" {
 test "a period has a step for each operation, and none for a name or a number inside its formula" {
   model = read("input n\nproject t to n\nx[0] = 1\nx[t] = x[t - 1] / 2 + n")
   expect model.written_out(11).steps.size - model.written_out(1).steps.size == 2 * 10
-}
-
-// The names of a projection's results.
-fn results_in(formulas: Str) -> Text {
-  model = model_of("{over_n}; {formulas}").written_out(0)
-  model.results.map(step => model.site(step).name).join(" ")
-}
-
-test "a circle that's read only at an end keeps its results, even inside one that's used" {
-  expect results_in("a[0] = 1; a[t] = d[t - 1]; d[t] = a[t] * k; k = a[0]; r = k") == "n a d r"
-  expect results_in("a[0] = 1; a[t] = j + k; j = a[0]; k = a[0]; r = k") == "n a j r"
-  expect results_in("a[0] = 1; a[t] = j; j = k; k = a[0]; r = k") == "n a r"
-}
-
-test "the results are the circles that nothing uses, even where circles overlap" (seed: u64) {
-  var rng = random.new(seed)
-  rules = List.filled_by(6, at => {
-    reads =
-      List.filled_by(1 + rng.below(2), _ => "s{rng.below(6)}[{["t", "t", "0", "n"][rng.below(4)]}]")
-    Rule { name: "s{at}", index: "t", expression: reads.join(" + ") }
-  })
-
-  projection = read(samples.projection_text(rules)).projection else panic("it has a project line")
-  expect Set.of(projection.result_names) == by_hand.results_of(rules)
 }

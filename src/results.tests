@@ -1,6 +1,5 @@
-// Which formulas are results, in models that read a series at one of its ends.
 import random
-import ./helpers { report_on }
+import ./helpers { model_of, over_n, report_on }
 import ./model
 import ./policies { Policy }
 import ./report
@@ -175,4 +174,75 @@ test "a formula that just reads an end of a series takes away no result and no c
     added = Rule { name: "added", index, expression: "{series.name}[{end}]" }
     expect before.difference(results_and_causes(rules + [added], term)).keys() == []
   }
+}
+
+// The names of a projection's results.
+fn results_in(formulas: Str) -> Text {
+  written = model_of("{over_n}; {formulas}").written_out(0)
+  written.results.map(step => written.site(step).name).join(" ")
+}
+
+test "a circle that's read only at an end keeps its results, even inside one that's used" {
+  expect results_in("a[0] = 1; a[t] = d[t - 1]; d[t] = a[t] * k; k = a[0]; r = k") == "n a d r"
+  expect results_in("a[0] = 1; a[t] = j + k; j = a[0]; k = a[0]; r = k") == "n a j r"
+  expect results_in("a[0] = 1; a[t] = j; j = k; k = a[0]; r = k") == "n a r"
+}
+
+// One formula's reading of another. It's a use unless it only reads [0] or [n].
+data Reading { reader: Size, source: Size, is_use: Bool }
+
+// A slow model of the rule, which shares no code with results.stet. It tries every group of
+// formulas, to find the circles that nothing outside them uses.
+pub fn results_of(rules: [Rule]) -> Set<Text> {
+  names = Set.of(rules.map(rule => rule.name)).keys()
+  var readings = List<Reading>(), results = Set.of([copy "n"])
+  for rule in rules {
+    reader = names.find(rule.name) else panic("each rule's name is listed")
+    for source, name in names {
+      at_ends = rule.expression.count("{name}[0]") + rule.expression.count("{name}[n]")
+      in_all = rule.expression.count(name)
+      if in_all > 0 {
+        readings.push(Reading { reader, source, is_use: in_all > at_ends })
+      }
+    }
+  }
+
+  for bits in 1..1 << names.size {
+    group = List<Size>.filled_by(names.size, at => at).filter(at => (bits >> at) % 2 == 1)
+    is_used = readings.any(
+      reading => reading.is_use and group.has(reading.source) and not group.has(reading.reader)
+    )
+    if not is_used and is_circle(group, readings) { results.extend(group.map(at => names[at])) }
+  }
+
+  results
+}
+
+// Whether each member leads to all the others without leaving the group. One alone always does.
+fn is_circle(group: [Size], readings: [Reading]) -> Bool {
+  inside = readings.filter(reading => group.has(reading.reader) and group.has(reading.source))
+  group.all(start => {
+    var reached: List<Size> = [start]
+    for _ in group {
+      for reading in inside {
+        if reached.has(reading.reader) { reached.push_unique(reading.source) }
+      }
+    }
+
+    reached.size == group.size
+  })
+}
+
+test "the results are the circles that nothing uses, even where circles overlap" (seed: u64) {
+  var rng = random.new(seed)
+  rules = List.filled_by(6, at => {
+    reads =
+      List.filled_by(1 + rng.below(2), _ => "s{rng.below(6)}[{["t", "t", "0", "n"][rng.below(4)]}]")
+    Rule { name: "s{at}", index: "t", expression: reads.join(" + ") }
+  })
+
+  written = notation.parse(samples.projection_text(rules))
+  defined = definitions.gather(written).values()
+  needs = definitions.dependencies(defined, _ => true)
+  expect Set.of(names(written, defined, needs)) == results_of(rules)
 }
