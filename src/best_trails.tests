@@ -1,18 +1,9 @@
 import ./arithmetic { Arithmetic }
 import ./helpers { FaultyRoots, model_of, report_on }
+import ./samples
 
 test "policies share a cause whatever their terms, and whichever period it comes in" {
-  formulas = """
-    input age, term, fund
-    project t to term
-    q[t] = min(1, (age + t) / 100)
-    alive[0] = 1
-    alive[t] = alive[t - 1] * (1 - q[t - 1])
-    share[t] = fund / alive[t]
-    """
-
-  rows = "id,age,term,fund\nP1,98,5,10\nP2,40,3,10\nP3,99,2,20\nP4,99,1,20"
-  expect report_on(formulas, rows) == """
+  expect report_on(samples.shares, samples.shares_rows) == """
     Checked 4 policies: 2 broken, 0 more with hidden trouble.
 
     1.  division by zero in share  2 policies
@@ -128,39 +119,6 @@ test "hidden trouble in one period is followed through a sum" {
         BLAMED   lapse[2]  exp(fee * t)              exp(800) = Infinity  overflow flag
         then     lapse[2]  0.2 / (1 + exp(fee * t))  0.2 / Infinity = 0   hides it
         carrier  total     sum(lapse)                0.1 + 0 = 0.1
-    """
-}
-
-test "each series in a circle is a result" {
-  formulas = """
-    input rate, term
-    project t to term
-    alive[0] = 100
-    alive[t] = alive[t - 1] - deaths[t - 1]
-    deaths[t] = alive[t] * rate
-    """
-
-  rows = "id,rate,term\nP1,0.1,3\nP2,,3"
-  expect report_on(formulas, rows) == """
-    Checked 2 policies: 1 broken, 0 more with hidden trouble.
-
-    1.  bad input in rate  1 policy
-
-    == 1. bad input in rate
-    On line 1 of the model, rate is blank, infinite or not a number in the table.
-
-      P2 (line 3): alive[1] = NaN
-        broken at: t = 1-3
-        inputs: rate = NaN
-        BLAMED   rate       rate                          NaN
-        carrier  deaths[0]  alive[t] * rate               100 * NaN = NaN
-        carrier  alive[1]   alive[t - 1] - deaths[t - 1]  100 - NaN = NaN
-
-      P2 (line 3): deaths[0] = NaN
-        broken at: t = 0-3
-        inputs: rate = NaN
-        BLAMED   rate       rate             NaN
-        carrier  deaths[0]  alive[t] * rate  100 * NaN = NaN
     """
 }
 

@@ -5,46 +5,21 @@ import ./policies { Policy }
 import ./report
 import ./samples { Rule }
 
+// best_trails.tests has the report itself.
 test "asking for one period of a series doesn't hide the rest" {
-  formulas = """
-    input age, term, fund
-    project t to term
-    q[t] = min(1, (age + t) / 100)
-    alive[0] = 1
-    alive[t] = alive[t - 1] * (1 - q[t - 1])
-    share[t] = fund / alive[t]
-    opening = share[0]
-    """
-
-  rows = "id,age,term,fund\nP1,98,5,10\nP2,40,3,10\nP3,99,2,20\nP4,99,1,20"
-  expect report_on(formulas, rows) == """
-    Checked 4 policies: 2 broken, 0 more with hidden trouble.
-
-    1.  division by zero in share  2 policies
-
-    == 1. division by zero in share
-    On line 6 of the model, fund / alive[t] is infinite, because an operand is exactly zero.
-
-      P1 (line 2): share[3] = Infinity
-        broken at: t = 3-5
-        inputs: age = 98, term = 5, fund = 10
-        BLAMED  share[3]  fund / alive[t]  10 / 0 = Infinity  divide-by-zero flag
-
-      P3 (line 4): share[2] = Infinity
-        broken at: t = 2
-        inputs: age = 99, term = 2, fund = 20
-        BLAMED  share[2]  fund / alive[t]  20 / 0 = Infinity  divide-by-zero flag
-    """
+  expect report_on("{samples.shares}; opening = share[0]", samples.shares_rows)
+    == report_on(samples.shares, samples.shares_rows)
 }
 
-test "a circle that's read only at an end keeps its results" {
+test "each series in a circle is a result, even if another formula reads its first period" {
+  reader = each("", "opening = alive[0]")
   formulas = """
     input rate, term
     project t to term
     alive[0] = 100
     alive[t] = alive[t - 1] - deaths[t - 1]
     deaths[t] = alive[t] * rate
-    opening = alive[0]
+    {reader}
     """
 
   rows = "id,rate,term\nP1,0.1,3\nP2,,3"

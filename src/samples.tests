@@ -1,7 +1,19 @@
-// Made-up models that are full of trouble, for the tests that try many.
+// Made-up models that are full of trouble, for the tests to share.
 import random
 import ./arithmetic { Operation }
 import ./policies { Policy }
+
+// A fund that's shared among the survivors, and policies of which two outlive them all.
+pub const shares = """
+  input age, term, fund
+  project t to term
+  q[t] = min(1, (age + t) / 100)
+  alive[0] = 1
+  alive[t] = alive[t - 1] * (1 - q[t - 1])
+  share[t] = fund / alive[t]
+  """
+
+pub const shares_rows = "id,age,term,fund\nP1,98,5,10\nP2,40,3,10\nP3,99,2,20\nP4,99,1,20"
 
 // A formula with one operation. A comparison is the test of an `if`, and only it uses the branches.
 pub data Line {
