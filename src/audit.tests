@@ -56,7 +56,7 @@ test "at the edges of the range, C's flags pass and any one that's flipped is ca
 // Every exponent is as likely as any other, so many products and quotients leave the range.
 fn any_size(edit rng: random.Rng) -> F64 { (rng.float() - 0.5).ldexp(rng.below(2100) - 1075) }
 
-test "the same holds for operands of any size" (seed: u64) {
+test "for operands of any size, C's flags pass and any one that's flipped is caught" (seed: u64) {
   var rng = random.new(seed)
   for operation in Operation.all {
     check_against_c(operation, any_size(edit rng), any_size(edit rng))

@@ -234,7 +234,7 @@ test "each operation is judged as exact arithmetic would, on every pair of awkwa
   expect misjudged(lines, meant) == []
 }
 
-test "so is each formula of a generated model" (seed: u64) {
+test "each formula of a generated model is judged as exact arithmetic would" (seed: u64) {
   var rng = random.new(seed)
   lines = samples.random_lines(edit rng, 60)
   mistakes = misjudged(lines, rng.float() * 6.0 - 3.0)

@@ -42,7 +42,7 @@ test "a blank age that was capped isn't put among those who really are 65" {
     """
 }
 
-test "nor is one that an `if` turned into a number" {
+test "a blank age that an `if` turned into a number is blamed, and not the division" {
   formulas = """
     input age, fund
     retire = if(age < 55, 60, 65)
@@ -66,7 +66,7 @@ test "nor is one that an `if` turned into a number" {
     """
 }
 
-test "a NaN that a formula made is blamed in the same way" {
+test "a formula that made a NaN is blamed, and not the step that its guess breaks" {
   formulas = """
     input claims, exposure
     rate = min(claims / exposure, 2)

@@ -49,7 +49,7 @@ test "a function that rounds takes one argument, and is named if it's given any 
   expect parsed("x = {name}({arguments})") == "1:5: {name} takes 1 argument"
 }
 
-test "its name is still free for an input, a formula, a series or the period" {
+test "an input, a formula, a series or the period may be named floor, ceil or round" {
   name = each("floor", "ceil", "round")
   expect parsed("input {name}\n{name} = {name}({name})") == "({name} {name})"
   expect parsed_in_projection("{name}[k] = {name}({name}[0])") == "({name} {name}.first)"

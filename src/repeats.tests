@@ -84,7 +84,7 @@ test "of 16 trails, just the first for each cause and for each result is printed
     """
 }
 
-test "12 trails are all printed" {
+test "a policy with 12 trails has them all printed" {
   expect report_on(four_results, "id,a,b,c,d\nP1,,,,1") == """
     Checked 1 policy: 1 broken, 0 more with hidden trouble.
 
@@ -189,7 +189,7 @@ fn printed_for(formulas: Str) -> Text {
 // Formulas that make results of r1 to r{count}, each with the value of t.
 fn copies(count: Size) -> Text { List.filled_by(count, at => "r{at + 1} = t").join("; ") }
 
-test "13 trails are too many" {
+test "a policy with 13 trails has its repeats left out" {
   expect printed_for("a = 1 / 0; t = a + 2 / 0; {copies(6)}; s = a")
     == "1 / 0 > r1, 2 / 0 > r1, 1 / 0 > r2, 1 / 0 > r3, 1 / 0 > r4, 1 / 0 > r5, 1 / 0 > r6, 1 / 0 > s"
 }
@@ -216,7 +216,7 @@ test "a result's first cause is one that broke it, and then the first by name an
   expect text.count("> r7") == 1 and text.ends_with(", {first} > r7")
 }
 
-test "contradictions are always printed, and don't count toward the 12"
+test "contradictions are always printed, and don't count toward the limit of 12 trails"
     with Arithmetic = FaultyRoots {} {
   (results, blamed) = each((6, 12), (7, 8))
   disputes = "c = sqrt(49) + sqrt(-49); d = c; e = c + t; f = if(1 < 2, 0, sqrt(49))"
@@ -224,7 +224,7 @@ test "contradictions are always printed, and don't count toward the 12"
   expect text.count("sqrt") == 5 and text.count("/ 0") == blamed
 }
 
-test "each policy has its own limit, and the line after the tally adds them up" {
+test "each policy has its own limit of 12 trails, and the report adds up those left out" {
   expect report_on(four_results, "id,a,b,c,d\nP1,,,,\nP2,,,,1\nP3,,,,").starts_with("""
     Checked 3 policies: 3 broken, 0 more with hidden trouble.
     Trails left out as repeats: 18.

@@ -12,7 +12,7 @@ test "a sum in a series isn't added up again for each period, though it loses a 
   expect tracer.trace([each(2.0, 1e-30, F64.nan()), 100.0]).run.entries.size < 20 * 100
 }
 
-test "an addition that goes wrong there is blamed in a period that used it" {
+test "an addition that overflows in a shared sum is blamed in a period that used it" {
   expect report_on(weights, "id,size,n\nP1,1e308,4").ends_with("""
       P1 (line 2): weight[2] = 0, which looks innocent
         inputs: size = 1e+308, n = 4
@@ -46,12 +46,12 @@ test "a sum that overflows for one policy leaves the next policies sound" {
     """
 }
 
-test "so is one that loses a tiny addend, if that breaks something" {
+test "a shared sum that loses a tiny addend is blamed in a period that it breaks" {
   formulas = "input n\nproject t to n\nx[t] = 1e-30 ^ t\nr[t] = if(t < 2, 1, 1 / ln(sum(x)))"
   expect report_on(formulas, "id,n\nP1,4").contains("BLAMED  r[2]  sum(x)")
 }
 
-test "one that a guess excuses has its period too" {
+test "an addition that a guess excuses in a shared sum is shown with its period" {
   formulas = "input a, n\nproject t to n\nx[t] = min(a, 1e308)\nr[t] = if(t < 2, 1, 1 + sum(x))"
   rows =
     report_on(formulas, "id,a,n\nP1,,4").lines().filter(line => line.ends_with("overflow flag"))

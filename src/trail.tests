@@ -52,7 +52,7 @@ test "a zero is followed back through a value that was rounded to 1" {
   expect traced("a = 0 / 0; q = min(a, 1); r = 5 / (1 - q)") == "invalid in a > q > r"
 }
 
-test "so is a 1 that's the ratio of two numbers which underflowed to the same float" {
+test "a zero is followed back through a ratio of two numbers that underflowed to the same float" {
   expect traced("a = exp(-744); b = a * 0.9; q = 1 - b / a; r = 1 / q")
     == "underflow in a > b > q > r"
 }
@@ -63,14 +63,14 @@ test "a zero that an `if` chose is followed back through a test that damage deci
   expect traced("s = 0 / 0; w = if(s > 0, s, 0); r = 5 / w") == "invalid in s > w > r"
 }
 
-test "so is a 1 or an infinity that it chose" {
+test "a 1 or an infinity that an `if` chose is followed back through a test that damage decided" {
   expect traced("s = exp(-800); q = if(s > 0, 0.5, 1); r = 5 / ln(q)") == "underflow in s > q > r"
   expect traced("q = 1 - 1e-20; w = if(q < 1, 7, 0); r = 5 / w") == "rounded_to_one in q > w > r"
   expect traced("s = exp(-800); b = 1 / 0; r = if(s > 0, 7, b)")
     == "underflow in s > r, division_by_zero in b > r"
 }
 
-test "a test isn't followed if the damage made no difference" {
+test "the test in an `if` isn't followed if its damage made no difference" {
   choice = each("if(s > 1e-12, s, 0)", "if(s > 0, s * 0, 0)", "0 * if(s > 0, s, 0)")
   expect traced("s = exp(-800); w = {choice}; r = 5 / w") == "division_by_zero in r"
   expect traced("s = exp(-800); r = if(s > 0, 5 / s, 0)") == ""
@@ -138,19 +138,19 @@ test "a step that goes wrong on a guess leaves the blame to the NaN's source" {
   expect traced("n = 0 / 0; g = min(n, 65); r = {step}") == "invalid in n > g > r"
 }
 
-test "that source may be an earlier cause, and there may be several" {
+test "the source of the NaN behind a guess may be an earlier cause, and there may be several" {
   expect traced("a = exp(800); n = a - a; g = max(n, 2); r = sqrt(-g)")
     == "overflow in a > n > g > r"
   expect traced("m = 0 / 0; n = ln(-1); r = sqrt(-min(m, 2) - min(n, 2))")
     == "invalid in m > r, invalid in n > r"
 }
 
-test "its trail is hidden just if the step's would have been" {
+test "a NaN's trail is hidden if that of the step which its guess excused would have been" {
   step = each("min(exp(g * 20), 5)", "min(exp(g * 20), 5) / 0", "g * exp(800)", "g / exp(-800)")
   expect traced("n = 0 / 0; g = min(n, 65); r = {step}").starts_with("hidden invalid in n > g > r")
 }
 
-test "other trouble that a guess passed through doesn't take the step's blame" {
+test "other trouble that a guess passed through doesn't take an excused step's blame" {
   expect traced("n = 0 / 0; g = min(n, 65); b = g / 0; r = sqrt(-min(b, 5))")
     == "invalid in n > g > b > r, hidden division_by_zero in b > r"
 }

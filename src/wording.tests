@@ -141,7 +141,7 @@ test "hidden trouble isn't called innocent if the result is broken anyway" {
     .contains("r = Infinity, though this trouble was hidden on the way")
 }
 
-test "nor is it cleared of a break that it may have caused" {
+test "hidden trouble isn't cleared of a break that it may have caused" {
   formulas = "r = 100 / (65 - min(a, 65))"
   expect not described(formulas, each(F64.nan(), F64.infinity())).contains("for another reason")
 }
