@@ -1,28 +1,94 @@
 # Trace a Broken Number
 
-Follows an infinite or invalid result in an actuarial model back to the formula and inputs where the trouble began, and
-groups the policies that share a cause. Each operation is done by a small C routine, which reads the floating-point
-flags with `fetestexcept`.
+This command is for an actuary whose model gives infinity, or NaN (not a number), for a few policies out of thousands. You
+give it your formulas and your policy table. It follows each broken result back to the formula and the inputs where the
+trouble began, and it groups the policies that share a cause.
+
+## Running it
+
+You need Stet and a C compiler. The model in [examples/first.model](examples/first.model) shares a fund among survivors:
+
+    input fund, force, years
+    survival = exp(-force * years)
+    share = fund / survival
+
+The table in [examples/first.csv](examples/first.csv) has one sound policy, one with an impossible force of mortality, and
+one with a blank:
+
+    policy,fund,force,years
+    P1,1000,0.02,30
+    P2,1000,25,40
+    P3,,0.02,30
+
+From the top of this project, build the program, and run it on the model and the table:
 
     stet build
-    tmp/main examples/reserves.model examples/policies.csv
+    tmp/main examples/first.model examples/first.csv
 
-That prints [examples/report.txt](examples/report.txt), which has trails like this one:
+It prints this report:
 
-    P007 (line 8): reserve = Infinity
-      inputs: age = 47, years = 120
-      BLAMED   survival           exp(-hazard)                          exp(-2573.69) = 0               underflow flag
-      carrier  endowment          discount * survival                   0.0288093 * 0 = 0
-      carrier  fund_per_survivor  premium * annuity / endowment         36141.8 / 0 = Infinity          divide-by-zero flag
-      carrier  reserve            fund_per_survivor * (1 - lapse_rate)  Infinity * 0.875508 = Infinity
+    Checked 3 policies: 2 broken, 0 more with hidden trouble.
 
-Trouble is reported even if a later step hides it, as when a division turns an overflow into a zero. If a flag
-contradicts its value or its operands, the step is marked DISPUTED, and nothing is blamed for that result. A very long
-trail is cut down to its ends and its turning points.
+    1.  bad input in fund      1 policy
+    2.  underflow in survival  1 policy
+
+    == 1. bad input in fund
+    On line 1 of the model, fund is blank, infinite or not a number in the table.
+
+      P3 (line 4): share = NaN
+        inputs: fund = NaN
+        BLAMED   fund   fund             NaN
+        carrier  share  fund / survival  NaN / 0.548812 = NaN
+
+    == 2. underflow in survival
+    On line 2 of the model, exp(-force * years) is too small for a 64-bit float.
+
+      P2 (line 3): share = Infinity
+        inputs: force = 25, years = 40
+        BLAMED   survival  exp(-force * years)  exp(-1000) = 0       underflow flag
+        carrier  share     fund / survival      1000 / 0 = Infinity  divide-by-zero flag
+
+For a larger example, run it on examples/reserves.model and examples/policies.csv, which gives
+[examples/report.txt](examples/report.txt).
+
+The program exits with 0 if it finds no trouble, 1 if it finds some, 2 if it can't run, and 3 if it withholds a verdict. If
+you move it, keep the folder main.foreign beside it.
+
+## Reading the report
+
+The report begins with a tally of the policies and a list of the causes. Under each cause are its *trails*. A trail shows
+how that cause reached one result of one policy, so a policy with several causes is listed under each of them.
+
+- A value is *broken* if it's infinite or NaN.
+- A *step* is one operation in a formula, or the reading of one input. Each row of a trail is a step.
+- The BLAMED row is the step where the trouble began. A *carrier* only passed the trouble along, and a later step in the
+  blamed formula itself says "then". A very long trail is cut down to its ends and its turning points.
+- A *flag* is the processor's own signal that an operation overflowed, underflowed, divided by zero or was invalid. A small
+  C routine does each operation, and reads its flags with `fetestexcept`.
+- Trouble is *hidden* if a later step covers it up, as when a division turns an overflow into an innocent zero. It's still
+  reported.
+- A *contradiction* is a flag that disagrees with its step's value or operands. The step is marked DISPUTED, and the
+  tracer withholds its verdict, so nothing is blamed for that result.
+
+## How blame is decided
+
+### False zeros and damage
+
+In the example, the division is what gave P2 an infinite share, but it isn't blamed. Its divisor should have been a tiny
+positive number, and was zero only because `exp` underflowed.
+
+- A *false zero* is zero only because of an underflow or an infinity, as in `exp(-1000)` or `1 / exp(1000)`.
+- A *false 1* has lost a small quantity, as `1 + 1e-18` has.
+- What's worked out from a false value can be false too. Any other zero or 1 is *true*.
+- *Damage* is what a broken or false value passes on to the steps that use it.
+
+The tracer follows damage back to the step where it began, and blames that step. A division by a true zero is blamed itself.
+[NOTES.md](NOTES.md) has the finer rules.
 
 ### Guesses
 
-Nobody knows what a blank cell or any other NaN should have been, so a number that stands in for one is a *guess*.
+Nobody knows what a blank cell or any other NaN should have been, so a number that stands in for one is a *guess*. With a
+blank `age`, `min(age, 65)` is a guess of 65, so `fund / (65 - min(age, 65))` blames only the blank.
 
 - A number that `min` or `max` gives in place of a NaN is a guess, whatever its size. So is the value of an `if` whose test
   has a NaN or a guess, unless the other branch truly has the same value. Such a test gets a row.
@@ -30,8 +96,6 @@ Nobody knows what a blank cell or any other NaN should have been, so a number th
 - A step that would be blamed, but has a guess as an operand, is a carrier, and its row still shows its flag. The NaN's
   source takes the blame in its place, on a trail that's marked as hidden only if the step's would have been.
 - Dividing a guess by a true zero still blames the division.
-
-So with a blank `age`, `fund / (65 - min(age, 65))` blames only the blank.
 
 ### Repeats
 
@@ -45,15 +109,9 @@ A trail that isn't marked as hidden comes first. After that they go by the ASCII
 of the cause's formula or input and then its expression. Contradictions are always printed. If any trails were left out, the
 line after the tally counts them. In a projection, this applies once the periods have been cut down to one trail.
 
-### Running it
+## Writing a model
 
-It exits with 0 if it finds no trouble, 1 if it finds some, 2 if it can't run, and 3 if it withholds a verdict. Building
-needs a C compiler, and the program needs the folder main.foreign beside it. The example model takes about a third of a
-second for 5,000 policies. One with formulas for each of 480 months takes about 40 seconds for 3,000. If every one of
-240 months underflows for eleven policies, the report has under 4 MB, and takes about a second and 20 MB of memory. A
-projection takes about as long as the same model written out by hand, since nearly all the time goes on calling C.
-
-## The model
+A model is a text file that names its inputs and gives its formulas.
 
     input age, premium              # columns of the policy table
     reserve = premium / survival    # formulas go in any order, and may run over several lines
@@ -68,12 +126,16 @@ projection takes about as long as the same model written out by hand, since near
   sign of `x`, so `ceil(-0.5)` is -0. Dropping a fraction raises no flag, and isn't a cause of trouble.
 - The results are the formulas that no other formula uses. To make a result of another, add `shown = survival`.
 
+### The policy table
+
 The policy table is CSV with a header row. Its first column identifies the policy, and it has a column for each input.
 A cell there holds a number, `inf` or `nan`, and a blank one counts as `nan`. If the header has just one column, an empty
 line between it and the last line that isn't empty is a policy with a blank cell. All other empty lines are skipped, so
 blanks at the very end of such a table can't be seen, unless they're written as `""`.
 
 ### Projections
+
+A projection works its formulas out for each period of a policy's *term*.
 
     input age, term, fund
     project t to term               # one such line, anywhere, with any two names
@@ -94,14 +156,15 @@ examples/endowment.csv it gives [examples/endowment_report.txt](examples/endowme
 - Anything else is refused, and so is a model in which a value depends on itself for the term of some policy in the table.
 - A series that no other formula uses is a result. So is each formula in a circle that nothing outside it uses, and so is
   the term. Reading `x[0]` or `x[term]` isn't a use of `x`. Any other read is, including `sum(x)`.
-- Unless its term is a whole number from 0 to 1,200 and isn't a guess, a policy counts as broken, and only its results that
-  depend on no series are traced. If that term is infinite, NaN or a guess, whatever made it so is blamed. Otherwise its
-  last step is blamed for a *bad term*.
+- A term has to be a whole number from 0 to 1,200, and mustn't be a guess. A policy with any other term counts as broken,
+  and only its results that depend on no series are traced. If that term is infinite, NaN or a guess, whatever made it so is
+  blamed. Otherwise its last step is blamed for a *bad term*.
 
 The same step going wrong in the same way is one cause, whatever the period or the term, and so are the additions of one
-`sum`. A policy gets one blamed trail for each cause and result, with a series as one result. That's one that isn't hidden
-if there is one, and then the one with the fewest periods between cause and result (none unless both are in series), the
-earliest cause and the earliest result:
+`sum`. A policy gets one blamed trail for each cause and result, and a whole series counts as one result. The tracer
+prefers a trail that isn't hidden. Among those, it takes the one with the fewest periods between cause and result, which
+is none unless both are in series. After that it takes the earliest cause, and then the earliest result. Here's a
+trail from the model above:
 
     P1 (line 2): share[3] = Infinity
       broken at: t = 3-5
@@ -113,32 +176,46 @@ lists the inputs behind the term too.
 
 ## Limits
 
+### What isn't reported
+
 - An underflow that breaks nothing isn't reported, since tiny probabilities underflow all the time. That's so even if it
   makes a result wrong: `exp(-746) / exp(-740)` gives 0 in place of 0.00248, and gets an all-clear.
 - A contradiction withholds all blame for that one result of that one policy, even for trouble that has nothing to do
   with it. The policy's other results keep their verdicts.
-- A second cause may show only once the blank is filled in. With a blank `age`, `sqrt(-1 - min(age, 65))` blames only the
+- A second cause may show only once a blank is filled in. With a blank `age`, `sqrt(-1 - min(age, 65))` blames only the
   blank, though no real age would mend it.
+- A trail has no row for a step inside a formula that turns an infinity into a NaN. `1 / (exp(800) / exp(801))` goes from
+  the overflow straight to `1 / NaN = NaN`.
+- A term of -0 is projected as 0. So if the term is rounded up, a policy that's less than a period past maturity isn't
+  reported.
+
+### Where it can mislead
+
 - A cause with no guess as an operand is still blamed, even if a guess let it through. With a blank `age`,
   `if(age < 55, 1, exp(800))` blames the overflow as well as the blank, though an age of 40 would break nothing.
 - Apart from guesses, damage isn't followed through ordinary numbers, and there's no second run in wider numbers, so blame
-  can land too late.
-  With an underflowed `s`, each of these blames its last step and doesn't mention `s`: `1 / (if(s > 0, 7, 3) - 3)`,
-  `sqrt(if(s > 0, 1, -1))`, `sqrt(ceil(s) - 1)`, `1 / (1000 - 1000 * (1 - s))` and `1 / (ln(s) - ln(0.9 * s))`. So does
-  `1 / 0 ^ if(s > 0, 0, 1)`, since a false 1 is taken to be close to 1. So do `1 / round(if(s > 0, 7, 0))` and
-  `1 / round(ceil(s))`, since a false zero is taken to be close to zero. A test such as `s * 1e300 > 1e-100` is believed.
+  can land too late. With an underflowed `s`, each of these blames its last step and doesn't mention `s`:
+  - `1 / (if(s > 0, 7, 3) - 3)`, `sqrt(if(s > 0, 1, -1))`, `sqrt(ceil(s) - 1)`, `1 / (1000 - 1000 * (1 - s))` and
+    `1 / (ln(s) - ln(0.9 * s))`.
+  - `1 / 0 ^ if(s > 0, 0, 1)`, since a false 1 is taken to be close to 1.
+  - `1 / round(if(s > 0, 7, 0))` and `1 / round(ceil(s))`, since a false zero is taken to be close to zero.
+- A test such as `s * 1e300 > 1e-100` is believed, even if `s` underflowed.
 - A quotient that's rounded to 1 counts as a true 1. With a logistic rate `q = e / (1 + e)` and a huge `e`, `fund / (1 - q)`
   blames the division and doesn't mention `q`.
 - A tie with a false value is always in doubt, since the tracer doesn't know which way the value is off. So
   `1 / if(s >= 0, 0, 1)` blames `s` and not the division, though the zero is a true one. So does `1 / floor(s)`.
 - A false value can take all the blame for a mistake in the model. `ln(-s)` blames only an underflowed `s`, though no
   positive `s` would mend it. With both rates at 1e-18, `1 / ((1 + i) - (1 + g))` blames two roundings and not the division.
-- A trail has no row for a step inside a formula that turns an infinity into a NaN. `1 / (exp(800) / exp(801))` goes from
-  the overflow straight to `1 / NaN = NaN`.
 - Rounding works on the float, and not on the decimal that it stands for. `64.01 - 44.01` is 20.000000000000007, so its
-  `ceil` is 21. Projections gives the safe way to round a term.
-- A term of -0 is projected as 0. So if the term is rounded up, a policy that's less than a period past maturity isn't
-  reported.
+  `ceil` is 21. [Projections](#projections) gives the safe way to round a term.
+
+### Time and memory
+
+The model in examples/reserves.model takes about a third of a second for 5,000 policies. One with formulas for each of 480
+months takes about 40 seconds for 3,000. If every one of 240 months underflows for eleven policies, the report has under
+4 MB, and takes about a second and 20 MB of memory. A projection takes about as long as the same model written out by hand,
+since nearly all the time goes on calling C.
+
 - A `sum` in a series' formula is added up once, unless one of its own additions goes wrong. Then it's added up again for
   each period, which at a term of 1,200 takes about 4 seconds and 700 MB for that policy. Giving it a formula of its own,
   as in `total = sum(x)`, avoids that.
@@ -148,83 +225,74 @@ lists the inputs behind the term too.
 
 ## How far to trust it
 
-The proofs hold whatever the C routine answers. They cover runs that finish, and don't rule out a crash. They begin once
-the model has been turned into steps, with any projection written out for its term, and the table has been read. They end
-with which trails are printed, and under which cause. What a printed trail says after its policy's id and line is only
-tested.
+Some of the program's rules are proved, which means that the compiler has checked them for every model and every policy.
+The rest are only tested, on chosen and generated examples.
 
-Some words that are used below:
-- A value is *broken* if it's infinite or NaN.
-- A *false zero* is zero only because of an underflow or an infinity, and a *false 1* has lost a small quantity, as
-  `1 + 1e-18` has. What's worked out from them can be false too. Any other zero or 1 is *true*.
-- *Damage* is what a broken or false value passes on to the steps that use it.
-- Each period of a series counts as a result of its own, until *Periods* below chooses among their trails.
+The proofs begin once the table has been read and the model has been turned into steps, with any projection written out for
+its term. They end with which trails are printed, and under which cause. They hold whatever the C routine answers. They
+cover runs that finish, and don't rule out a crash.
 
-**Proved**
-- *The record.* Each policy is run on its own inputs. Each step gets the operands that the model gives it, and is judged by
-  the value and flags that C returned for just that operation.
-- *The flag check* disputes a flag that the value rules out, and a broken value that came from finite operands with no flag.
-  - For `+ - * /` with no flag, it accepts a right answer that isn't zero, tiny or broken. It disputes any answer where
-    finite operands should have given a broken one.
-  - For `floor`, `ceil` and `round`, it disputes every flag, and accepts any finite answer that has none.
-- *False values.* A false zero or a false 1 passes its damage on in each case that src/blame_rules.stet lists, such as a
-  product, `1 - x`, a tie in `max` or in a comparison, and a division by it. A step that such damage explains isn't blamed.
-  - An `if` that gives 0, 1 or a broken value passes on the damage in its test, unless the other branch truly has that
-    value too.
-  - A true zero times a false value is a true zero. A finite numerator is never at fault for a division by a true zero.
-  - A false zero or a false 1 stays false if `floor` or `ceil` leaves it as it was. A finite number that they change, or
-    that goes through `round`, passes no damage on to a finite answer.
-- *Guesses.* A step that has a guess as an operand is never blamed, unless it divides by a true zero. Any blame that it
-  would have had goes to the sources of the NaNs behind its operands. A value is a guess just when the rules under Guesses
-  and in NOTES.md say so, but following a NaN through a power, as in `1.1 ^ age` with a blank `age`, is only tested.
-- *Trails.* A broken result gets a trail, and so does one that looks innocent but depends on a broken step. Each step that
-  began the damage behind that break gets its own trail, even if all that it made was a false zero, unless the result
-  depends on a contradiction. Some of those trails may then be left out, as *Periods* and *Repeats* say. A result is only
-  searched for causes if it, or some period of it, depends on a broken step or a contradiction.
-- *Blame* goes to no other step, but for a bad term. A step that's blamed for a broken value had finite operands. A cause
-  that's named for a flag is only given if that flag was raised. A `floor`, `ceil` or `round` that raised no flag is blamed
-  for nothing but a bad term.
-- *Carriers* are exactly the steps that took the damage toward a break, or took what broke toward the result, even if it
-  was hidden by then. A blamed trail is marked as hidden just when its cause neither broke the result nor made it a bad
-  term.
-- *Contradictions.* Each one that's found gets a trail, and nothing is blamed for a result that depends on it.
-- *Terms.* A policy is projected just when its term is a whole number from 0 to 1,200 and isn't a guess. Otherwise it
-  counts as broken, its term is blamed as Projections says, and its other trails stay as they were.
-- *Periods.* A projected policy gets one trail for each cause and result that any period calls for, and it's the best by
-  the order under Projections. Nothing is blamed that tracing each period alone wouldn't blame. A series that's broken in
-  any period keeps a trail that isn't marked as hidden.
-- *Repeats.* However many trails are left out, each cause of a policy keeps one, each broken result keeps one that isn't
-  marked as hidden, and every contradiction is kept. Those that are kept are just the ones that Repeats names, in the
-  order that they had. Which name or expression comes first is only tested.
-- *The report.* Each trail that's kept is printed under the heading of its cause, and begins with its own policy's id and
-  line. Two trails are in one group exactly when they have the same cause at the same place in the model, and a group
-  holds nothing else. The tally's counts of policies are exact, and so is the total of trails left out.
+### What is proved
 
-**Only tested**
-- Reading the model and the table, and turning the formulas into steps, so that one cause is one step. On generated
-  models, shuffling the formulas changes no value, trail or group, nor which trails are printed. A generated column has the
-  same policies alone as beside another, but for empty lines at its end.
-- Writing a projection out, including which formulas are results, that the term is one, and what's refused. Generated
-  projections are compared with the same models written out by hand, for their values, results, causes, carriers and
-  circles. On those, each policy has the same trails alone as in a table of mixed terms, and the `broken at` lines name
-  just the broken periods. Adding a formula that just reads `x[0]` or `x[term]` takes away no result and no cause.
-- That a policy is projected over the right number of periods. Reading the term is tried on all 1,201 good ones.
-- The C routine, including that it clears the flags, and the rest of the flag check: underflows, the other operations,
-  and that an honest flag is accepted. These are tried at the edges of the range, with each flag flipped in turn.
-- The values of `floor`, `ceil` and `round`, which come from C. On numbers of every size, and on each side of whole numbers
-  and halves, they're whole, in order, of the right sign and the same as in fractions.
-- That a value is called false just when it is. Every operation, and `if` with every test, is compared with arithmetic in
-  fractions, on all pairs of 23 awkward values and on generated models. The comparison skips what floats can't show: how
-  a tie should have gone, an error that cancels out, whether a number that overflowed was even, a false value that's far
-  from its true size, and other rounding. The limits above and [NOTES.md](NOTES.md) say what the tracer does with those.
-- That the rule on guesses does its job. On generated models, whatever is blamed beside a blank still goes wrong when the
-  blank is filled in six ways. The test skips a filling that changes the sign of a settled zero, or makes a NaN of it.
-- The words of a heading and of a trail, including its BLAMED row, which carriers get a row and how a long trail is cut.
-  The order of the groups, their counts of policies, how the tally and the total left out are printed, and the exit codes.
-- That each `floor`, `ceil` and `round` in a trail is right for the numbers shown. Generated rows are read back and compared
-  with fractions.
-- Speed, including that a division by zero in a branch that isn't taken doesn't slow a run.
-- A contradiction is only tested with a stand-in for C, since the real routine doesn't give any.
+**No broken result is missed.**
+- Every broken result gets a printed trail that isn't marked as hidden. A series gets one if any of its periods is broken.
+- A result that looks innocent gets a trail too, if it depends on a broken step.
+- Each cause of such a break is printed at least once for that policy, unless a contradiction withholds the blame.
 
-**Checked at run time:** every flag that C reports, and that a step's operands come before it. A step that broke that
-rule would stop the program.
+**Blame goes to where the trouble began.**
+- Apart from a bad term, a step is blamed only if it began damage that led to a break behind the result.
+- A step that's blamed for a broken value had finite operands. A cause that's named for a flag had that flag raised.
+- The carriers are exactly the steps that took the damage toward a break, or took what broke toward the result.
+- A blamed trail is marked as hidden just when its cause neither broke the result nor is blamed for a bad term there.
+- A false zero or a false 1 passes its damage on in the cases that src/blame_rules.stet lists, such as a product, `1 - x`
+  and a division by it. A step that such damage explains isn't blamed.
+- A step with a guess as an operand is never blamed, unless it divides by a true zero. The NaN's source is blamed instead.
+
+**The flags are checked.**
+- Each policy is run on its own inputs, and each step is judged by the value and flags that C gave for that one operation.
+- A flag is disputed if the value rules it out. So is a broken value that came from finite operands with no flag.
+- Every contradiction that's found is printed, and nothing is blamed for a result that depends on it. In a series, that
+  goes period by period.
+
+**Projections follow their rules.**
+- A policy is projected just when its term is a whole number from 0 to 1,200 and isn't a guess. Otherwise it counts as
+  broken, and its term is blamed as [Projections](#projections) says.
+- Each cause and result gets the best of its periods' trails, by the order that's given there. Nothing is blamed that
+  wouldn't be if each period were traced alone.
+
+**The report matches what was found.**
+- Only the trails that [Repeats](#repeats) allows are left out. Each of the others is printed under its own cause, with its
+  own policy's id and line.
+- Two trails are in one group exactly when they have the same cause at the same place in the model.
+- The tally's counts of policies are exact, and so is the count of trails left out.
+
+Some finer rules are proved too, on rounding, on `if` and on which values are guesses. `stet prove --list-claims` lists all
+the claims.
+
+### What is only tested
+
+- **Reading the model and the table** is only tested, and so is turning the formulas into steps. On generated models,
+  shuffling the formulas changes no value, trail or group.
+- **Writing a projection out** is only tested. That includes which formulas are results, what's refused, and that a policy
+  gets the right number of periods. Generated projections are compared with the same models written out by hand, and each
+  policy has the same trails alone as in a table of mixed terms.
+- **The C routine** is only tested, including that it clears the flags, and its values for `floor`, `ceil` and `round`.
+- **The rest of the flag check** is only tested. That includes underflows, and that a correct flag is accepted. It's tried
+  at the edges of the range, with each flag flipped in turn. Contradictions are tested with a stand-in for C, since the real
+  routine doesn't give any.
+- **That a value is called false just when it is** is only tested, by comparing every operation with arithmetic in
+  fractions. The comparison skips what floats can't show: how a tie should have gone, an error that cancels out, whether a
+  number that overflowed was even, a false value that's far from its true size, and other rounding.
+- **That the rule on guesses does its job** is only tested. On generated models, whatever is blamed beside a blank still
+  goes wrong when the blank is filled in six ways. The test skips a filling that changes the sign of a settled zero, or
+  makes a NaN of it. Following a NaN through a power, as in `1.1 ^ age` with a blank `age`, is only tested too.
+- **What a trail says** after its policy's id and line is only tested. That includes its BLAMED row, its `broken at` line,
+  the digits that it shows, which carriers get a row and how a long trail is cut.
+- **The rest of the report** is only tested: the words of the headings and the tally, the order of the groups and their
+  counts of policies, which name or expression comes first among repeats, and the exit codes.
+- **Speed** is only tested, including that a division by zero in a branch that isn't taken doesn't slow a run.
+
+### What is checked on every run
+
+The program checks every flag that C reports. It also checks that a step's operands come before it, and would stop if they
+didn't.

@@ -20,6 +20,16 @@ expect_text() {
 
 examples=$(dirname "$0")/../examples
 
+# README.md shows the whole of this example, indented by four spaces.
+expect_exit 1 "$PROGRAM" "$examples/first.model" "$examples/first.csv"
+readme=$(sed 's/^    //' "$examples/../README.md")
+for shown in "$examples/first.model" "$examples/first.csv" out; do
+  case $readme in
+    *"$(cat "$shown")"*) ;;
+    *) echo "README.md doesn't show this: $(cat "$shown")"; exit 1 ;;
+  esac
+done
+
 expect_exit 1 "$PROGRAM" "$examples/reserves.model" "$examples/policies.csv"
 diff "$examples/report.txt" out
 

@@ -1,0 +1,3 @@
+input fund, force, years
+survival = exp(-force * years)
+share = fund / survival
