@@ -41,6 +41,7 @@ pub fn trace_all(tape: Tape, results: [Size]) -> List<Trail> {
 
   // A contradiction in a branch that wasn't taken spoils no result, but the user should know of it.
   for start, entry in tape.entries {
+    // All that's still missing is the trails with no result, from this step on.
     invariant every found: Trail {
       trails.has(found)
         == (is_due(tape, results, found) and (found.result is not none or found.start < start))
